@@ -1,0 +1,51 @@
+// The command: reads a network, and says what's in it.
+import cli
+import io
+import system
+import ./network { Network }
+import ./parse
+
+// Routes working and backup circuits so that they share no hazard.
+data Options {
+  file: cli.FileOrDash,  // the network and its circuits, or - for standard input
+}
+
+Options is cli.Cli { file as "FILE" }
+
+// The ways that a run can fail. Each one holds the message for the user.
+type Failure = bad_input(Text) | write_failed(Text)
+
+fn load(file: cli.FileOrDash) -> Network {
+  input = io.reader_or_stdin(file.path()).read_all() catch e { fail Failure.bad_input("{e}") }
+  network = parse.read_network(input) catch bad {
+    fail Failure.bad_input("line {bad.number}: {bad.problem.message()}")
+  }
+
+  // Otherwise an empty file, or a pipe whose writer died, would pass as fully protected.
+  if network.circuits.is_empty() { fail Failure.bad_input("the input lists no circuits") }
+  network
+}
+
+fn run(options: Options) -> u8 {
+  network = load(options.file)
+  output = "{network.links.size} links, {network.circuits.size} circuits\n"
+  io.with_stdout(print => print(output)) catch e {
+    fail Failure.write_failed("the report is incomplete: {e.text()}")
+  }
+
+  0
+}
+
+fn report_error(exit_code: u8, message: Str) -> u8 {
+  io.report(exit_code, "circuits: {system.unquoted_line(message)}")
+}
+
+fn main() -> u8 {
+  options = cli.read<Options>("circuits") catch e { return cli.report(e) }
+  run(options) catch failure {
+    match failure {
+      :bad_input(message) => report_error(2, message)
+      :write_failed(message) => report_error(3, message)
+    }
+  }
+}

@@ -1,0 +1,161 @@
+// Reads a network from its text. Every name has to be declared above the lines that use it, so a
+// misspelled hazard is an error, and not a new hazard that nothing else shares.
+import unicode
+import ./network {
+  Circuit, Delay, Demand, Exposure, Hazard, HazardId, Link, Milliseconds, Network, Site, SiteId,
+  Units,
+}
+
+pub table Keyword | form: Str {
+  hazard          | "hazard NAME"
+  site            | "site NAME [in HAZARD...]"
+  link            | "link NAME SITE SITE capacity UNITS delay TIME [through HAZARD...]"
+  circuit         | "circuit NAME SITE SITE demand UNITS max-delay TIME"
+}
+
+pub type Problem =
+  | not_utf8
+  | control_character
+  | unknown_keyword(Text)
+  | wrong_form(Keyword)
+  | declared_twice(Keyword, Text)
+  | undeclared(Keyword, Text)
+  | same_ends(Keyword)
+  | bad_units(word: Text, least: Int)
+  | bad_delay(Text)
+
+pub data BadLine { number: Int, problem: Problem }
+
+pub fn Problem.message(self) -> Text {
+  match self {
+    :not_utf8 => "this line isn't UTF-8"
+    :control_character => "this line has a control character"
+    :unknown_keyword(word) => "expected hazard, site, link or circuit, but found '{word}'"
+    :wrong_form(keyword) => "expected: {keyword.form}"
+    :declared_twice(keyword, name) => "there's already a {keyword.name} named '{name}'"
+    :undeclared(keyword, name) => "no {keyword.name} named '{name}' is declared above this line"
+    :same_ends(keyword) => "a {keyword.name} has to join two different sites"
+    :bad_units(word, least) =>
+      "expected a whole number of units from {least} to 2^63 - 1, but found '{word}'"
+    :bad_delay(word) => "expected a time such as 2.5ms, with up to 6 decimals, but found '{word}'"
+  }
+}
+
+pub fn read_network(input: [u8]) -> Network {
+  var reader = Reader {}, number = 0
+  for line in (input.strip_prefix("\u{feff}") else input).split('\n') {
+    number += 1
+    reader.add(words_of(line)) catch problem { fail BadLine { number, problem } }
+  }
+
+  Reader { hazards, sites, links, circuits, .. } = take reader
+  Network { hazards, sites, links, circuits }
+}
+
+// Only a word that begins with # starts a comment, so a name such as duct#7 stays whole.
+fn words_of(line: [u8]) -> List<Str> {
+  text = line.trim_end().utf8() else fail Problem.not_utf8
+
+  // This covers comments too, where a lone carriage return would hide the line that follows it.
+  if text.chars.any(c => c != '\t' and c.is_unsafe_to_print()) { fail Problem.control_character }
+
+  var words = unicode.words(text)
+  if words.find_where(word => word.starts_with("#")) is some(comment) { words.truncate(comment) }
+  words
+}
+
+type Reader {
+  hazards: List<Hazard> = [],
+  sites: List<Site> = [],
+  links: List<Link> = [],
+  circuits: List<Circuit> = [],
+  // Where each name is in the list for its keyword.
+  positions: Map<(Keyword, Text), Size> = Map(),
+}
+
+fn Reader.add(edit self, words: [Str]) {
+  first = words.first() else return
+  keyword = Keyword.from_name(first) else fail Problem.unknown_keyword(first)
+  match keyword {
+    :hazard => @add_hazard(words[1..])
+    :site => @add_site(words[1..])
+    :link => @add_link(words[1..])
+    :circuit => @add_circuit(words[1..])
+  }
+}
+
+fn Reader.add_hazard(edit self, words: [Str]) {
+  [name] = words else fail Problem.wrong_form(:hazard)
+  @declare(:hazard, name, @hazards.size)
+  @hazards.push(:listed(name))
+}
+
+fn Reader.add_site(edit self, words: [Str]) {
+  ([name] | [name, "in", _, ..]) = words else fail Problem.wrong_form(:site)
+  @declare(:site, name, @sites.size)
+  hazards = @add_exposure(:site(name), words_after(words, 2))
+  @sites.push(Site { name, hazards })
+}
+
+fn Reader.add_link(edit self, words: [Str]) {
+  [name, one, other, "capacity", units, "delay", time, ..] =
+    words else fail Problem.wrong_form(:link)
+  if words[7..] is not ([] | ["through", _, ..]) { fail Problem.wrong_form(:link) }
+
+  @declare(:link, name, @links.size)
+  (from, to) = @ends(:link, one, other)
+  capacity = read_units(units, least: 0)
+  delay = read_delay(time)
+  hazards = @add_exposure(:link(name), words_after(words, 8))
+  @links.push(Link { name, from, to, capacity, delay, hazards })
+}
+
+fn Reader.add_circuit(edit self, words: [Str]) {
+  [name, one, other, "demand", units, "max-delay", time] =
+    words else fail Problem.wrong_form(:circuit)
+
+  @declare(:circuit, name, @circuits.size)
+  (from, to) = @ends(:circuit, one, other)
+  demand: Demand = read_units(units, least: 1)
+  @circuits.push(Circuit { name, from, to, demand, max_delay: read_delay(time) })
+}
+
+fn Reader.declare(edit self, keyword: Keyword, name: Str, position: Size) {
+  if @positions.has((keyword, name)) { fail Problem.declared_twice(keyword, name) }
+  @positions[(keyword, name)] = position
+}
+
+fn Reader.position(self, keyword: Keyword, name: Str) -> Size {
+  @positions.get((keyword, name)) else fail Problem.undeclared(keyword, name)
+}
+
+fn Reader.ends(self, keyword: Keyword, one: Str, other: Str) -> (SiteId, SiteId) {
+  if one == other { fail Problem.same_ends(keyword) }
+  (SiteId(@position(:site, one)), SiteId(@position(:site, other)))
+}
+
+// Adds a site's or a link's own hazard, and returns it after those that are listed on its line.
+fn Reader.add_exposure(edit self, take own: Hazard, listed: [Str]) -> Exposure {
+  var exposure = List<HazardId>()
+  for name in listed { exposure.push_unique(HazardId(@position(:hazard, name))) }
+  exposure.push(HazardId(@hazards.size))
+  @hazards.push(own)
+  exposure
+}
+
+fn words_after(words: [Str], count: Size) -> [Str] { words[min(count, words.size)..] }
+
+fn read_units(word: Str, least: Units) -> Units {
+  if word.to_int() is some(units) and units >= least { return units }
+  fail Problem.bad_units(word, least)
+}
+
+fn read_delay(word: Str) -> Delay {
+  if word.strip_suffix("ms") is some(number)
+      and Milliseconds.read(number) is some(time)
+      and time >= 0 {
+    return time
+  }
+
+  fail Problem.bad_delay(word)
+}
