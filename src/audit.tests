@@ -1,0 +1,54 @@
+import ./fixtures { hazard_id, network_of, path_of }
+
+const crossing = """
+  hazard bridge
+  hazard tower
+  site a in tower
+  site b
+  site m in bridge
+  link north a b capacity 10 delay 3ms through bridge
+  link south a b capacity 10 delay 3ms
+  link slow a b capacity 10 delay 3.000001ms
+  link am a m capacity 10 delay 0ms
+  link am2 a m capacity 10 delay 0ms
+  link mb m b capacity 10 delay 1ms
+  circuit bank a b demand 4 max-delay 3ms
+  """
+
+fn route_of(network: Network, working: Str, backup: Str, shared: Str = "") -> Route {
+  Route {
+    working: path_of(network, working),
+    backup: path_of(network, backup),
+    shared: shared.words().map(name => hazard_id(network, name)),
+  }
+}
+
+fn accepts(working: Str, backup: Str, shared: Str = "") -> Bool {
+  network = network_of(crossing)
+  routes: List<Route?> = [route_of(network, working, backup, shared)]
+  has_sound_routes(network, Plan { routes, reservations: [] })
+}
+
+test "two paths may share the hazards at their ends" { expect accepts("a north b", "a south b") }
+
+test "a hazard is shared whether it's met on a link or at a site" {
+  expect not accepts("a north b", "a am m mb b")
+  expect accepts("a north b", "a am m mb b", shared: "bridge")
+}
+
+test "a shared site or link has to be listed, and nothing else may be" {
+  expect accepts("a am m mb b", "a am2 m mb b", shared: "bridge m mb")
+  expect not accepts("a am m mb b", "a am2 m mb b", shared: each("bridge m", "bridge mb"))
+  expect not accepts("a north b", "a south b", shared: each("bridge", "tower"))
+}
+
+test "neither path may be late, broken, looped or between other sites" {
+  wrong = each("a slow b", "a mb b", "a am m am2 a north b", "a am m", "b north a", "a", "")
+  expect not accepts("a south b", wrong) and not accepts(wrong, "a south b")
+}
+
+test "a plan has an entry for each circuit" {
+  network = network_of(crossing)
+  expect has_sound_routes(network, Plan { routes: [none], reservations: [] })
+  expect not has_sound_routes(network, Plan { routes: [], reservations: [] })
+}

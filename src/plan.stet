@@ -1,0 +1,26 @@
+// What the program answers with: the paths of each circuit, and what each link holds for them.
+import ./network { HazardId, LinkId, SiteId, Units }
+
+// `links[i]` joins `sites[i]` to `sites[i + 1]`.
+pub data Path { sites: List<SiteId>, links: List<LinkId> }
+
+// A circuit that has no second path has its working path as its backup. The two then share every
+// hazard, and the backup needs no spare, so the rules hold with no special case.
+pub data Route {
+  working: Path,
+  backup: Path,
+  shared: List<HazardId>,  // what both paths meet between their ends
+}
+
+pub fn Route.is_protected(self) -> Bool { @shared.is_empty() }
+
+pub data Reservation {
+  working: Units,
+  spare: Units,
+  worst: HazardId?,  // a hazard that calls on all of the spare, if there's any
+}
+
+pub data Plan {
+  routes: List<Route?>,             // one for each circuit, which is none if it couldn't be routed
+  reservations: List<Reservation>,  // one for each link
+}
