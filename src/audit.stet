@@ -1,10 +1,16 @@
 // Checks a finished plan against the rules. It shares no code with the planner, so that one slip
 // can't be in both.
 import ./network { Circuit, HazardId, LinkId, Network, SiteId }
-import ./plan { Path, Plan, Route }
+import ./plan { Path, Plan, Reservation, Route }
 import ./rules
 
-pub fn has_sound_routes(network: Network, plan: Plan) -> Bool {
+pub fn is_sound(network: Network, plan: Plan) -> Bool {
+  claim result == rules.is_sound(network, plan)
+
+  has_sound_routes(network, plan) and has_sound_reservations(network, plan)
+}
+
+fn has_sound_routes(network: Network, plan: Plan) -> Bool {
   claim result == rules.has_sound_routes(network, plan)
 
   if plan.routes.size != network.circuits.size { return false }
@@ -81,5 +87,67 @@ fn hazards_between(network: Network, path: Path) -> Set<HazardId> {
     hazards.extend(network.sites[path.sites[at]].hazards)
   }
 
+  hazards
+}
+
+fn has_sound_reservations(network: Network, plan: Plan) -> Bool {
+  require plan.routes.size == network.circuits.size
+  claim result == rules.has_sound_reservations(network, plan)
+
+  if plan.reservations.size != network.links.size { return false }
+  for i, held in plan.reservations {
+    if not is_sound_reservation(network, plan, LinkId(i), held) { return false }
+  }
+
+  true
+}
+
+fn is_sound_reservation(network: Network, plan: Plan, link: LinkId, held: Reservation) -> Bool {
+  require plan.routes.size == network.circuits.size
+  claim result == rules.is_sound_reservation(network, plan, link, held)
+
+  var working: i128 = 0, moved = Map<HazardId, i128>()
+  for i, circuit in network.circuits {
+    invariant working == rules.working_traffic(network, plan, i, link)
+    invariant every hazard: HazardId {
+      (moved.get(hazard) else 0) == rules.moved_traffic(network, plan, i, link, hazard)
+    }
+
+    route = plan.routes[i] else continue
+    if route.working.links.has(link) {
+      working += circuit.demand
+    } else if route.backup.links.has(link) {
+      add_to_each(edit moved, rerouting_hazards(network, route), circuit.demand)
+    }
+  }
+
+  worst = if held.worst is some(hazard) { moved.get(hazard) else 0 } else { 0 }
+  held.working == working
+    and held.spare == worst
+    and moved.all((_, units) => units <= worst)
+    and held.spare <= network.links[link].capacity - held.working
+}
+
+fn add_to_each(edit totals: Map<HazardId, i128>, hazards: Set<HazardId>, units: Int) {
+  claim every hazard: HazardId {
+    (totals.get(hazard) else 0)
+      == ((old totals).get(hazard) else 0) + if hazards.has(hazard) { units } else { 0 }
+  }
+
+  for hazard in hazards { totals.get_or_insert(hazard, 0) += units }
+}
+
+fn rerouting_hazards(network: Network, route: Route) -> Set<HazardId> {
+  claim every hazard: HazardId { result.has(hazard) == rules.reroutes(network, hazard, route) }
+
+  cutting_hazards(network, route.working).difference(cutting_hazards(network, route.backup))
+}
+
+fn cutting_hazards(network: Network, path: Path) -> Set<HazardId> {
+  claim every hazard: HazardId { result.has(hazard) == rules.cuts(network, hazard, path) }
+
+  var hazards = hazards_between(network, path)
+  if path.sites.first() is some(start) { hazards.extend(network.sites[start].hazards) }
+  if path.sites.last() is some(end) { hazards.extend(network.sites[end].hazards) }
   hazards
 }

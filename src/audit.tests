@@ -52,3 +52,42 @@ test "a plan has an entry for each circuit" {
   expect has_sound_routes(network, Plan { routes: [none], reservations: [] })
   expect not has_sound_routes(network, Plan { routes: [], reservations: [] })
 }
+
+// Two circuits whose backups meet on `reserve`. The bridge takes out both of their working paths
+// only if `second` passes through it.
+fn accepts_reserve(second_through: Str, capacity: Int, spare: Int, worst: Str?) -> Bool {
+  network = network_of("""
+    hazard bridge
+    hazard tunnel
+    site a
+    site b
+    link first a b capacity 4 delay 1ms through bridge
+    link second a b capacity 3 delay 1ms through {second_through}
+    link reserve a b capacity {capacity} delay 1ms
+    circuit bank a b demand 4 max-delay 1ms
+    circuit clinic a b demand 3 max-delay 1ms
+    """)
+  is_sound(network, Plan {
+    routes: [
+      route_of(network, "a first b", "a reserve b"),
+      route_of(network, "a second b", "a reserve b"),
+    ],
+    reservations: [
+      Reservation { working: 4, spare: 0, worst: none },
+      Reservation { working: 3, spare: 0, worst: none },
+      Reservation { working: 0, spare, worst: worst.map(name => hazard_id(network, name)) },
+    ],
+  })
+}
+
+test "backups share spare only if no hazard calls on both" {
+  expect accepts_reserve("tunnel", capacity: 4, spare: 4, worst: "bridge")
+  expect accepts_reserve("bridge", capacity: 7, spare: 7, worst: "bridge")
+  expect not accepts_reserve("bridge", capacity: 7, spare: 4, worst: "first")
+  expect not accepts_reserve("bridge", capacity: 7, spare: 0, worst: none)
+}
+
+test "spare has to fit its link, and can't be more than one hazard needs" {
+  expect not accepts_reserve("bridge", capacity: 6, spare: 7, worst: "bridge")
+  expect not accepts_reserve("tunnel", capacity: 7, spare: 7, worst: "bridge")
+}

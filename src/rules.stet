@@ -1,7 +1,7 @@
 // The rules that every plan has to meet, in the plainest terms. None of this is built into the
 // program: audit.stet has the checks that run, and they're proved against these definitions.
 import ./network { Circuit, HazardId, LinkId, Network, SiteId }
-import ./plan { Path, Plan, Route }
+import ./plan { Path, Plan, Reservation, Route }
 
 // ## Paths
 
@@ -63,4 +63,79 @@ pub spec fn has_sound_routes(network: Network, plan: Plan) -> Bool {
     and (every i in 0..plan.routes.size {
       if plan.routes[i] is some(route) { is_sound_route(network, network.circuits[i], route) }
     })
+}
+
+// ## Capacity
+
+// The hazard strikes the path anywhere, including its ends.
+pub spec fn cuts(network: Network, hazard: HazardId, path: Path) -> Bool {
+  (any id in path.links { strikes_link(network, hazard, id) })
+    or (any id in path.sites { strikes_site(network, hazard, id) })
+}
+
+pub spec fn reroutes(network: Network, hazard: HazardId, route: Route) -> Bool {
+  cuts(network, hazard, route.working) and not cuts(network, hazard, route.backup)
+}
+
+// The total demand of the first `count` circuits whose routes pass the test.
+pub spec fn demand_where(network: Network, plan: Plan, count: Int, test: fn(Route) -> Bool) -> Int {
+  range_list(0, count).sum(i => {
+    if plan.routes.get(i) is some(some(route))
+        and test(route)
+        and network.circuits.get(i) is some(circuit) {
+      circuit.demand
+    } else {
+      0
+    }
+  })
+}
+
+pub spec fn working_traffic(network: Network, plan: Plan, count: Int, link: LinkId) -> Int {
+  demand_where(network, plan, count, route => route.working.links.has(link))
+}
+
+// What a hazard moves onto a link. A circuit that's on the link already adds nothing.
+pub spec fn moved_traffic(
+  network: Network,
+  plan: Plan,
+  count: Int,
+  link: LinkId,
+  hazard: HazardId,
+) -> Int {
+  demand_where(network, plan, count, route => {
+    reroutes(network, hazard, route)
+      and route.backup.links.has(link)
+      and not route.working.links.has(link)
+  })
+}
+
+// The link holds its working traffic, and just the spare that its worst hazard calls for.
+pub spec fn is_sound_reservation(
+  network: Network,
+  plan: Plan,
+  id: LinkId,
+  held: Reservation,
+) -> Bool {
+  count = network.circuits.size
+  network.links.get(Int(id)) is some(link)
+    and held.working + held.spare <= link.capacity
+    and held.working == working_traffic(network, plan, count, id)
+    and (every hazard: HazardId {
+      moved_traffic(network, plan, count, id, hazard) <= held.spare
+    })
+    and held.spare
+      == if held.worst is some(worst) { moved_traffic(network, plan, count, id, worst) } else { 0 }
+}
+
+pub spec fn has_sound_reservations(network: Network, plan: Plan) -> Bool {
+  plan.reservations.size == network.links.size
+    and (every id: LinkId {
+      if plan.reservations.get(Int(id)) is some(held) {
+        is_sound_reservation(network, plan, id, held)
+      }
+    })
+}
+
+pub spec fn is_sound(network: Network, plan: Plan) -> Bool {
+  has_sound_routes(network, plan) and has_sound_reservations(network, plan)
 }
