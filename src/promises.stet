@@ -1,0 +1,91 @@
+// What a sound plan means for the customers, stated without the planner's bookkeeping. If a rule
+// in rules.stet were too weak, one of these would fail.
+import ./network { Circuit, HazardId, LinkId, Network, SiteId }
+import ./plan { Plan, Route }
+import ./rules { cuts, strikes_site }
+
+// Unless a hazard takes out one of its ends, a protected circuit still has a path after it.
+pub proof fn protected_circuit_survives(network: Network, plan: Plan, i: Int, hazard: HazardId) {
+  require rules.is_sound(network, plan), 0 <= i < network.circuits.size
+  require not strikes_site(network, hazard, network.circuits[i].from)
+  require not strikes_site(network, hazard, network.circuits[i].to)
+  claim if plan.routes[i] is some(route) and route.is_protected() {
+    not cuts(network, hazard, route.working) or not cuts(network, hazard, route.backup)
+  }
+}
+
+// Even where no hazard is listed, a protected circuit's paths share no link.
+pub proof fn protected_paths_share_no_link(
+  network: Network,
+  circuit: Circuit,
+  route: Route,
+  link: LinkId,
+) {
+  require rules.is_sound_route(network, circuit, route), route.is_protected()
+  claim not (route.working.links.has(link) and route.backup.links.has(link))
+
+  if network.links.get(Int(link)) is some(listed) and route.working.links.has(link) {
+    prove rules.strikes_link(network, listed.hazards[0], link)
+    prove not route.shared.has(listed.hazards[0])
+  }
+}
+
+// Nor do they share a site, apart from the circuit's two ends.
+pub proof fn protected_paths_share_no_site(
+  network: Network,
+  circuit: Circuit,
+  route: Route,
+  site: SiteId,
+) {
+  require rules.is_sound_route(network, circuit, route), route.is_protected()
+  require Int(site) < network.sites.size, site != circuit.from, site != circuit.to
+  claim not (route.working.sites.has(site) and route.backup.sites.has(site))
+
+  prove strikes_site(network, network.sites[site].hazards[0], site)
+  prove not route.shared.has(network.sites[site].hazards[0])
+}
+
+// Whether a circuit's traffic crosses a link once a hazard has struck.
+spec fn crosses_after(network: Network, hazard: HazardId, route: Route, link: LinkId) -> Bool {
+  if not cuts(network, hazard, route.working) {
+    route.working.links.has(link)
+  } else {
+    not cuts(network, hazard, route.backup) and route.backup.links.has(link)
+  }
+}
+
+spec fn traffic_after(
+  network: Network,
+  plan: Plan,
+  count: Int,
+  link: LinkId,
+  hazard: HazardId,
+) -> Int {
+  rules.demand_where(network, plan, count, route => crosses_after(network, hazard, route, link))
+}
+
+// Whichever hazard strikes, no link is asked to carry more than it can.
+pub proof fn traffic_fits(network: Network, plan: Plan, link: LinkId, hazard: HazardId) {
+  require rules.is_sound(network, plan), Int(link) < network.links.size
+  claim traffic_after(network, plan, network.circuits.size, link, hazard)
+    <= network.links[link].capacity
+
+  traffic_is_working_or_moved(network, plan, network.circuits.size, link, hazard)
+  prove rules.is_sound_reservation(network, plan, link, plan.reservations[Int(link)])
+}
+
+proof fn traffic_is_working_or_moved(
+  network: Network,
+  plan: Plan,
+  count: Int,
+  link: LinkId,
+  hazard: HazardId,
+) {
+  claim traffic_after(network, plan, count, link, hazard)
+    <= rules.working_traffic(network, plan, count, link)
+      + rules.moved_traffic(network, plan, count, link, hazard)
+
+  if count > 0 {
+    traffic_is_working_or_moved(network, plan, count - 1, link, hazard)
+  }
+}
