@@ -1,4 +1,5 @@
-// Helpers that let a test write networks and paths by name.
+// Helpers that make networks for the tests, and let them write paths by name.
+import random
 import ./network { HazardId, LinkId, Network, SiteId }
 import ./parse
 import ./plan { Path }
@@ -36,4 +37,43 @@ pub fn path_of(network: Network, text: Str) -> Path {
   }
 
   path
+}
+
+// A small and crowded network, where hazards, delay limits and capacity each often get in the way.
+pub fn random_network(seed: Int) -> Network {
+  var rng = random.new(seed), text = ""
+  site_count = rng.between(2, 6)
+  hazard_count = rng.between(0, 5)
+  for i in 0..hazard_count { text.add("hazard h{i}\n") }
+  for i in 0..site_count {
+    text.add("site s{i} {some_hazards(edit rng, "in", hazard_count, 0.08)}\n")
+  }
+
+  for i in 0..rng.between(site_count, 2 * site_count + 1) {
+    text.add("link l{i} {two_sites(edit rng, site_count)} capacity {rng.between(0, 9)}")
+    text.add(
+      " delay {rng.between(0, 4)}ms {some_hazards(edit rng, "through", hazard_count, 0.2)}\n"
+    )
+  }
+
+  for i in 0..rng.between(1, 6) {
+    text.add("circuit c{i} {two_sites(edit rng, site_count)} demand {rng.between(1, 3)}")
+    text.add(" max-delay {rng.between(2, 12)}ms\n")
+  }
+
+  network_of(text)
+}
+
+fn two_sites(edit rng: random.Rng, count: Int) -> Text {
+  one = rng.below(count)
+  "s{one} s{(one + rng.between(1, count - 1)) % count}"
+}
+
+fn some_hazards(edit rng: random.Rng, word: Str, count: Int, chance: F64) -> Text {
+  var names = ""
+  for i in 0..count {
+    if rng.chance(chance) { names.add(" h{i}") }
+  }
+
+  if names.is_empty() { "" } else { "{word}{names}" }
 }
