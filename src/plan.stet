@@ -14,6 +14,11 @@ pub data Route {
 
 pub fn Route.is_protected(self) -> Bool { @shared.is_empty() }
 
+// The links on which the backup needs spare. On the others, the circuit has its working units.
+pub fn Route.spare_links(self) -> List<LinkId> {
+  @backup.links.filter(link => not @working.links.has(link))
+}
+
 pub data Reservation {
   working: Units,
   spare: Units,

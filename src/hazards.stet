@@ -1,0 +1,31 @@
+// Which hazards a path meets, for the planner. The audit works these out again for itself.
+import ./network { HazardId, Network }
+import ./plan { Path, Route }
+
+// The hazards on a path's links and at the sites between its ends, in the order that it meets them.
+pub fn between(network: Network, path: Path) -> Set<HazardId> {
+  var met = Set<HazardId>()
+  for i, link in path.links {
+    if i > 0 { met.extend(network.sites[path.sites[i]].hazards) }
+    met.extend(network.links[link].hazards)
+  }
+
+  met
+}
+
+// The hazards that take out one of a path's ends, and so the whole circuit.
+pub fn at_ends(network: Network, path: Path) -> List<HazardId> {
+  network.sites[path.sites[0]].hazards + network.sites[path.sites[path.links.size]].hazards
+}
+
+pub fn route_along(network: Network, take working: Path, take backup: Path) -> Route {
+  on_backup = between(network, backup)
+  shared = between(network, working).keys().filter(hazard => on_backup.has(hazard))
+  Route { working, backup, shared }
+}
+
+// The hazards that cut the working path and leave the backup whole.
+pub fn rerouting(network: Network, route: Route) -> List<HazardId> {
+  fatal = route.shared + at_ends(network, route.working)
+  between(network, route.working).keys().filter(hazard => not fatal.has(hazard))
+}

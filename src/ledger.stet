@@ -1,0 +1,80 @@
+// Keeps account of each link's capacity as routes are booked and released.
+import ./hazards
+import ./network { HazardId, LinkId, Network, Units }
+import ./plan { Reservation, Route }
+
+type Account {
+  capacity: Units,
+  working: Units = 0,
+  moved: Map<HazardId, Units> = Map(),  // what each hazard would move onto this link
+  spare: Units = 0,                     // the most that any one of them would move
+}
+
+pub type Ledger { accounts: SideTable<LinkId, Account> }
+
+pub fn Ledger.new(network: Network) -> Ledger {
+  Ledger {
+    accounts: SideTable.filled_by(network.links, link => Account { capacity: link.capacity }),
+  }
+}
+
+// The units that neither working paths nor backups have a claim on.
+pub fn Ledger.free(self, link: LinkId) -> Int {
+  account = @accounts[link]
+  account.capacity - account.working - account.spare
+}
+
+// How much more spare a link would hold for a backup that any of `triggers` calls on, or none if
+// it has no room. That's 0 if other backups already hold enough for different hazards.
+pub fn Ledger.extra_spare(self, link: LinkId, demand: Units, triggers: [HazardId]) -> Units? {
+  account = @accounts[link]
+  var busiest = 0
+  for hazard in triggers { busiest = max(busiest, account.moved.get(hazard) else 0) }
+  if demand > account.capacity - account.working - busiest { return none }
+  max(busiest + demand - account.spare, 0)
+}
+
+// The route has to fit.
+pub fn Ledger.book(edit self, network: Network, route: Route, demand: Units) {
+  for link in route.working.links { @accounts[link].working += demand }
+
+  triggers = hazards.rerouting(network, route)
+  for link in route.spare_links() {
+    edit account = @accounts[link]
+    for hazard in triggers {
+      moved = (account.moved.get(hazard) else 0) + demand
+      account.moved[hazard] = moved
+      account.spare = max(account.spare, moved)
+    }
+  }
+}
+
+// Undoes an earlier `book`.
+pub fn Ledger.release(edit self, network: Network, route: Route, demand: Units) {
+  for link in route.working.links { @accounts[link].working -= demand }
+
+  triggers = hazards.rerouting(network, route)
+  for link in route.spare_links() {
+    edit account = @accounts[link]
+    for hazard in triggers {
+      account.moved[hazard] -= demand
+      if account.moved[hazard] == 0 { _ = account.moved.swap_remove(hazard) }
+    }
+
+    account.spare = 0
+    for _, moved in account.moved { account.spare = max(account.spare, moved) }
+  }
+}
+
+// Of several hazards that are equally bad for a link, this names the one that was declared first.
+pub fn Ledger.reservations(self) -> List<Reservation> {
+  @accounts.items.map(account => {
+    worst = account.moved.filter_map((hazard, moved) => if moved == account.spare {
+      hazard
+    } else {
+      none
+    })
+
+    Reservation { working: account.working, spare: account.spare, worst: worst.min() }
+  })
+}
