@@ -1,6 +1,6 @@
 // A slow and obvious version of the spec, for the tests to compare with. It calls nothing of the
 // planner's or the audit's.
-import ./network { Circuit, LinkId, Network }
+import ./network { Circuit, HazardId, LinkId, Network }
 import ./plan { Path }
 
 pub fn delay_of(network: Network, path: Path) -> Int {
@@ -33,4 +33,69 @@ pub fn all_paths(network: Network, circuit: Circuit) -> List<Path> {
   }
 
   found.filter(path => delay_of(network, path) <= circuit.max_delay.units)
+}
+
+pub data Pair { demand: Int, working: Path, backup: Path }
+
+fn is_struck(network: Network, path: Path, hazard: HazardId, margin: Int) -> Bool {
+  path.links.any(id => network.links[id].hazards.has(hazard))
+    or path.sites[margin..path.sites.size - margin].any(id => network.sites[id].hazards.has(hazard))
+}
+
+pub fn shared_count(network: Network, one: Path, other: Path) -> Int {
+  var count = 0
+  for hazard: HazardId, _ in network.hazards {
+    if is_struck(network, one, hazard, margin: 1) and is_struck(network, other, hazard, margin: 1) {
+      count += 1
+    }
+  }
+
+  count
+}
+
+// Strikes each hazard in turn, and returns the most that each link has to hold.
+pub fn peak_loads(network: Network, pairs: [Pair]) -> List<Int> {
+  var peaks = List.filled(network.links.size, 0)
+  for hazard: HazardId, _ in network.hazards {
+    var loads = List.filled(network.links.size, 0)
+    for pair in pairs {
+      var used = Set.of(pair.working.links)
+      if is_struck(network, pair.working, hazard, margin: 0)
+          and not is_struck(network, pair.backup, hazard, margin: 0) {
+        used.extend(pair.backup.links)
+      }
+
+      for link in used { loads[Int(link)] += pair.demand }
+    }
+
+    for i, load in loads { peaks[i] = max(peaks[i], load) }
+  }
+
+  peaks
+}
+
+pub fn fits(network: Network, pairs: [Pair]) -> Bool {
+  for i, peak in peak_loads(network, pairs) {
+    if peak > network.links[i].capacity { return false }
+  }
+
+  true
+}
+
+// The fewest hazards that any two paths share, if they have to fit beside the other pairs. It's
+// none if not even one path fits.
+pub fn fewest_shared(network: Network, circuit: Circuit, others: [Pair]) -> Int? {
+  var fewest: Int? = none
+  paths = all_paths(network, circuit)
+  for working in paths {
+    for backup in paths {
+      count = shared_count(network, working, backup)
+      if fewest is some(known) and known <= count { continue }
+      if fits(network, others + [Pair { demand: circuit.demand, working, backup }]) {
+        fewest = count
+      }
+    }
+  }
+
+  fewest
 }

@@ -1,0 +1,165 @@
+// Finds a working path and a backup that share as few hazards as possible.
+//
+// Taking the best working path and then looking for a backup isn't enough, since that path may
+// cross a hazard of every other one. When it does, we find a small set of its hazards that leave
+// no backup between them. Any better pair has to avoid one of those on its working path, or else
+// share it, and the search branches on which.
+import ./hazards
+import ./ledger { Ledger }
+import ./network { HazardId, Network, Units }
+import ./pathfinder { Exit, Price, Trip }
+import ./plan { Path, Route }
+
+// How many working paths one search may try. The problem is NP-hard, so there has to be a limit.
+pub type Effort = Int where it >= 1
+
+// A request for `demand` units along a trip, beside all that's booked in the ledger.
+pub data Request { network: read Network, ledger: read Ledger, trip: read Trip, demand: Units }
+
+pub data Finding {
+  route: Route,
+  gave_up: Bool,  // whether the effort ran out, so that a pair that shares less may exist
+}
+
+// A family of pairs, and the working path that we'd like best from it.
+type Branch {
+  avoided: List<HazardId>,  // the working path stays clear of these
+  met: List<HazardId>,  // the working path meets these, so the backup has to stay clear of them
+  tolerated: List<HazardId>,  // both paths may meet these
+  working: Path,
+}
+
+fn is_more_promising(a: Branch, b: Branch) -> Bool {
+  (a.tolerated.size, a.working.links.size) < (b.tolerated.size, b.working.links.size)
+}
+
+// Returns none if there isn't even a working path.
+pub fn Request.find_route(self, effort: Effort) -> Finding? {
+  first = try @working_path(avoided: [])
+  unavoidable = @unavoidable_hazards(first)
+  harmless = unavoidable + hazards.at_ends(@network, first)
+  var best = hazards.route_along(@network, first, first), branches = Heap<Branch>(), tries = 0
+  branches.push(
+    Branch { avoided: [], met: [], tolerated: unavoidable, working: first },
+    is_more_promising,
+  )
+
+  while branches.pop(is_more_promising) is some(branch) {
+    if branch.tolerated.size >= best.shared.size { break }
+    if tries == effort { return Finding { route: best, gave_up: true } }
+    tries += 1
+
+    on_working = hazards.between(@network, branch.working).keys()
+    (tolerated, suspects) = (
+      on_working.filter(h => branch.tolerated.has(h)),
+      on_working.filter(h => not branch.tolerated.has(h)),
+    )
+    backup = @backup_path(branch.working, needs_of(suspects, tolerated, harmless))
+    route = hazards.route_along(@network, branch.working, backup)
+    if route.shared.size < best.shared.size { best = route }
+    if best.shared.size <= branch.tolerated.size { break }
+
+    conflict = smallest_blocking_set(
+      suspects.filter(hazard => not branch.met.has(hazard)),
+      chosen => {
+        not @has_backup(needs_of(branch.met + chosen, tolerated, harmless))
+      },
+    )
+    for child in @split(branch, conflict) { branches.push(child, is_more_promising) }
+  }
+
+  Finding { route: best, gave_up: false }
+}
+
+// The branches in which each hazard is the first of the conflict to be avoided or tolerated.
+fn Request.split(self, branch: Branch, conflict: [HazardId]) -> List<Branch> {
+  var children = List<Branch>()
+  for i, hazard in conflict {
+    met = branch.met + conflict[..i]
+    avoided = branch.avoided + [hazard]
+    if @working_path(avoided) is some(working) {
+      children.push(Branch { avoided, met, tolerated: branch.tolerated, working })
+    }
+
+    children.push(Branch { ..branch, met, tolerated: branch.tolerated + [hazard] })
+  }
+
+  children
+}
+
+// Returns some of the suspects that block between them, none of which could be left out. All of
+// them together have to block, and so does anything that includes a set that blocks.
+fn smallest_blocking_set(suspects: [HazardId], blocks: fn([HazardId]) -> Bool) -> List<HazardId> {
+  var needed = List<HazardId>(), left = suspects.size
+  loop {
+    enough = left.partition_point(count => not blocks(needed + suspects[..count]))
+    if enough == 0 { return needed }
+    left = enough - 1
+    needed.push(suspects[left])
+  }
+}
+
+// The hazards that every path meets, if it could serve even as a backup.
+fn Request.unavoidable_hazards(self, any_path: Path) -> List<HazardId> {
+  var unavoidable = List<HazardId>(), suspects = hazards.between(@network, any_path).keys()
+  while suspects.pop() is some(hazard) {
+    if @quickest_backup(Needs { shunned: [hazard], triggers: [] }) is some(detour) {
+      on_detour = hazards.between(@network, detour)
+      suspects.retain(suspect => on_detour.has(suspect))
+    } else {
+      unavoidable.push(hazard)
+    }
+  }
+
+  unavoidable
+}
+
+// ## One path at a time
+
+// What a working path asks of its backup.
+type Needs {
+  shunned: List<HazardId>,   // it should stay clear of these
+  triggers: List<HazardId>,  // and have room when any of these strikes
+}
+
+// A harmless hazard is sure to cut both paths, so it never calls on the backup. A tolerated one
+// still might, since the backup is free to miss it.
+fn needs_of(shunned: [HazardId], tolerated: [HazardId], harmless: [HazardId]) -> Needs {
+  Needs { shunned, triggers: (shunned + tolerated).filter(hazard => not harmless.has(hazard)) }
+}
+
+// A working path takes its demand on every link, so the cheapest has the fewest links.
+fn Request.working_path(self, avoided: [HazardId]) -> Path? {
+  @trip.cheapest(exit => {
+    if @ledger.free(exit.link) < @demand or @risks(exit, avoided) > 0 { return none }
+    Price { units: 1 }
+  })
+}
+
+// The backup that meets no shunned hazard if it can, and then needs the least new spare.
+fn Request.backup_path(self, working: Path, needs: Needs) -> Path {
+  backup = @trip.cheapest(exit => {
+    risks = @risks(exit, needs.shunned)
+    if working.links.has(exit.link) { return Price { risks } }
+    Price { risks, units: try @ledger.extra_spare(exit.link, @demand, needs.triggers) }
+  })
+
+  backup else panic("the working path itself is open to the backup")
+}
+
+fn Request.has_backup(self, needs: Needs) -> Bool { @quickest_backup(needs) is not none }
+
+fn Request.quickest_backup(self, needs: Needs) -> Path? {
+  @trip.quickest(exit => {
+    @risks(exit, needs.shunned) == 0
+      and (@ledger.free(exit.link) >= @demand
+        or @ledger.extra_spare(exit.link, @demand, needs.triggers) is not none)
+  })
+}
+
+// How often an exit meets the shunned hazards, on its link and at the site that it leads to.
+fn Request.risks(self, exit: Exit, shunned: [HazardId]) -> Size {
+  on_link = @network.links[exit.link].hazards.count(hazard => shunned.has(hazard))
+  if exit.to == @trip.to { return on_link }
+  on_link + @network.sites[exit.to].hazards.count(hazard => shunned.has(hazard))
+}

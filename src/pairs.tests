@@ -1,0 +1,84 @@
+import ./fixtures { hazard_id, network_of, path_of, random_network }
+import ./model { Pair }
+import ./network { Circuit }
+import ./pathfinder { Atlas }
+
+fn find(network: Network, ledger: Ledger, circuit: Circuit, effort: Effort = 10_000) -> Finding? {
+  atlas = Atlas.new(network)
+  trip = atlas.trip(circuit.from, circuit.to, circuit.max_delay.units)
+  Request { network, ledger, trip, demand: circuit.demand }.find_route(effort)
+}
+
+fn find_first(network: Network, effort: Effort = 10_000) -> Finding {
+  find(network, Ledger.new(network), network.circuits[0], effort) else panic("there's a path")
+}
+
+// The quickest link shares a hazard with each of the other two.
+const trap = """
+  hazard bridge
+  hazard tunnel
+  site a
+  site b
+  link quick a b capacity 1 delay 1ms through bridge tunnel
+  link over a b capacity 1 delay 2ms through bridge
+  link under a b capacity 1 delay 2ms through tunnel
+  circuit bank a b demand 1 max-delay 2ms
+  """
+
+test "gives up the best working path if it leaves no backup" {
+  network = network_of(trap)
+  finding = find_first(network)
+  expect finding.route.is_protected() and not finding.gave_up
+  expect finding.route.working != path_of(network, "a quick b")
+}
+
+test "says when its effort ran out, and keeps the best pair that it saw" {
+  network = network_of(trap)
+  finding = find_first(network, effort: 1)
+  expect finding.gave_up and finding.route.shared.size == 1
+}
+
+test "a site with one link still gets a backup for the rest of the way" {
+  network = network_of("""
+    site a
+    site m
+    site b
+    link spur a m capacity 1 delay 1ms
+    link north m b capacity 1 delay 1ms
+    link south m b capacity 1 delay 2ms
+    circuit bank a b demand 1 max-delay 3ms
+    """)
+  expect find_first(network).route == Route {
+    working: path_of(network, "a spur m north b"),
+    backup: path_of(network, "a spur m south b"),
+    shared: [hazard_id(network, "spur"), hazard_id(network, "m")],
+  }
+}
+
+test "protects each circuit that any pair of paths could, beside those before it" (seed: u32) {
+  network = random_network(seed)
+  var ledger = Ledger.new(network), booked = List<Pair>()
+  for circuit in network.circuits {
+    fewest = model.fewest_shared(network, circuit, booked)
+    Finding { route, gave_up } = find(network, ledger, circuit) else {
+      expect fewest is none
+      continue
+    }
+
+    expect not gave_up and route.is_protected() == (fewest == 0)
+    expect route.shared.size == model.shared_count(network, route.working, route.backup)
+    ledger.book(network, route, circuit.demand)
+    booked.push(Pair { demand: circuit.demand, working: route.working, backup: route.backup })
+    expect model.fits(network, booked)
+    expect ledger.reservations().map(held => held.working + held.spare)
+      == model.peak_loads(network, booked)
+  }
+}
+
+test "on an empty network, no pair of paths shares less" (seed: u32) {
+  network = random_network(seed)
+  for circuit in network.circuits {
+    expect find(network, Ledger.new(network), circuit).map(finding => finding.route.shared.size)
+      == model.fewest_shared(network, circuit, [])
+  }
+}
