@@ -92,7 +92,7 @@ fn Request.split(self, branch: Branch, conflict: [HazardId]) -> List<Branch> {
 fn smallest_blocking_set(suspects: [HazardId], blocks: fn([HazardId]) -> Bool) -> List<HazardId> {
   var needed = List<HazardId>(), left = suspects.size
   loop {
-    enough = left.partition_point(count => not blocks(needed + suspects[..count]))
+    enough = left.partition_point(count => not blocks(copy needed + suspects[..count]))
     if enough == 0 { return needed }
     left = enough - 1
     needed.push(suspects[left])
