@@ -1,13 +1,18 @@
-// The command: reads a network, and says what's in it.
+// The command: reads a network, plans its circuits and prints the report.
 import cli
 import io
 import system
 import ./network { Network }
+import ./pairs { Effort }
 import ./parse
+import ./plan { Status }
+import ./planner
+import ./report
 
 // Routes working and backup circuits so that they share no hazard.
 data Options {
   file: cli.FileOrDash,  // the network and its circuits, or - for standard input
+  effort: Effort = 200,  // how many working paths to try in one search for a pair
 }
 
 Options is cli.Cli { file as "FILE" }
@@ -28,12 +33,13 @@ fn load(file: cli.FileOrDash) -> Network {
 
 fn run(options: Options) -> u8 {
   network = load(options.file)
-  output = "{network.links.size} links, {network.circuits.size} circuits\n"
+  plan = planner.make_plan(network, options.effort)
+  output = report.render(network, plan)
   io.with_stdout(print => print(output)) catch e {
     fail Failure.write_failed("the report is incomplete: {e.text()}")
   }
 
-  0
+  if plan.routes.all(route => Status.of(route) == :protected) { 0 } else { 1 }
 }
 
 fn report_error(exit_code: u8, message: Str) -> u8 {

@@ -9,6 +9,9 @@ const two_links = """
   circuit bank a b demand 4 max-delay 2ms
   """
 
+const river_town: [u8] = embed "../examples/river-town.txt"
+const river_town_report: [u8] = embed "../examples/river-town.report"
+
 fn with_tool(scene: fn()) {
   scenarios.run(main, autostart: false, files: [("two-links", two_links)], scene)
 }
@@ -17,16 +20,53 @@ fn refusal(message: Str) -> CommandResult {
   CommandResult { exit_code: 2, stderr: "circuits: {message}\n" }
 }
 
-test "reads a file or standard input" with scenarios {
+test "exits with 0 when every circuit is protected" with scenarios {
   with_tool(() => {
-    expect run_command("two-links") == CommandResult { stdout: "2 links, 1 circuits\n" }
+    expect run_command("two-links") == CommandResult {
+      stdout: """
+        Circuits: 1 protected, 0 exposed, 0 unrouted
+        Units reserved: 4 working, 4 spare (4 without pooling)
+
+        circuit bank: protected
+          needs    4 units from a to b within 2ms
+          working  a -[north]- b  (1ms)
+          backup   a -[south]- b  (2ms)
+
+        link   capacity  working  spare  free  spare is sized for
+        north        10        4      0     6
+        south        10        0      4     6  link north
+
+        No routed circuit's paths share a hazard.
+
+        """,
+    }
+
     expect run_command("-", input: two_links) == run_command("two-links")
     expect run_command("--help").stdout.contains("usage")
   })
 }
 
+test "the example prints its report, and exits with 1" with scenarios {
+  with_tool(() => {
+    result = run_command("-", input: river_town.utf8_lossy())
+    expect result == CommandResult { exit_code: 1, stdout: river_town_report.utf8_lossy() }
+  })
+}
+
+test "a circuit with one path or none is reported, and exits with 1" with scenarios {
+  with_tool(() => {
+    one_path = run_command("-", input: two_links.replace("max-delay 2ms", "max-delay 1.999999ms"))
+    expect one_path.exit_code == 1 and one_path.stdout.contains("circuit bank: exposed\n")
+    expect one_path.stdout.contains("  backup   none\n  shares   link north\n")
+
+    no_path = run_command("-", input: two_links.replace("demand 4", "demand 11"))
+    expect no_path.exit_code == 1 and no_path.stdout.contains("circuit bank: unrouted\n")
+  })
+}
+
 test "wrong input is refused with 2" with scenarios {
   with_tool(() => {
+    expect run_command("two-links --effort 0").exit_code == 2
     expect run_command("x") == refusal("\"x\": no such file or folder")
     expect run_command("-", input: "") == refusal("the input lists no circuits")
     expect run_command("-", input: "hazard bridge\nsite a in brigde")

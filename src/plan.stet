@@ -14,9 +14,21 @@ pub data Route {
 
 pub fn Route.is_protected(self) -> Bool { @shared.is_empty() }
 
+pub fn Route.has_backup(self) -> Bool { @backup != @working }
+
 // The links on which the backup needs spare. On the others, the circuit has its working units.
 pub fn Route.spare_links(self) -> List<LinkId> {
   @backup.links.filter(link => not @working.links.has(link))
+}
+
+pub type Status = protected | exposed | unrouted
+
+pub fn Status.of(route: Route?) -> Status {
+  claim (result == :protected) == (route is some(found) and found.shared.size == 0)
+  claim (result == :unrouted) == (route is none)
+
+  routed = route else return :unrouted
+  if routed.is_protected() { :protected } else { :exposed }
 }
 
 pub data Reservation {

@@ -26,7 +26,7 @@ link south a b capacity 10 delay 2ms
 circuit bank a b demand 4 max-delay 2ms
 END
 expect_exit 0 "$PROGRAM" network
-expect_text out '2 links'
+expect_text out 'circuit bank: protected'
 
 expect_exit 2 "$PROGRAM" missing
 expect_text err 'no such file or folder'

@@ -1,0 +1,127 @@
+// Writes a plan out for the engineer.
+import unicode
+import ./hazards
+import ./network { Circuit, HazardId, Milliseconds, Network }
+import ./plan { Path, Plan, Route, Status }
+import ./rules
+
+pub fn render(network: Network, plan: Plan) -> Text {
+  // No plan is ever shown unless it meets the rules.
+  proved require rules.is_sound(network, plan)
+
+  var sections: List<Text> = [summary(network, plan)]
+  for i, circuit in network.circuits {
+    sections.push(circuit_section(network, circuit, plan.routes[i]))
+  }
+
+  sections.push(links_section(network, plan))
+  sections.push(hazards_section(network, plan))
+  sections.join("\n")
+}
+
+fn summary(network: Network, plan: Plan) -> Text {
+  counts = Status.all.map(
+    status => "{plan.routes.count(route => Status.of(route) == status)} {status.name}"
+  )
+
+  var working: i128 = 0, spare: i128 = 0, unpooled: i128 = 0
+  for held in plan.reservations {
+    working += held.working
+    spare += held.spare
+  }
+
+  for i, circuit in network.circuits {
+    if plan.routes[i] is some(route) { unpooled += i128(circuit.demand) * route.spare_links().size }
+  }
+
+  "Circuits: {counts.join(", ")}\nUnits reserved: {working} working, {spare} spare ({unpooled} without pooling)\n"
+}
+
+fn circuit_section(network: Network, circuit: Circuit, route: Route?) -> Text {
+  ends = "{network.sites[circuit.from].name} to {network.sites[circuit.to].name}"
+  var text = "circuit {circuit.name}: {Status.of(route).name}\n"
+  text.add(
+    detail(
+      "needs",
+      "{circuit.demand.with_noun("unit", "units")} from {ends} within {time_text(circuit.max_delay)}",
+    )
+  )
+  if route is some(found) { text.add(route_details(network, found)) }
+  text
+}
+
+fn route_details(network: Network, route: Route) -> Text {
+  var text = detail("working", path_text(network, route.working))
+  text.add(
+    detail("backup", if route.has_backup() { path_text(network, route.backup) } else { "none" })
+  )
+  if not route.is_protected() {
+    text.add(detail("shares", hazard_names(network, route.shared)))
+  }
+
+  // These don't count against protection, but the engineer should know that no backup helps.
+  at_ends = Set.of(hazards.at_ends(network, route.working))
+    .keys()
+    .filter(id => network.hazards[id] is :listed(_))
+  if not at_ends.is_empty() { text.add(detail("ends in", hazard_names(network, at_ends))) }
+  text
+}
+
+fn detail(label: Str, value: Str) -> Text { "  {label.pad_end(7)}  {value}\n" }
+
+fn path_text(network: Network, path: Path) -> Text {
+  var text = copy network.sites[path.sites[0]].name
+  for i, link in path.links {
+    text.add(" -[{network.links[link].name}]- {network.sites[path.sites[i + 1]].name}")
+  }
+
+  "{text}  ({time_text(path.links.sum(link => network.links[link].delay))})"
+}
+
+fn time_text(time: Milliseconds) -> Text { "{time.text().without_trailing_zeros()}ms" }
+
+fn links_section(network: Network, plan: Plan) -> Text {
+  var rows: List<List<Text>> = [
+    ["link", "capacity", "working", "spare", "free", "spare is sized for"],
+  ]
+  for i, link in network.links {
+    held = plan.reservations[i]
+    free = link.capacity - held.working - held.spare
+    var row: List<Text> = [link.name, "{link.capacity}", "{held.working}", "{held.spare}", "{free}"]
+    if held.worst is some(worst) { row.push(hazard_name(network, worst)) }
+    rows.push(row)
+  }
+
+  unicode.format_table(rows, [:left, :right, :right, :right, :right])
+}
+
+// Lists each hazard that some circuit's paths share, with those that expose the most circuits
+// first.
+fn hazards_section(network: Network, plan: Plan) -> Text {
+  var exposed = Map<HazardId, List<Text>>()
+  for i, circuit in network.circuits {
+    route = plan.routes[i] else continue
+    for hazard in route.shared { exposed.get_or_insert(hazard, []).push(circuit.name) }
+  }
+
+  if exposed.is_empty() { return "No routed circuit's paths share a hazard.\n" }
+
+  var rows: List<List<Text>> = [["hazard not avoided", "shared by both paths of"]]
+  for entry in exposed.entry_list().sorted_by(entry => (-entry.value.size, entry.key)) {
+    rows.push([hazard_name(network, entry.key), entry.value.join(", ")])
+  }
+
+  unicode.format_table(rows, [])
+}
+
+fn hazard_names(network: Network, ids: [HazardId]) -> Text {
+  ids.map(id => hazard_name(network, id)).join(", ")
+}
+
+fn hazard_name(network: Network, id: HazardId) -> Text {
+  match network.hazards[id] {
+    :listed(name) => name
+    :site(name) => "site {name}"
+    :link(name) => "link {name}"
+  }
+}
