@@ -18,6 +18,7 @@ circuit imaging: exposed
   backup   exchange -[high-1]- market -[mill-1]- datacenter -[campus]- hospital  (0.6ms)
   shares   mill-bridge
   ends in  exchange-building
+  because  paths that share less exist, but they break the delay limit
 
 circuit sensors: exposed
   needs    2 units from exchange to farm within 5ms
@@ -25,6 +26,7 @@ circuit sensors: exposed
   backup   exchange -[high-1]- market -[mill-1]- datacenter -[rail]- station -[lane]- farm  (2.9ms)
   shares   site station, link lane
   ends in  exchange-building
+  because  no two paths in the network share less
 
 link     capacity  working  spare  free  spare is sized for
 high-1         40        0      8    32  link high-2

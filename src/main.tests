@@ -58,9 +58,11 @@ test "a circuit with one path or none is reported, and exits with 1" with scenar
     one_path = run_command("-", input: two_links.replace("max-delay 2ms", "max-delay 1.999999ms"))
     expect one_path.exit_code == 1 and one_path.stdout.contains("circuit bank: exposed\n")
     expect one_path.stdout.contains("  backup   none\n  shares   link north\n")
+    expect one_path.stdout.contains("they break the delay limit")
 
     no_path = run_command("-", input: two_links.replace("demand 4", "demand 11"))
     expect no_path.exit_code == 1 and no_path.stdout.contains("circuit bank: unrouted\n")
+    expect no_path.stdout.contains("no path within the delay limit has enough free capacity")
   })
 }
 

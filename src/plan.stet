@@ -1,5 +1,5 @@
 // What the program answers with: the paths of each circuit, and what each link holds for them.
-import ./network { HazardId, LinkId, SiteId, Units }
+import ./network { CircuitId, HazardId, LinkId, SiteId, Units }
 
 // `links[i]` joins `sites[i]` to `sites[i + 1]`.
 pub data Path { sites: List<SiteId>, links: List<LinkId> }
@@ -16,6 +16,11 @@ pub fn Route.is_protected(self) -> Bool { @shared.is_empty() }
 
 pub fn Route.has_backup(self) -> Bool { @backup != @working }
 
+// Any route is safer than none.
+pub fn Route.is_safer_than(self, other: Route?) -> Bool {
+  if other is some(route) { @shared.size < route.shared.size } else { true }
+}
+
 // The links on which the backup needs spare. On the others, the circuit has its working units.
 pub fn Route.spare_links(self) -> List<LinkId> {
   @backup.links.filter(link => not @working.links.has(link))
@@ -31,6 +36,13 @@ pub fn Status.of(route: Route?) -> Status {
   if routed.is_protected() { :protected } else { :exposed }
 }
 
+// What keeps a circuit from having a safer route than it has.
+pub type Obstacle =
+  | capacity  // there is one within its delay limit, but with no room
+  | delay     // there is one, but it's too slow
+  | layout    // there is none
+  | effort    // a search gave up, so we can't tell
+
 pub data Reservation {
   working: Units,
   spare: Units,
@@ -38,6 +50,7 @@ pub data Reservation {
 }
 
 pub data Plan {
-  routes: List<Route?>,             // one for each circuit, which is none if it couldn't be routed
+  routes: List<Route?>,  // one for each circuit, which is none if it couldn't be routed
   reservations: List<Reservation>,  // one for each link
+  obstacles: Map<CircuitId, Obstacle> = Map(),  // one for each circuit that isn't protected
 }

@@ -1,5 +1,6 @@
 import ./fixtures { link_id, network_of, random_network }
 import ./model { Pair }
+import ./network { Circuit }
 
 const ample: Effort = 10_000
 
@@ -75,5 +76,52 @@ test "no circuit goes without a route or protection that fits beside the others"
   for i, count in shared_counts(plan) {
     fewest = model.fewest_shared(network, network.circuits[i], pairs_except(network, plan, i))
     expect (count is none) == (fewest is none) and (count == 0) == (fewest == 0)
+  }
+}
+
+test "a search that gave up is never passed off as a fact about the network" {
+  network = network_of("""
+    hazard bridge
+    hazard tunnel
+    site a
+    site b
+    link quick a b capacity 1 delay 1ms through bridge tunnel
+    link over a b capacity 1 delay 2ms through bridge
+    link under a b capacity 1 delay 2ms through tunnel
+    circuit bank a b demand 1 max-delay 2ms
+    """)
+  expect make_plan(network, effort: 1).obstacles.values() == [:effort]
+  expect make_plan(network, ample).obstacles.is_empty()
+}
+
+fn could_share_less(network: Network, circuit: Circuit, count: Int?) -> Bool {
+  paths = model.all_paths(network, circuit)
+  paths.any(one => paths.any(other => {
+    if count is some(now) { model.shared_count(network, one, other) < now } else { true }
+  }))
+}
+
+test "the reason given for each unprotected circuit is true" (seed: u32) {
+  network = random_network(seed)
+  effort = each(1, ample)
+  plan = make_plan(network, effort)
+  for i, count in shared_counts(plan) {
+    circuit = network.circuits[i]
+    expected: Obstacle? = if count == 0 {
+      none
+    } else if could_share_less(network, circuit, count) {
+      :capacity
+    } else if could_share_less(network, Circuit { ..circuit, max_delay: 1000 }, count) {
+      :delay
+    } else {
+      :layout
+    }
+
+    given = plan.obstacles.get(CircuitId(i))
+    expect given == expected or (effort == 1 and count != 0 and given == :effort)
+    if given == :capacity {
+      fewest = model.fewest_shared(network, circuit, pairs_except(network, plan, i))
+      expect fewest != 0 and (count is none) == (fewest is none)
+    }
   }
 }

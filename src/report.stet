@@ -1,8 +1,8 @@
 // Writes a plan out for the engineer.
 import unicode
 import ./hazards
-import ./network { Circuit, HazardId, Milliseconds, Network }
-import ./plan { Path, Plan, Route, Status }
+import ./network { CircuitId, HazardId, Milliseconds, Network }
+import ./plan { Obstacle, Path, Plan, Route, Status }
 import ./rules
 
 pub fn render(network: Network, plan: Plan) -> Text {
@@ -10,10 +10,7 @@ pub fn render(network: Network, plan: Plan) -> Text {
   proved require rules.is_sound(network, plan)
 
   var sections: List<Text> = [summary(network, plan)]
-  for i, circuit in network.circuits {
-    sections.push(circuit_section(network, circuit, plan.routes[i]))
-  }
-
+  for id: CircuitId, _ in network.circuits { sections.push(circuit_section(network, plan, id)) }
   sections.push(links_section(network, plan))
   sections.push(hazards_section(network, plan))
   sections.join("\n")
@@ -37,7 +34,9 @@ fn summary(network: Network, plan: Plan) -> Text {
   "Circuits: {counts.join(", ")}\nUnits reserved: {working} working, {spare} spare ({unpooled} without pooling)\n"
 }
 
-fn circuit_section(network: Network, circuit: Circuit, route: Route?) -> Text {
+fn circuit_section(network: Network, plan: Plan, id: CircuitId) -> Text {
+  circuit = network.circuits[id]
+  route = plan.routes[Int(id)]
   ends = "{network.sites[circuit.from].name} to {network.sites[circuit.to].name}"
   var text = "circuit {circuit.name}: {Status.of(route).name}\n"
   text.add(
@@ -47,7 +46,21 @@ fn circuit_section(network: Network, circuit: Circuit, route: Route?) -> Text {
     )
   )
   if route is some(found) { text.add(route_details(network, found)) }
+  if plan.obstacles.get(id) is some(obstacle) {
+    text.add(detail("because", explanation(obstacle, is_routed: route is not none)))
+  }
+
   text
+}
+
+table explanation(obstacle: Obstacle, is_routed: Bool) -> Str {
+  :capacity | false => "no path within the delay limit has enough free capacity"
+  :capacity | true  => "paths that share less exist, but they lack capacity"
+  :delay    | false => "every path is over the delay limit"
+  :delay    | true  => "paths that share less exist, but they break the delay limit"
+  :layout   | false => "no links connect its ends"
+  :layout   | true  => "no two paths in the network share less"
+  :effort   | _     => "the search gave up, and a higher --effort may find paths that share less"
 }
 
 fn route_details(network: Network, route: Route) -> Text {
