@@ -4,9 +4,10 @@
 // cross a hazard of every other one. When it does, we find a small set of its hazards that leave
 // no backup between them. Any better pair has to avoid one of those on its working path, or else
 // share it, and the search branches on which.
+import bitset { BitSet }
 import ./hazards
 import ./ledger { Ledger }
-import ./network { HazardId, Network, Units }
+import ./network { HazardId, LinkId, Network, Units }
 import ./pathfinder { Exit, Price, Trip }
 import ./plan { Path, Route }
 
@@ -103,7 +104,7 @@ fn smallest_blocking_set(suspects: [HazardId], blocks: fn([HazardId]) -> Bool) -
 fn Request.unavoidable_hazards(self, any_path: Path) -> List<HazardId> {
   var unavoidable = List<HazardId>(), suspects = hazards.between(@network, any_path).keys()
   while suspects.pop() is some(hazard) {
-    if @quickest_backup(Needs { shunned: [hazard], triggers: [] }) is some(detour) {
+    if @quickest_backup(Needs { shunned: set_of([hazard]), triggers: [] }) is some(detour) {
       on_detour = hazards.between(@network, detour)
       suspects.retain(suspect => on_detour.has(suspect))
     } else {
@@ -118,30 +119,38 @@ fn Request.unavoidable_hazards(self, any_path: Path) -> List<HazardId> {
 
 // What a working path asks of its backup.
 type Needs {
-  shunned: List<HazardId>,   // it should stay clear of these
+  shunned: BitSet,           // it should stay clear of these
   triggers: List<HazardId>,  // and have room when any of these strikes
 }
 
 // A harmless hazard is sure to cut both paths, so it never calls on the backup. A tolerated one
 // still might, since the backup is free to miss it.
 fn needs_of(shunned: [HazardId], tolerated: [HazardId], harmless: [HazardId]) -> Needs {
-  Needs { shunned, triggers: (shunned + tolerated).filter(hazard => not harmless.has(hazard)) }
+  triggers = (shunned + tolerated).filter(hazard => not harmless.has(hazard))
+  Needs { shunned: set_of(shunned), triggers }
 }
+
+fn set_of(ids: [HazardId]) -> BitSet { BitSet.of(ids.map(id => Size(Int(id)))) }
 
 // A working path takes its demand on every link, so the cheapest has the fewest links.
 fn Request.working_path(self, avoided: [HazardId]) -> Path? {
+  shunned = set_of(avoided)
   @trip.cheapest(exit => {
-    if @ledger.free(exit.link) < @demand or @risks(exit, avoided) > 0 { return none }
+    if @ledger.free(exit.link) < @demand or @risks(exit, shunned) > 0 { return none }
     Price { units: 1 }
   })
 }
 
 // The backup that meets no shunned hazard if it can, and then needs the least new spare.
 fn Request.backup_path(self, working: Path, needs: Needs) -> Path {
+  // The search comes back to a link many times, so each one's spare is worked out only once.
+  var extra_spare = SideTable<LinkId, Units??>.filled(@network.links, none)
+  for link in working.links { extra_spare[link] = some(some(0)) }
+
   backup = @trip.cheapest(exit => {
-    risks = @risks(exit, needs.shunned)
-    if working.links.has(exit.link) { return Price { risks } }
-    Price { risks, units: try @ledger.extra_spare(exit.link, @demand, needs.triggers) }
+    units = extra_spare[exit.link] else @ledger.extra_spare(exit.link, @demand, needs.triggers)
+    extra_spare[exit.link] = some(units)
+    Price { risks: @risks(exit, needs.shunned), units: try units }
   })
 
   backup else panic("the working path itself is open to the backup")
@@ -158,8 +167,8 @@ fn Request.quickest_backup(self, needs: Needs) -> Path? {
 }
 
 // How often an exit meets the shunned hazards, on its link and at the site that it leads to.
-fn Request.risks(self, exit: Exit, shunned: [HazardId]) -> Size {
-  on_link = @network.links[exit.link].hazards.count(hazard => shunned.has(hazard))
+fn Request.risks(self, exit: Exit, shunned: BitSet) -> Size {
+  on_link = @network.links[exit.link].hazards.count(hazard => shunned.has(Int(hazard)))
   if exit.to == @trip.to { return on_link }
-  on_link + @network.sites[exit.to].hazards.count(hazard => shunned.has(hazard))
+  on_link + @network.sites[exit.to].hazards.count(hazard => shunned.has(Int(hazard)))
 }
