@@ -34,6 +34,17 @@ pub fn Ledger.extra_spare(self, link: LinkId, demand: Units, triggers: [HazardId
   max(busiest + demand - account.spare, 0)
 }
 
+// How many more units the links would hold with this route booked. It has to fit.
+pub fn Ledger.cost(self, network: Network, route: Route, demand: Units) -> i128 {
+  triggers = hazards.rerouting(network, route)
+  var units = i128(demand) * route.working.links.size
+  for link in route.spare_links() {
+    units += @extra_spare(link, demand, triggers) else panic("the route fits")
+  }
+
+  units
+}
+
 // The route has to fit.
 pub fn Ledger.book(edit self, network: Network, route: Route, demand: Units) {
   for link in route.working.links { @accounts[link].working += demand }

@@ -1,4 +1,5 @@
-// Routes all the circuits, in the order that they're listed.
+// Routes all the circuits in the order that they're listed, and then goes over them again, since an
+// early one couldn't pool its spare with those that came later. No move leaves a circuit less safe.
 import ./audit
 import ./diagnosis
 import ./ledger { Ledger }
@@ -8,12 +9,20 @@ import ./pathfinder { Atlas }
 import ./plan { Obstacle, Plan, Route, Status }
 import ./rules
 
+// Each round takes as long as the first, and saves less than the one before.
+const max_rounds = 4
+
 pub fn make_plan(network: Network, effort: Effort) -> Plan {
   // The searches need no proof, since a plan only leaves here if it passes the audit.
   claim rules.is_sound(network, result)
 
   var planner = Planner.new(network, effort)
-  for id: CircuitId, _ in network.circuits { planner.place(id) }
+  for _ in 0..max_rounds {
+    if not planner.sweep(only_unprotected: false) { break }
+  }
+
+  // The last moves may have left room for a circuit that had its turn before them.
+  while planner.sweep(only_unprotected: true) {}
 
   plan = Plan {
     routes: planner.routes.items,
@@ -53,10 +62,39 @@ fn Planner.assign(edit self, id: CircuitId, take route: Route?) -> ignorable Rou
   replace(edit @routes[id], route)
 }
 
-fn Planner.place(edit self, id: CircuitId) {
-  finding = @search(id) else return
-  @gave_up[id] = finding.gave_up
-  @assign(id, finding.route)
+fn Planner.is_protected(self, id: CircuitId) -> Bool { Status.of(@routes[id]) == :protected }
+
+// Reconsiders the chosen circuits in order, and returns whether any of them moved.
+fn Planner.sweep(edit self, only_unprotected: Bool) -> Bool {
+  var has_moved = false
+  for id: CircuitId, _ in @network.circuits {
+    if only_unprotected and @is_protected(id) { continue }
+    if @reconsider(id) { has_moved = true }
+  }
+
+  has_moved
+}
+
+// Searches again for a circuit, and moves it only to a route that's safer, or as safe and cheaper.
+fn Planner.reconsider(edit self, id: CircuitId) -> Bool {
+  current = @assign(id, none)
+  finding = @search(id)
+  @gave_up[id] = finding is some(found) and found.gave_up
+  if finding is some(found) and @is_better(id, found.route, current) {
+    @assign(id, found.route)
+    return true
+  }
+
+  @assign(id, current)
+  false
+}
+
+// Neither route may be booked.
+fn Planner.is_better(self, id: CircuitId, route: Route, current: Route?) -> Bool {
+  other = current else return true
+  demand = @network.circuits[id].demand
+  (route.shared.size, @ledger.cost(@network, route, demand))
+    < (other.shared.size, @ledger.cost(@network, other, demand))
 }
 
 // The best route beside those that are booked, for a circuit that has none.
@@ -69,7 +107,7 @@ fn Planner.search(self, id: CircuitId) -> Finding? {
 fn Planner.obstacles(self) -> Map<CircuitId, Obstacle> {
   var obstacles = Map<CircuitId, Obstacle>()
   for id: CircuitId, circuit in @network.circuits {
-    if Status.of(@routes[id]) == :protected { continue }
+    if @is_protected(id) { continue }
     obstacles[id] =
       diagnosis.find_obstacle(@network, @atlas, circuit, @routes[id], @gave_up[id], @effort)
   }

@@ -125,3 +125,20 @@ test "the reason given for each unprotected circuit is true" (seed: u32) {
     }
   }
 }
+
+test "an early backup moves to where a later one already holds spare" {
+  network = network_of("""
+    hazard bridge
+    site a
+    site b
+    link first a b capacity 5 delay 1ms
+    link second a b capacity 5 delay 2ms through bridge
+    link near a b capacity 5 delay 2ms through bridge
+    link far a b capacity 5 delay 3ms
+    circuit bank a b demand 5 max-delay 3ms
+    circuit clinic a b demand 5 max-delay 3ms
+    """)
+  plan = make_plan(network, ample)
+  expect shared_counts(plan) == [0, 0]
+  expect plan.reservations.map(held => held.spare) == [0, 0, 0, 5]
+}
