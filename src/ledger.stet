@@ -34,6 +34,20 @@ pub fn Ledger.extra_spare(self, link: LinkId, demand: Units, triggers: [HazardId
   max(busiest + demand - account.spare, 0)
 }
 
+// A link that has no room for this route, or none if the route fits.
+pub fn Ledger.full_link(self, network: Network, route: Route, demand: Units) -> LinkId? {
+  for link in route.working.links {
+    if @free(link) < demand { return link }
+  }
+
+  triggers = hazards.rerouting(network, route)
+  for link in route.spare_links() {
+    if @extra_spare(link, demand, triggers) is none { return link }
+  }
+
+  none
+}
+
 // How many more units the links would hold with this route booked. It has to fit.
 pub fn Ledger.cost(self, network: Network, route: Route, demand: Units) -> i128 {
   triggers = hazards.rerouting(network, route)

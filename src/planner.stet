@@ -3,7 +3,7 @@
 import ./audit
 import ./diagnosis
 import ./ledger { Ledger }
-import ./network { CircuitId, Network }
+import ./network { CircuitId, LinkId, Network }
 import ./pairs { Effort, Finding, Request }
 import ./pathfinder { Atlas }
 import ./plan { Obstacle, Plan, Route, Status }
@@ -18,7 +18,12 @@ pub fn make_plan(network: Network, effort: Effort) -> Plan {
 
   var planner = Planner.new(network, effort)
   for _ in 0..max_rounds {
-    if not planner.sweep(only_unprotected: false) { break }
+    var has_moved = planner.sweep(only_unprotected: false)
+    for id: CircuitId, _ in network.circuits {
+      if not planner.is_protected(id) and planner.make_room(id) { has_moved = true }
+    }
+
+    if not has_moved { break }
   }
 
   // The last moves may have left room for a circuit that had its turn before them.
@@ -78,7 +83,7 @@ fn Planner.sweep(edit self, only_unprotected: Bool) -> Bool {
 // Searches again for a circuit, and moves it only to a route that's safer, or as safe and cheaper.
 fn Planner.reconsider(edit self, id: CircuitId) -> Bool {
   current = @assign(id, none)
-  finding = @search(id)
+  finding = @search(id, @ledger)
   @gave_up[id] = finding is some(found) and found.gave_up
   if finding is some(found) and @is_better(id, found.route, current) {
     @assign(id, found.route)
@@ -97,11 +102,56 @@ fn Planner.is_better(self, id: CircuitId, route: Route, current: Route?) -> Bool
     < (other.shared.size, @ledger.cost(@network, other, demand))
 }
 
-// The best route beside those that are booked, for a circuit that has none.
-fn Planner.search(self, id: CircuitId) -> Finding? {
+// Gives a circuit the route that it would have if it were alone, by moving the circuits that are
+// in the way. If any of those would end up less safe, everything is put back.
+fn Planner.make_room(edit self, id: CircuitId) -> Bool {
+  Finding { route: ideal, .. } = @search(id, Ledger.new(@network)) else return false
+  if not ideal.is_safer_than(@routes[id]) { return false }
+
+  current = @assign(id, none)
+  var displaced = List<(CircuitId, Route)>()
+  while @ledger.full_link(@network, ideal, @network.circuits[id].demand) is some(link) {
+    other = @last_user(link)
+    displaced.push((other, @assign(other, none) else panic("a link's user has a route")))
+  }
+
+  @assign(id, ideal)
+  displaced.sort_by(((other, _)) => other)
+  if @reroute_as_safely(displaced) { return true }
+
+  @assign(id, none)
+  for (other, _) in displaced { @assign(other, none) }
+  for (other, route) in take displaced { @assign(other, route) }
+  @assign(id, current)
+  false
+}
+
+// Stops at the first circuit that can't be made as safe as it was.
+fn Planner.reroute_as_safely(edit self, displaced: [(CircuitId, Route)]) -> Bool {
+  for (id, previous) in displaced {
+    Finding { route, .. } = @search(id, @ledger) else return false
+    if previous.is_safer_than(route) { return false }
+    @assign(id, route)
+  }
+
+  true
+}
+
+// Working paths go first, since moving one is sure to free units, and a backup's may be pooled.
+fn Planner.last_user(self, link: LinkId) -> CircuitId {
+  position = @routes.items.find_last_where(
+    route => route is some(used) and used.working.links.has(link)
+  )
+    else @routes.items.find_last_where(route => route is some(used) and used.backup.links.has(link))
+    else panic("the route fits an empty network, so a link that's full has a user")
+  CircuitId(position)
+}
+
+// The best route beside those in the ledger, which mustn't have one for this circuit.
+fn Planner.search(self, id: CircuitId, ledger: Ledger) -> Finding? {
   circuit = @network.circuits[id]
   trip = @atlas.trip(circuit.from, circuit.to, circuit.max_delay.units)
-  Request { network: @network, ledger: @ledger, trip, demand: circuit.demand }.find_route(@effort)
+  Request { network: @network, ledger, trip, demand: circuit.demand }.find_route(@effort)
 }
 
 fn Planner.obstacles(self) -> Map<CircuitId, Obstacle> {

@@ -142,3 +142,40 @@ test "an early backup moves to where a later one already holds spare" {
   expect shared_counts(plan) == [0, 0]
   expect plan.reservations.map(held => held.spare) == [0, 0, 0, 5]
 }
+
+// Only `quick` and `fair` are in time for the trader, and the bank would take both.
+fn trader_after_bank(bank_max_delay: Str) -> Network {
+  network_of("""
+    site a
+    site b
+    link quick a b capacity 5 delay 1ms
+    link fair a b capacity 5 delay 2ms
+    link slow a b capacity 5 delay 5ms
+    circuit bank a b demand 5 max-delay {bank_max_delay}
+    circuit trader a b demand 5 max-delay 2ms
+    """)
+}
+
+test "an earlier circuit moves aside if it stays as safe" {
+  expect shared_counts(make_plan(trader_after_bank("5ms"), ample)) == [0, 0]
+}
+
+test "an earlier circuit doesn't give up its protection for a later one" {
+  expect shared_counts(make_plan(trader_after_bank("2ms"), ample)) == [0, none]
+}
+
+test "no move leaves a circuit less safe, and a failed one changes nothing" (seed: u32) {
+  network = random_network(seed)
+  var planner = Planner.new(network, effort: each(1, ample))
+  for _ in 0..2 {
+    for id: CircuitId, _ in network.circuits {
+      before = (copy planner.routes.items, planner.ledger.reservations())
+      has_moved = planner.reconsider(id) or planner.make_room(id)
+      expect has_moved or (planner.routes.items, planner.ledger.reservations()) == before
+      for i, route in before.0 {
+        expect route is none
+          or (route is some(had) and not had.is_safer_than(planner.routes.items[i]))
+      }
+    }
+  }
+}
