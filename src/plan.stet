@@ -38,7 +38,7 @@ pub fn Status.of(route: Route?) -> Status {
 
 // What keeps a circuit from having a safer route than it has.
 pub type Obstacle =
-  | capacity  // there is one within its delay limit, but with no room
+  | capacity  // it would have one if the links had more room
   | delay     // there is one, but it's too slow
   | layout    // there is none
   | effort    // a search gave up, so we can't tell

@@ -55,7 +55,7 @@ fn circuit_section(network: Network, plan: Plan, id: CircuitId) -> Text {
 
 table explanation(obstacle: Obstacle, is_routed: Bool) -> Str {
   :capacity | false => "no path within the delay limit has enough free capacity"
-  :capacity | true  => "paths that share less exist, but they lack capacity"
+  :capacity | true  => "it would share less if links had more free capacity"
   :delay    | false => "every path is over the delay limit"
   :delay    | true  => "paths that share less exist, but they break the delay limit"
   :layout   | false => "no links connect its ends"
