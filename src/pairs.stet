@@ -34,8 +34,9 @@ fn is_more_promising(a: Branch, b: Branch) -> Bool {
   (a.tolerated.size, a.working.links.size) < (b.tolerated.size, b.working.links.size)
 }
 
-// Returns none if there isn't even a working path.
-pub fn Request.find_route(self, effort: Effort) -> Finding? {
+// Returns none if there isn't even a working path. No effort goes into pairs that would be less
+// safe than `to_match`, so if the result is one of those, it may not be the best of them.
+pub fn Request.find_route(self, effort: Effort, to_match: read Route? = none) -> Finding? {
   first = try @working_path(avoided: [])
   unavoidable = @unavoidable_hazards(first)
   harmless = unavoidable + hazards.at_ends(@network, first)
@@ -47,6 +48,7 @@ pub fn Request.find_route(self, effort: Effort) -> Finding? {
 
   while branches.pop(is_more_promising) is some(branch) {
     if branch.tolerated.size >= best.shared.size { break }
+    if to_match is some(known) and branch.tolerated.size > known.shared.size { break }
     if tries == effort { return Finding { route: best, gave_up: true } }
     tries += 1
 

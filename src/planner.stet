@@ -83,7 +83,7 @@ fn Planner.sweep(edit self, only_unprotected: Bool) -> Bool {
 // Searches again for a circuit, and moves it only to a route that's safer, or as safe and cheaper.
 fn Planner.reconsider(edit self, id: CircuitId) -> Bool {
   current = @assign(id, none)
-  finding = @search(id, @ledger)
+  finding = @search(id, @ledger, to_match: current)
   @gave_up[id] = finding is some(found) and found.gave_up
   if finding is some(found) and @is_better(id, found.route, current) {
     @assign(id, found.route)
@@ -105,7 +105,8 @@ fn Planner.is_better(self, id: CircuitId, route: Route, current: Route?) -> Bool
 // Gives a circuit the route that it would have if it were alone, by moving the circuits that are
 // in the way. If any of those would end up less safe, everything is put back.
 fn Planner.make_room(edit self, id: CircuitId) -> Bool {
-  Finding { route: ideal, .. } = @search(id, Ledger.new(@network)) else return false
+  Finding { route: ideal, .. } =
+    @search(id, Ledger.new(@network), to_match: @routes[id]) else return false
   if not ideal.is_safer_than(@routes[id]) { return false }
 
   current = @assign(id, none)
@@ -129,7 +130,7 @@ fn Planner.make_room(edit self, id: CircuitId) -> Bool {
 // Stops at the first circuit that can't be made as safe as it was.
 fn Planner.reroute_as_safely(edit self, displaced: [(CircuitId, Route)]) -> Bool {
   for (id, previous) in displaced {
-    Finding { route, .. } = @search(id, @ledger) else return false
+    Finding { route, .. } = @search(id, @ledger, to_match: previous) else return false
     if previous.is_safer_than(route) { return false }
     @assign(id, route)
   }
@@ -148,10 +149,10 @@ fn Planner.last_user(self, link: LinkId) -> CircuitId {
 }
 
 // The best route beside those in the ledger, which mustn't have one for this circuit.
-fn Planner.search(self, id: CircuitId, ledger: Ledger) -> Finding? {
+fn Planner.search(self, id: CircuitId, ledger: Ledger, to_match: read Route?) -> Finding? {
   circuit = @network.circuits[id]
   trip = @atlas.trip(circuit.from, circuit.to, circuit.max_delay.units)
-  Request { network: @network, ledger, trip, demand: circuit.demand }.find_route(@effort)
+  Request { network: @network, ledger, trip, demand: circuit.demand }.find_route(@effort, to_match)
 }
 
 fn Planner.obstacles(self) -> Map<CircuitId, Obstacle> {
