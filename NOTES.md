@@ -13,3 +13,16 @@
 4. Backups share capacity: no link holds more spare than its worst single hazard calls for.
 5. I'm never told that a circuit can't be protected when a separate pair of paths would fit beside the others. If the search gave up, it says so.
 6. A mistake in my file, such as a misspelled hazard, is refused. It never makes two links look independent.
+
+## Other rules
+- Among equally safe routes, we prefer a working path with fewer links, and a backup that needs less new spare. Delay breaks ties. A circuit keeps its route unless another is safer, or as safe and takes fewer units, or it has to make room.
+- "Safer" means that the two paths share fewer hazards. Every hazard counts as one, including a site's and a link's own.
+- A circuit may be moved to make room for another, but never to a route that's less safe.
+- Demand is never split over several paths.
+- A circuit keeps its working units when its path is cut. Other backups don't count on them, and its own backup needs no spare on a link that both paths cross.
+- A hazard that cuts both of a circuit's paths, or one of its ends, calls on no spare for it.
+- We choose a backup only if it has room for every hazard on the working path that some path could avoid, even one that this backup shares. That's why an exposed circuit may share more than it has to.
+- Capacity may be 0, but demand is at least 1. A link or a circuit can't join a site to itself.
+- Hazards, sites, links and circuits each have their own names, which are case-sensitive and can't be declared twice.
+- Input is UTF-8, with no control characters but tabs and line endings. Input with no circuits is refused, so that an empty file can't pass as protected.
+- The same input and effort always give the same report.
