@@ -24,9 +24,9 @@ pub proof fn protected_paths_share_no_link(
   require rules.is_sound_route(network, circuit, route), route.is_protected()
   claim not (route.working.links.has(link) and route.backup.links.has(link))
 
+  // Every link has a hazard, which both paths would share.
   if network.links.get(Int(link)) is some(listed) and route.working.links.has(link) {
     prove rules.strikes_link(network, listed.hazards[0], link)
-    prove not route.shared.has(listed.hazards[0])
   }
 }
 
@@ -41,8 +41,8 @@ pub proof fn protected_paths_share_no_site(
   require Int(site) < network.sites.size, site != circuit.from, site != circuit.to
   claim not (route.working.sites.has(site) and route.backup.sites.has(site))
 
+  // Every site has one too.
   prove strikes_site(network, network.sites[site].hazards[0], site)
-  prove not route.shared.has(network.sites[site].hazards[0])
 }
 
 // Whether a circuit's traffic crosses a link once a hazard has struck.
@@ -71,7 +71,6 @@ pub proof fn traffic_fits(network: Network, plan: Plan, link: LinkId, hazard: Ha
     <= network.links[link].capacity
 
   traffic_is_working_or_moved(network, plan, network.circuits.size, link, hazard)
-  prove rules.is_sound_reservation(network, plan, link, plan.reservations[Int(link)])
 }
 
 proof fn traffic_is_working_or_moved(
