@@ -86,3 +86,214 @@ test "a reader that goes away ends the tool with 141" with scenarios {
     expect process.wait_for_exit(1m) == 141
   })
 }
+
+// ## Priority
+
+const three_links = """
+  site a
+  site b
+  link quick a b capacity 5 delay 1ms
+  link fair a b capacity 5 delay 2ms
+  link slow a b capacity 5 delay 5ms
+  """
+
+test "a circuit moves aside for the one below it" with scenarios {
+  input = """
+    {three_links}
+    circuit bank a b demand 5 max-delay 5ms
+    circuit trader a b demand 5 max-delay 2ms
+    """
+  with_tool(() => {
+    expect run_command("-", input) == CommandResult {
+      stdout: """
+        Circuits: 2 protected, 0 exposed, 0 unrouted
+        Units reserved: 10 working, 5 spare (10 without pooling)
+
+        circuit bank: protected
+          needs    5 units from a to b within 5ms
+          working  a -[slow]- b  (5ms)
+          backup   a -[fair]- b  (2ms)
+
+        circuit trader: protected
+          needs    5 units from a to b within 2ms
+          working  a -[quick]- b  (1ms)
+          backup   a -[fair]- b  (2ms)
+
+        link   capacity  working  spare  free  spare is sized for
+        quick         5        5      0     0
+        fair          5        0      5     0  link quick
+        slow          5        5      0     0
+
+        No routed circuit's paths share a hazard.
+
+        """,
+    }
+  })
+}
+
+test "a circuit at the bottom doesn't take the room that one above it needs" with scenarios {
+  input = """
+    {three_links}
+    circuit bank a b demand 5 max-delay 5ms
+    circuit trader a b demand 5 max-delay 2ms
+    circuit guest a b demand 1 max-delay 9ms
+    """
+  with_tool(() => {
+    expect run_command("-", input) == CommandResult {
+      exit_code: 1,
+      stdout: """
+        Circuits: 2 protected, 0 exposed, 1 unrouted
+        Units reserved: 10 working, 5 spare (10 without pooling)
+
+        circuit bank: protected
+          needs    5 units from a to b within 5ms
+          working  a -[slow]- b  (5ms)
+          backup   a -[fair]- b  (2ms)
+
+        circuit trader: protected
+          needs    5 units from a to b within 2ms
+          working  a -[quick]- b  (1ms)
+          backup   a -[fair]- b  (2ms)
+
+        circuit guest: unrouted
+          needs    1 unit from a to b within 9ms
+          because  no path within the delay limit has enough free capacity
+
+        link   capacity  working  spare  free  spare is sized for
+        quick         5        5      0     0
+        fair          5        0      5     0  link quick
+        slow          5        5      0     0
+
+        No routed circuit's paths share a hazard.
+
+        """,
+    }
+  })
+}
+
+test "a small circuit keeps its room from a large one below it" with scenarios {
+  input = """
+    {three_links}
+    circuit bank a b demand 5 max-delay 5ms
+    circuit guest a b demand 1 max-delay 9ms
+    circuit trader a b demand 5 max-delay 2ms
+    """
+  with_tool(() => {
+    expect run_command("-", input) == CommandResult {
+      exit_code: 1,
+      stdout: """
+        Circuits: 2 protected, 0 exposed, 1 unrouted
+        Units reserved: 6 working, 5 spare (6 without pooling)
+
+        circuit bank: protected
+          needs    5 units from a to b within 5ms
+          working  a -[quick]- b  (1ms)
+          backup   a -[fair]- b  (2ms)
+
+        circuit guest: protected
+          needs    1 unit from a to b within 9ms
+          working  a -[slow]- b  (5ms)
+          backup   a -[fair]- b  (2ms)
+
+        circuit trader: unrouted
+          needs    5 units from a to b within 2ms
+          because  no path within the delay limit has enough free capacity
+
+        link   capacity  working  spare  free  spare is sized for
+        quick         5        5      0     0
+        fair          5        0      5     0  link quick
+        slow          5        1      0     4
+
+        No routed circuit's paths share a hazard.
+
+        """,
+    }
+  })
+}
+
+test "a circuit may use room that one above it can't" with scenarios {
+  input = """
+    {three_links}
+    circuit bank a b demand 5 max-delay 2ms
+    circuit trader a b demand 5 max-delay 2ms
+    circuit guest a b demand 1 max-delay 9ms
+    """
+  with_tool(() => {
+    expect run_command("-", input) == CommandResult {
+      exit_code: 1,
+      stdout: """
+        Circuits: 2 protected, 0 exposed, 1 unrouted
+        Units reserved: 6 working, 5 spare (6 without pooling)
+
+        circuit bank: protected
+          needs    5 units from a to b within 2ms
+          working  a -[quick]- b  (1ms)
+          backup   a -[fair]- b  (2ms)
+
+        circuit trader: unrouted
+          needs    5 units from a to b within 2ms
+          because  no path within the delay limit has enough free capacity
+
+        circuit guest: protected
+          needs    1 unit from a to b within 9ms
+          working  a -[slow]- b  (5ms)
+          backup   a -[fair]- b  (2ms)
+
+        link   capacity  working  spare  free  spare is sized for
+        quick         5        5      0     0
+        fair          5        0      5     0  link quick
+        slow          5        1      0     4
+
+        No routed circuit's paths share a hazard.
+
+        """,
+    }
+  })
+}
+
+test "an earlier circuit's backup comes before a later one's working path" with scenarios {
+  input = """
+    site a
+    site b
+    site m
+    link quick a b capacity 10 delay 1ms
+    link fair a b capacity 5 delay 2ms
+    link west a m capacity 5 delay 2ms
+    link east m b capacity 5 delay 3ms
+    circuit bank a b demand 5 max-delay 5ms
+    circuit trader a b demand 5 max-delay 2ms
+    circuit guest a m demand 1 max-delay 9ms
+    """
+  with_tool(() => {
+    expect run_command("-", input) == CommandResult {
+      exit_code: 1,
+      stdout: """
+        Circuits: 2 protected, 0 exposed, 1 unrouted
+        Units reserved: 10 working, 15 spare (15 without pooling)
+
+        circuit bank: protected
+          needs    5 units from a to b within 5ms
+          working  a -[quick]- b  (1ms)
+          backup   a -[west]- m -[east]- b  (5ms)
+
+        circuit trader: protected
+          needs    5 units from a to b within 2ms
+          working  a -[quick]- b  (1ms)
+          backup   a -[fair]- b  (2ms)
+
+        circuit guest: unrouted
+          needs    1 unit from a to m within 9ms
+          because  no path within the delay limit has enough free capacity
+
+        link   capacity  working  spare  free  spare is sized for
+        quick        10       10      0     0
+        fair          5        0      5     0  link quick
+        west          5        0      5     0  link quick
+        east          5        0      5     0  link quick
+
+        No routed circuit's paths share a hazard.
+
+        """,
+    }
+  })
+}
