@@ -40,7 +40,12 @@ pub fn path_of(network: Network, text: Str) -> Path {
 }
 
 // A small and crowded network, where hazards, delay limits and capacity each often get in the way.
-pub fn random_network(seed: Int) -> Network {
+pub fn random_network(seed: Int) -> Network { draw_network(seed, max_capacity: 9, max_circuits: 6) }
+
+// The same with more room and many more circuits, so that they often have to move for each other.
+pub fn busy_network(seed: Int) -> Network { draw_network(seed, max_capacity: 16, max_circuits: 30) }
+
+fn draw_network(seed: Int, max_capacity: Int, max_circuits: Int) -> Network {
   var rng = random.new(seed), text = ""
   site_count = rng.between(2, 6)
   hazard_count = rng.between(0, 5)
@@ -50,13 +55,13 @@ pub fn random_network(seed: Int) -> Network {
   }
 
   for i in 0..rng.between(site_count, 2 * site_count + 1) {
-    text.add("link l{i} {two_sites(edit rng, site_count)} capacity {rng.between(0, 9)}")
+    text.add("link l{i} {two_sites(edit rng, site_count)} capacity {rng.between(0, max_capacity)}")
     text.add(
       " delay {rng.between(0, 4)}ms {some_hazards(edit rng, "through", hazard_count, 0.2)}\n"
     )
   }
 
-  for i in 0..rng.between(1, 6) {
+  for i in 0..rng.between(1, max_circuits) {
     text.add("circuit c{i} {two_sites(edit rng, site_count)} demand {rng.between(1, 3)}")
     text.add(" max-delay {rng.between(2, 12)}ms\n")
   }

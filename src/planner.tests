@@ -1,4 +1,4 @@
-import ./fixtures { link_id, network_of, random_network }
+import ./fixtures { busy_network, link_id, network_of, random_network }
 import ./model { Pair }
 import ./network { Circuit }
 
@@ -176,6 +176,44 @@ test "no move leaves a circuit less safe, and a failed one changes nothing" (see
         expect route is none
           or (route is some(had) and not had.is_safer_than(planner.routes.items[i]))
       }
+    }
+  }
+}
+
+table rank(status: Status) -> Int {
+  :protected => 2
+  :exposed   => 1
+  :unrouted  => 0
+}
+
+// The network as its file would give it, if that ended after `count` circuits.
+fn cut_short(network: Network, count: Size) -> Network {
+  Network { ..network, circuits: copy network.circuits[..count] }
+}
+
+test "adding a circuit to the end never worsens the status of one above it" (seed: u32) {
+  network = busy_network(seed)
+  effort = each(1, ample)
+  var ranks_before = List<Int>()
+  for count in 1..=network.circuits.size {
+    ranks = make_plan(cut_short(network, count), effort).routes.map(route => rank(Status.of(route)))
+    for i, before in ranks_before { expect ranks[i] >= before }
+    ranks_before = ranks
+  }
+}
+
+// A planner could pass the test above by never giving a circuit a second chance.
+test "wherever the file ends, what fits is given, or the search says it gave up" (seed: u32) {
+  whole = busy_network(seed)
+  effort = each(1, ample)
+  for count in 1..=whole.circuits.size {
+    network = cut_short(whole, count)
+    plan = make_plan(network, effort)
+    for id, obstacle in plan.obstacles {
+      if obstacle == :effort and effort == 1 { continue }
+      fewest =
+        model.fewest_shared(network, network.circuits[id], pairs_except(network, plan, Int(id)))
+      expect fewest != 0 and (plan.routes[Int(id)] is none) == (fewest is none)
     }
   }
 }

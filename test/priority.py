@@ -1,0 +1,57 @@
+#!/usr/bin/env python3
+"""Plans crowded networks of 40 sites with the built program, adding 120 circuits one at a time.
+
+No circuit's printed status may ever get worse. To try more networks: priority.py COUNT, with the
+program's path in $PROGRAM.
+"""
+import os
+import random
+import re
+import subprocess
+import sys
+
+SITES, HAZARDS, CIRCUITS = 40, 20, 120
+WORST_FIRST = ["unrouted", "exposed", "protected"]
+
+
+def draw_layout(rng):
+    """A ring with as many chords, on links that are too small for all the circuits."""
+    lines = [f"hazard h{i}" for i in range(HAZARDS)] + [f"site s{i}" for i in range(SITES)]
+    ring = [(i, (i + 1) % SITES) for i in range(SITES)]
+    chords = [rng.sample(range(SITES), 2) for _ in range(SITES)]
+    for i, (a, b) in enumerate(ring + chords):
+        through = f"through h{rng.randrange(HAZARDS)}" if rng.random() < 0.5 else ""
+        capacity, delay = rng.randint(20, 60), rng.randint(1, 4)
+        lines.append(f"link l{i} s{a} s{b} capacity {capacity} delay {delay}ms {through}")
+    return lines
+
+
+def draw_circuit(rng, name):
+    a, b = rng.sample(range(SITES), 2)
+    return f"circuit {name} s{a} s{b} demand {rng.randint(1, 10)} max-delay {rng.randint(10, 30)}ms"
+
+
+def statuses_for(lines):
+    run = subprocess.run(
+        [os.environ["PROGRAM"], "-"], input="\n".join(lines), capture_output=True, text=True, timeout=60
+    )
+    assert run.returncode in (0, 1) and not run.stderr, (run.returncode, run.stderr)
+    return dict(re.findall(r"^circuit (\S+): (\w+)$", run.stdout, re.MULTILINE))
+
+
+for seed in range(int(sys.argv[1]) if sys.argv[1:] else 3):
+    rng = random.Random(seed)
+    lines, before = draw_layout(rng), {}
+    for i in range(CIRCUITS):
+        lines.append(draw_circuit(rng, f"c{i}"))
+        after = statuses_for(lines)
+        assert len(after) == i + 1
+        for name, status in before.items():
+            assert WORST_FIRST.index(after[name]) >= WORST_FIRST.index(status), (
+                f"network {seed}: adding c{i} took {name} from {status} to {after[name]}"
+            )
+        before = after
+
+    # A network with room for all, or a plan that protected none, would pass the above.
+    protected = list(before.values()).count("protected")
+    assert CIRCUITS / 2 < protected < CIRCUITS, (seed, protected)
