@@ -1,5 +1,6 @@
-// Routes all the circuits in the order that they're listed, and then goes over them again, since an
-// early one couldn't pool its spare with those that came later. No move leaves a circuit less safe.
+// Admits the circuits one at a time, in the order that they're listed. Nothing that's done for one
+// depends on those below it, and no move leaves a circuit less safe. So a longer file passes
+// through the plan for a shorter one, and from there each circuit's status can only get better.
 import ./audit
 import ./diagnosis
 import ./ledger { Ledger }
@@ -9,25 +10,16 @@ import ./pathfinder { Atlas }
 import ./plan { Obstacle, Plan, Route, Status }
 import ./rules
 
-// Each round takes as long as the first, and saves less than the one before.
-const max_rounds = 4
+// Each sweep takes as long as the first, and saves less than the one before.
+const max_final_sweeps = 3
 
 pub fn make_plan(network: Network, effort: Effort) -> Plan {
   // The searches need no proof, since a plan only leaves here if it passes the audit.
   claim rules.is_sound(network, result)
 
   var planner = Planner.new(network, effort)
-  for _ in 0..max_rounds {
-    var has_moved = planner.sweep(only_unprotected: false)
-    for id: CircuitId, _ in network.circuits {
-      if not planner.is_protected(id) and planner.make_room(id) { has_moved = true }
-    }
-
-    if not has_moved { break }
-  }
-
-  // The last moves may have left room for a circuit that had its turn before them.
-  while planner.sweep(only_unprotected: true) {}
+  for id: CircuitId, _ in network.circuits { planner.admit(id) }
+  planner.save_units()
 
   plan = Plan {
     routes: planner.routes.items,
@@ -46,6 +38,8 @@ type Planner {
   routes: SideTable<CircuitId, Route?>,
   ledger: Ledger,                       // always has exactly these routes booked
   gave_up: SideTable<CircuitId, Bool>,  // whether each circuit's last search ran out of effort
+  admitted: List<CircuitId> = [],       // the circuits that have had their turn, in order
+  next_repack: Size = 0,                // how many have to be admitted before the next repack
 }
 
 fn Planner.new(network: Network, effort: Effort) -> Planner {
@@ -69,10 +63,54 @@ fn Planner.assign(edit self, id: CircuitId, take route: Route?) -> ignorable Rou
 
 fn Planner.is_protected(self, id: CircuitId) -> Bool { Status.of(@routes[id]) == :protected }
 
+fn Planner.statuses(self) -> List<Status> { @routes.items.map(route => Status.of(route)) }
+
+// Adds the next circuit, and leaves a plan that would do if the file ended there.
+fn Planner.admit(edit self, id: CircuitId) {
+  @admitted.push(id)
+  _ = @reconsider(id)
+  if @make_room(id) or @repack_for(id) { @settle() }
+}
+
+// If a new circuit lacks capacity, goes over all of them again, since an early one couldn't pool
+// its spare with those that came later. That's slow, so it then waits until there are half as many
+// again. Returns whether any circuit moved.
+fn Planner.repack_for(edit self, newest: CircuitId) -> Bool {
+  if @admitted.size < @next_repack or @safer_route_alone(newest) is none { return false }
+  @next_repack = @admitted.size + @admitted.size / 2
+
+  var has_moved = @sweep(only_unprotected: false)
+  for id in copy @admitted {
+    if @make_room(id) { has_moved = true }
+  }
+
+  has_moved
+}
+
+// A move may leave room for a circuit that had its turn before it.
+fn Planner.settle(edit self) {
+  while @sweep(only_unprotected: true) {}
+}
+
+// Moves circuits to cheaper routes, once all are admitted. A longer file wouldn't make these moves,
+// and so could lose any status that they won. If they'd change one, the plan stays as it is.
+fn Planner.save_units(edit self) {
+  claim @statuses() == (old self).statuses()
+
+  var trial = self
+  for _ in 0..max_final_sweeps {
+    if not trial.sweep(only_unprotected: false) { break }
+    if trial.statuses() != @statuses() { return }
+  }
+
+  while trial.sweep(only_unprotected: true) {}
+  if trial.statuses() == @statuses() { self = trial }
+}
+
 // Reconsiders the chosen circuits in order, and returns whether any of them moved.
 fn Planner.sweep(edit self, only_unprotected: Bool) -> Bool {
   var has_moved = false
-  for id: CircuitId, _ in @network.circuits {
+  for id in copy @admitted {
     if only_unprotected and @is_protected(id) { continue }
     if @reconsider(id) { has_moved = true }
   }
@@ -102,13 +140,17 @@ fn Planner.is_better(self, id: CircuitId, route: Route, current: Route?) -> Bool
     < (other.shared.size, @ledger.cost(@network, other, demand))
 }
 
+// The route that a circuit would have if it were alone, if that's safer than the one it has.
+fn Planner.safer_route_alone(self, id: CircuitId) -> Route? {
+  if @is_protected(id) { return none }
+  Finding { route, .. } = try @search(id, Ledger.new(@network), to_match: @routes[id])
+  if route.is_safer_than(@routes[id]) { route } else { none }
+}
+
 // Gives a circuit the route that it would have if it were alone, by moving the circuits that are
 // in the way. If any of those would end up less safe, everything is put back.
 fn Planner.make_room(edit self, id: CircuitId) -> Bool {
-  Finding { route: ideal, .. } =
-    @search(id, Ledger.new(@network), to_match: @routes[id]) else return false
-  if not ideal.is_safer_than(@routes[id]) { return false }
-
+  ideal = @safer_route_alone(id) else return false
   current = @assign(id, none)
   var displaced = List<(CircuitId, Route)>()
   while @ledger.full_link(@network, ideal, @network.circuits[id].demand) is some(link) {

@@ -217,3 +217,71 @@ test "wherever the file ends, what fits is given, or the search says it gave up"
     }
   }
 }
+
+fn statuses_of(network: Network) -> List<Status> {
+  make_plan(network, ample).routes.map(route => Status.of(route))
+}
+
+test "the room that's left by a move for a later circuit goes to an earlier one" {
+  network = network_of("""
+    site a
+    site b
+    link thin a b capacity 1 delay 1ms
+    link slow a b capacity 3 delay 4ms
+    link wide a b capacity 3 delay 2ms
+    link narrow a b capacity 2 delay 2ms
+    circuit bank a b demand 3 max-delay 5ms
+    circuit trader a b demand 2 max-delay 2ms
+    circuit guest a b demand 1 max-delay 2ms
+    """)
+  expect statuses_of(cut_short(network, 2)) == [:protected, :exposed]
+  expect statuses_of(network) == [:protected, :protected, :protected]
+}
+
+test "earlier backups are pooled again for a circuit that's short of capacity" {
+  network = network_of("""
+    site a
+    site b
+    link quick a b capacity 3 delay 0ms
+    link slow a b capacity 3 delay 2ms
+    link wide a b capacity 6 delay 0ms
+    circuit bank a b demand 3 max-delay 3ms
+    circuit clinic a b demand 3 max-delay 2ms
+    circuit trader a b demand 3 max-delay 1ms
+    """)
+  expect statuses_of(network) == [:protected, :protected, :exposed]
+}
+
+// Without the shop, the last sweeps would make room for the trader.
+test "the last sweeps win no status that a longer file would lose" {
+  network = network_of("""
+    site a
+    site b
+    link north a b capacity 5 delay 0ms
+    link south a b capacity 6 delay 0ms
+    link slow a b capacity 6 delay 3ms
+    circuit bank a b demand 2 max-delay 3ms
+    circuit clinic a b demand 3 max-delay 2ms
+    circuit trader a b demand 2 max-delay 2ms
+    circuit guest a b demand 1 max-delay 3ms
+    circuit shop a b demand 4 max-delay 5ms
+    """)
+  expect statuses_of(cut_short(network, 4)) == statuses_of(network)[..4]
+}
+
+// Few networks have a move that leaves room for a third circuit, so this tries many for each seed.
+test "after each admission, a fresh search improves no circuit's status" (seed: u32) {
+  for offset in 0..40 {
+    network = busy_network(Int(seed) + offset)
+    var planner = Planner.new(network, ample)
+    for id: CircuitId, _ in network.circuits {
+      planner.admit(id)
+      for other in planner.admitted {
+        if planner.is_protected(other) { continue }
+        var again = copy planner
+        _ = again.reconsider(other)
+        expect again.statuses() == planner.statuses()
+      }
+    }
+  }
+}
