@@ -34,6 +34,23 @@ pub fn Ledger.extra_spare(self, link: LinkId, demand: Units, triggers: [HazardId
   max(busiest + demand - account.spare, 0)
 }
 
+// Why a link turned a path away. A backup's names the trigger that leaves the least room, if it has
+// any triggers.
+pub type Shortage = working(LinkId) | backup(LinkId, HazardId?)
+
+pub fn Ledger.backup_shortage(self, link: LinkId, triggers: [HazardId]) -> Shortage {
+  :backup(link, triggers.max_by(hazard => @accounts[link].moved.get(hazard) else 0))
+}
+
+// Whether the link would still turn that path away for the same reason.
+pub fn Ledger.still_has(self, shortage: Shortage, demand: Units) -> Bool {
+  match shortage {
+    :working(link) => @free(link) < demand
+    :backup(link, some(trigger)) => @extra_spare(link, demand, [trigger]) is none
+    :backup(link, none) => @extra_spare(link, demand, []) is none
+  }
+}
+
 // A link that has no room for this route, or none if the route fits.
 pub fn Ledger.full_link(self, network: Network, route: Route, demand: Units) -> LinkId? {
   for link in route.working.links {

@@ -6,7 +6,7 @@
 // share it, and the search branches on which.
 import bitset { BitSet }
 import ./hazards
-import ./ledger { Ledger }
+import ./ledger { Ledger, Shortage }
 import ./network { HazardId, LinkId, Network, Units }
 import ./pathfinder { Exit, Price, Trip }
 import ./plan { Path, Route }
@@ -15,7 +15,14 @@ import ./plan { Path, Route }
 pub type Effort = Int where it >= 1
 
 // A request for `demand` units along a trip, beside all that's booked in the ledger.
-pub data Request { network: read Network, ledger: read Ledger, trip: read Trip, demand: Units }
+pub data Request {
+  network: read Network,
+  ledger: read Ledger,
+  trip: read Trip,
+  demand: Units,
+  // All that has turned its searches away. While these last, what they ruled out stays ruled out.
+  shortages: Set<Shortage> = Set(),
+}
 
 pub data Finding {
   route: Route,
@@ -36,7 +43,7 @@ fn is_more_promising(a: Branch, b: Branch) -> Bool {
 
 // Returns none if there isn't even a working path. No effort goes into pairs that would be less
 // safe than `to_match`, so if the result is one of those, it may not be the best of them.
-pub fn Request.find_route(self, effort: Effort, to_match: read Route? = none) -> Finding? {
+pub fn Request.find_route(edit self, effort: Effort, to_match: read Route? = none) -> Finding? {
   first = try @working_path(avoided: [])
   unavoidable = @unavoidable_hazards(first)
   harmless = unavoidable + hazards.at_ends(@network, first)
@@ -75,7 +82,7 @@ pub fn Request.find_route(self, effort: Effort, to_match: read Route? = none) ->
 }
 
 // The branches in which each hazard is the first of the conflict to be avoided or tolerated.
-fn Request.split(self, branch: Branch, conflict: [HazardId]) -> List<Branch> {
+fn Request.split(edit self, branch: Branch, conflict: [HazardId]) -> List<Branch> {
   var children = List<Branch>()
   for i, hazard in conflict {
     met = branch.met + conflict[..i]
@@ -103,7 +110,7 @@ fn smallest_blocking_set(suspects: [HazardId], blocks: fn([HazardId]) -> Bool) -
 }
 
 // The hazards that every path meets, if it could serve even as a backup.
-fn Request.unavoidable_hazards(self, any_path: Path) -> List<HazardId> {
+fn Request.unavoidable_hazards(edit self, any_path: Path) -> List<HazardId> {
   var unavoidable = List<HazardId>(), suspects = hazards.between(@network, any_path).keys()
   while suspects.pop() is some(hazard) {
     if @quickest_backup(Needs { shunned: set_of([hazard]), triggers: [] }) is some(detour) {
@@ -135,16 +142,21 @@ fn needs_of(shunned: [HazardId], tolerated: [HazardId], harmless: [HazardId]) ->
 fn set_of(ids: [HazardId]) -> BitSet { BitSet.of(ids.map(id => Size(Int(id)))) }
 
 // A working path takes its demand on every link, so the cheapest has the fewest links.
-fn Request.working_path(self, avoided: [HazardId]) -> Path? {
+fn Request.working_path(edit self, avoided: [HazardId]) -> Path? {
   shunned = set_of(avoided)
   @trip.cheapest(exit => {
-    if @ledger.free(exit.link) < @demand or @risks(exit, shunned) > 0 { return none }
+    if @risks(exit, shunned) > 0 { return none }
+    if @ledger.free(exit.link) < @demand {
+      @shortages.add(:working(exit.link))
+      return none
+    }
+
     Price { units: 1 }
   })
 }
 
 // The backup that meets no shunned hazard if it can, and then needs the least new spare.
-fn Request.backup_path(self, working: Path, needs: Needs) -> Path {
+fn Request.backup_path(edit self, working: Path, needs: Needs) -> Path {
   // The search comes back to a link many times, so each one's spare is worked out only once.
   var extra_spare = SideTable<LinkId, Units??>.filled(@network.links, none)
   for link in working.links { extra_spare[link] = some(some(0)) }
@@ -155,16 +167,27 @@ fn Request.backup_path(self, working: Path, needs: Needs) -> Path {
     Price { risks: @risks(exit, needs.shunned), units: try units }
   })
 
+  for link: LinkId, _ in @network.links {
+    if extra_spare[link] is some(none) {
+      @shortages.add(@ledger.backup_shortage(link, needs.triggers))
+    }
+  }
+
   backup else panic("the working path itself is open to the backup")
 }
 
-fn Request.has_backup(self, needs: Needs) -> Bool { @quickest_backup(needs) is not none }
+fn Request.has_backup(edit self, needs: Needs) -> Bool { @quickest_backup(needs) is not none }
 
-fn Request.quickest_backup(self, needs: Needs) -> Path? {
+fn Request.quickest_backup(edit self, needs: Needs) -> Path? {
   @trip.quickest(exit => {
-    @risks(exit, needs.shunned) == 0
-      and (@ledger.free(exit.link) >= @demand
-        or @ledger.extra_spare(exit.link, @demand, needs.triggers) is not none)
+    if @risks(exit, needs.shunned) > 0 { return false }
+    has_room = @ledger.free(exit.link) >= @demand
+      or @ledger.extra_spare(exit.link, @demand, needs.triggers) is not none
+    if not has_room {
+      @shortages.add(@ledger.backup_shortage(exit.link, needs.triggers))
+    }
+
+    has_room
   })
 }
 

@@ -1,7 +1,8 @@
-import ./fixtures { hazard_id, network_of, path_of, random_network }
+import ./fixtures { busy_network, hazard_id, network_of, path_of, random_network }
 import ./model { Pair }
 import ./network { Circuit }
 import ./pathfinder { Atlas }
+import ./plan { Status }
 
 fn find(network: Network, ledger: Ledger, circuit: Circuit, effort: Effort = 10_000) -> Finding? {
   atlas = Atlas.new(network)
@@ -80,5 +81,30 @@ test "on an empty network, no pair of paths shares less" (seed: u32) {
   for circuit in network.circuits {
     expect find(network, Ledger.new(network), circuit).map(finding => finding.route.shared.size)
       == model.fewest_shared(network, circuit, [])
+  }
+}
+
+test "while a search's shortages last, no other circuit's leaving changes its status" (seed: u32) {
+  for offset in 0..10 {
+    network = busy_network(Int(seed) + offset)
+    atlas = Atlas.new(network)
+    var ledger = Ledger.new(network), booked = List<(Route, Units)>()
+    for circuit in network.circuits {
+      trip = atlas.trip(circuit.from, circuit.to, circuit.max_delay.units)
+      var request = Request { network, ledger, trip, demand: circuit.demand }
+      route = request.find_route(10_000)?.route
+      for (other, demand) in booked {
+        var without = copy ledger
+        without.release(network, other, demand)
+        if request.shortages.all(shortage => without.still_has(shortage, circuit.demand)) {
+          expect Status.of(find(network, without, circuit)?.route) == Status.of(route)
+        }
+      }
+
+      if route is some(found) {
+        ledger.book(network, found, circuit.demand)
+        booked.push((found, circuit.demand))
+      }
+    }
   }
 }

@@ -3,7 +3,7 @@
 // through the plan for a shorter one, and from there each circuit's status can only get better.
 import ./audit
 import ./diagnosis
-import ./ledger { Ledger }
+import ./ledger { Ledger, Shortage }
 import ./network { CircuitId, LinkId, Network }
 import ./pairs { Effort, Finding, Request }
 import ./pathfinder { Atlas }
@@ -36,10 +36,11 @@ type Planner {
   atlas: Atlas,
   effort: Effort,
   routes: SideTable<CircuitId, Route?>,
-  ledger: Ledger,                       // always has exactly these routes booked
+  ledger: Ledger,  // always has exactly these routes booked
   gave_up: SideTable<CircuitId, Bool>,  // whether each circuit's last search ran out of effort
-  admitted: List<CircuitId> = [],       // the circuits that have had their turn, in order
-  next_repack: Size = 0,                // how many have to be admitted before the next repack
+  shortages: SideTable<CircuitId, Set<Shortage>>,  // and what turned that search away
+  admitted: List<CircuitId> = [],  // the circuits that have had their turn, in order
+  next_repack: Size = 0,  // how many have to be admitted before the next repack
 }
 
 fn Planner.new(network: Network, effort: Effort) -> Planner {
@@ -50,6 +51,7 @@ fn Planner.new(network: Network, effort: Effort) -> Planner {
     routes: SideTable.filled(network.circuits, none),
     ledger: Ledger.new(network),
     gave_up: SideTable.filled(network.circuits, false),
+    shortages: SideTable.filled(network.circuits, Set()),
   }
 }
 
@@ -89,7 +91,24 @@ fn Planner.repack_for(edit self, newest: CircuitId) -> Bool {
 
 // A move may leave room for a circuit that had its turn before it.
 fn Planner.settle(edit self) {
-  while @sweep(only_unprotected: true) {}
+  var has_moved = true
+  while has_moved {
+    has_moved = false
+    for id in copy @admitted {
+      if not @is_protected(id) and @has_new_room(id) and @reconsider(id) { has_moved = true }
+    }
+  }
+}
+
+// Whether any shortage that a circuit's last search met is over. If not, it needs no other search.
+fn Planner.has_new_room(edit self, id: CircuitId) -> Bool {
+  if @shortages[id].is_empty() { return false }
+
+  current = @assign(id, none)
+  demand = @network.circuits[id].demand
+  is_any_over = @shortages[id].any(shortage => not @ledger.still_has(shortage, demand))
+  @assign(id, current)
+  is_any_over
 }
 
 // Moves circuits to cheaper routes, once all are admitted. A longer file wouldn't make these moves,
@@ -121,7 +140,8 @@ fn Planner.sweep(edit self, only_unprotected: Bool) -> Bool {
 // Searches again for a circuit, and moves it only to a route that's safer, or as safe and cheaper.
 fn Planner.reconsider(edit self, id: CircuitId) -> Bool {
   current = @assign(id, none)
-  finding = @search(id, @ledger, to_match: current)
+  (finding, shortages) = @search(id, @ledger, to_match: current)
+  @shortages[id] = shortages
   @gave_up[id] = finding is some(found) and found.gave_up
   if finding is some(found) and @is_better(id, found.route, current) {
     @assign(id, found.route)
@@ -143,7 +163,7 @@ fn Planner.is_better(self, id: CircuitId, route: Route, current: Route?) -> Bool
 // The route that a circuit would have if it were alone, if that's safer than the one it has.
 fn Planner.safer_route_alone(self, id: CircuitId) -> Route? {
   if @is_protected(id) { return none }
-  Finding { route, .. } = try @search(id, Ledger.new(@network), to_match: @routes[id])
+  Finding { route, .. } = try @search(id, Ledger.new(@network), to_match: @routes[id]).0
   if route.is_safer_than(@routes[id]) { route } else { none }
 }
 
@@ -172,7 +192,7 @@ fn Planner.make_room(edit self, id: CircuitId) -> Bool {
 // Stops at the first circuit that can't be made as safe as it was.
 fn Planner.reroute_as_safely(edit self, displaced: [(CircuitId, Route)]) -> Bool {
   for (id, previous) in displaced {
-    Finding { route, .. } = @search(id, @ledger, to_match: previous) else return false
+    Finding { route, .. } = @search(id, @ledger, to_match: previous).0 else return false
     if previous.is_safer_than(route) { return false }
     @assign(id, route)
   }
@@ -190,11 +210,19 @@ fn Planner.last_user(self, link: LinkId) -> CircuitId {
   CircuitId(position)
 }
 
-// The best route beside those in the ledger, which mustn't have one for this circuit.
-fn Planner.search(self, id: CircuitId, ledger: Ledger, to_match: read Route?) -> Finding? {
+// The best route beside those in the ledger, which mustn't have one for this circuit, and the
+// shortages that the search met.
+fn Planner.search(
+  self,
+  id: CircuitId,
+  ledger: Ledger,
+  to_match: read Route?,
+) -> (Finding?, Set<Shortage>) {
   circuit = @network.circuits[id]
   trip = @atlas.trip(circuit.from, circuit.to, circuit.max_delay.units)
-  Request { network: @network, ledger, trip, demand: circuit.demand }.find_route(@effort, to_match)
+  var request = Request { network: @network, ledger, trip, demand: circuit.demand }
+  finding = request.find_route(@effort, to_match)
+  (finding, request.shortages)
 }
 
 fn Planner.obstacles(self) -> Map<CircuitId, Obstacle> {

@@ -285,3 +285,41 @@ test "after each admission, a fresh search improves no circuit's status" (seed: 
     }
   }
 }
+
+test "a circuit is searched for again only when there's enough room where it was turned away" {
+  network = network_of("""
+    site a
+    site b
+    site c
+    link ab a b capacity 5 delay 1ms
+    link bc b c capacity 5 delay 1ms
+    circuit small a b demand 1 max-delay 1ms
+    circuit large a b demand 4 max-delay 1ms
+    circuit elsewhere b c demand 5 max-delay 1ms
+    circuit trader a b demand 3 max-delay 1ms
+    """)
+  var planner = Planner.new(network, ample)
+  for id: CircuitId, _ in network.circuits { planner.admit(id) }
+  (leaving, is_enough) = each((0, false), (1, true), (2, false))
+  planner.assign(CircuitId(leaving), none)
+  expect planner.has_new_room(CircuitId(3)) == is_enough
+}
+
+test "a circuit's own route doesn't hide the room that it could move to" {
+  network = network_of("""
+    site a
+    site b
+    site c
+    link ca-1 c a capacity 6 delay 2ms
+    link ab-1 a b capacity 9 delay 4ms
+    link ca-2 c a capacity 5 delay 3ms
+    link bc b c capacity 3 delay 2ms
+    link ab-2 a b capacity 5 delay 2ms
+    link ca-3 c a capacity 9 delay 2ms
+    circuit bank a b demand 2 max-delay 5ms
+    circuit clinic c a demand 4 max-delay 4ms
+    circuit trader c b demand 5 max-delay 5ms
+    circuit guest c b demand 5 max-delay 8ms
+    """)
+  expect statuses_of(network) == [:protected, :protected, :exposed, :exposed]
+}
