@@ -38,7 +38,7 @@ type Planner {
   routes: SideTable<CircuitId, Route?>,
   ledger: Ledger,  // always has exactly these routes booked
   gave_up: SideTable<CircuitId, Bool>,  // whether each circuit's last search ran out of effort
-  shortages: SideTable<CircuitId, Set<Shortage>>,  // and what turned that search away
+  shortages: SideTable<CircuitId, Set<Shortage>>,  // and what kept it from finding protection
   admitted: List<CircuitId> = [],  // the circuits that have had their turn, in order
   next_repack: Size = 0,  // how many have to be admitted before the next repack
 }
@@ -116,14 +116,26 @@ fn Planner.has_new_room(edit self, id: CircuitId) -> Bool {
 fn Planner.save_units(edit self) {
   claim @statuses() == (old self).statuses()
 
-  var trial = self
+  // The ledger takes most of the memory, so it's rebuilt if need be, and not copied.
+  (routes, gave_up, shortages) = (copy @routes, copy @gave_up, copy @shortages)
+  if @try_final_sweeps() { return }
+
+  self = Planner { ..self, routes, gave_up, shortages, ledger: Ledger.new(@network) }
+  for id: CircuitId, circuit in @network.circuits {
+    if @routes[id] is some(route) { @ledger.book(@network, route, circuit.demand) }
+  }
+}
+
+// Sweeps until little more would be saved, or stops and returns false once a status has changed.
+fn Planner.try_final_sweeps(edit self) -> Bool {
+  statuses = @statuses()
   for _ in 0..max_final_sweeps {
-    if not trial.sweep(only_unprotected: false) { break }
-    if trial.statuses() != @statuses() { return }
+    if not @sweep(only_unprotected: false) { break }
+    if @statuses() != statuses { return false }
   }
 
-  while trial.sweep(only_unprotected: true) {}
-  if trial.statuses() == @statuses() { self = trial }
+  while @sweep(only_unprotected: true) {}
+  @statuses() == statuses
 }
 
 // Reconsiders the chosen circuits in order, and returns whether any of them moved.
@@ -141,7 +153,7 @@ fn Planner.sweep(edit self, only_unprotected: Bool) -> Bool {
 fn Planner.reconsider(edit self, id: CircuitId) -> Bool {
   current = @assign(id, none)
   (finding, shortages) = @search(id, @ledger, to_match: current)
-  @shortages[id] = shortages
+  @shortages[id] = if Status.of(finding?.route) == :protected { Set() } else { shortages }
   @gave_up[id] = finding is some(found) and found.gave_up
   if finding is some(found) and @is_better(id, found.route, current) {
     @assign(id, found.route)
