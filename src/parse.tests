@@ -1,3 +1,4 @@
+import random
 import ./network { LinkId }
 
 const declarations = "hazard bridge\nsite a\nsite b\n"
@@ -93,4 +94,154 @@ test "capacity is in whole units" {
 test "a delay has its unit, and is never rounded" {
   word = each("1", "1s", "ms", "-1ms", "0.0000001ms", "1e30ms")
   expect problem_in("link x a b capacity 1 delay {word}") == :bad_delay(word)
+}
+
+test "each mistake has its own message" {
+  (line, message) = each(
+    ("lnik x", "expected hazard, site, link or circuit, but found 'lnik'"),
+    ("site c\u{2028}site d", "this line has a control character"),
+    ("site a", "there's already a site named 'a'"),
+    ("link x a a capacity 1 delay 1ms", "a link has to join two different sites"),
+    (
+      "circuit x a b demand 0 max-delay 1ms",
+      "expected a whole number of units from 1 to 2^63 - 1, but found '0'",
+    ),
+    (
+      "circuit x a b demand 1 max-delay 1s",
+      "expected a time such as 2.5ms, with up to 6 decimals, but found '1s'",
+    ),
+  )
+  expect problem_in(line)?.message() == message
+}
+
+// ## Drawn files
+
+// Every kind of line takes its names from these, which differ little or look like the format's own.
+const awkward_names: List<Text> = [
+  "a",
+  "A",
+  "ab",
+  "a#1",
+  "7",
+  "1ms",
+  "in",
+  "through",
+  "link",
+  "capacity",
+  "pont-\u{e9}",
+  "\u{6a4b}",
+]
+
+// The words of each line, and the network that they stand for.
+type Draft {
+  rng: random.Rng,
+  lines: List<List<Text>> = [],
+  network: Network = Network { hazards: [], sites: [], links: [], circuits: [] },
+}
+
+// The four kinds of line come in any order.
+fn Draft.new(seed: Int) -> Draft {
+  var draft = Draft { rng: random.new(seed) }
+  for name in awkward_names {
+    if draft.rng.chance(0.8) { draft.add_hazard(name) }
+    if draft.rng.chance(0.7) { draft.add_site(name) }
+    if draft.network.sites.size < 2 { continue }
+    if draft.rng.chance(0.7) { draft.add_link(name) }
+    if draft.rng.chance(0.5) { draft.add_circuit(name) }
+  }
+
+  draft
+}
+
+fn Draft.add_hazard(edit self, name: Str) {
+  @lines.push(["hazard", name])
+  @network.hazards.push(:listed(name))
+}
+
+fn Draft.add_site(edit self, name: Str) {
+  @lines.push(["site", name])
+  hazards = @add_hazards("in", own: :site(name))
+  @network.sites.push(Site { name, hazards })
+}
+
+fn Draft.add_link(edit self, name: Str) {
+  (from, to, capacity, delay) = @add_line("link", name, "capacity", "delay", least: 0)
+  hazards = @add_hazards("through", own: :link(name))
+  @network.links.push(Link { name, from, to, capacity, delay, hazards })
+}
+
+fn Draft.add_circuit(edit self, name: Str) {
+  (from, to, demand, max_delay) = @add_line("circuit", name, "demand", "max-delay", least: 1)
+  @network.circuits.push(Circuit { name, from, to, demand, max_delay })
+}
+
+fn Draft.add_line(
+  edit self,
+  keyword: Str,
+  name: Str,
+  units_word: Str,
+  time_word: Str,
+  least: Int,
+) -> (SiteId, SiteId, Int, Milliseconds) {
+  count = @network.sites.size
+  from = SiteId(@rng.below(count))
+  to = SiteId((Int(from) + @rng.between(1, count - 1)) % count)
+  units = max(@number(), least)
+  millionths = @number()
+  time = "{millionths / 1_000_000}.{(millionths % 1_000_000).zero_pad(6)}ms"
+  (one, other) = (@network.sites[from].name, @network.sites[to].name)
+  @lines.push([keyword, name, one, other, units_word, "{units}", time_word, time])
+  (from, to, units, Milliseconds.units(millionths))
+}
+
+// Of any size from 0 to the largest Int.
+fn Draft.number(edit self) -> Int {
+  if @rng.chance(0.1) { return Int.max_value() }
+  bits = @rng.below(63)
+  @rng.below(1 << bits)
+}
+
+// Ends the last line with up to 12 hazards, in any order and with repeats.
+fn Draft.add_hazards(edit self, word: Str, take own: Hazard) -> Exposure {
+  var ids = List<HazardId>()
+  edit words = @lines[@lines.size - 1]
+  for _ in 0..min(@rng.below(13), @network.hazards.size) {
+    id = HazardId(@rng.below(@network.hazards.size))
+    :listed(name) = @network.hazards[id] else continue
+    if ids.is_empty() { words.push(word) }
+    words.push(name)
+    ids.push_unique(id)
+  }
+
+  @network.hazards.push(own)
+  ids + [HazardId(@network.hazards.size - 1)]
+}
+
+// Writes the lines out, with any spacing, comments and line endings.
+fn Draft.text(edit self) -> Text {
+  gaps = [" ", " ", "   ", "\t", "\u{a0}", "\u{3000}"]
+  endings = ["\n", "\r\n", " #through a\n", "\t# site b in a\r\n"]
+  var text = ""
+  for words in @lines {
+    for word in words { text.add("{gaps[@rng.below(gaps.size)]}{word}") }
+    text.add(endings[@rng.below(endings.size)])
+  }
+
+  text
+}
+
+test "all that a drawn file says reaches the network, and nothing else does" (seed: u32) {
+  var draft = Draft.new(seed)
+  expect read_network(draft.text()) == draft.network
+}
+
+test "a slip in any word but a new name is refused, with its line" (seed: u32) {
+  var draft = Draft.new(seed)
+  line = draft.rng.below(draft.lines.size)
+  for at, word in copy draft.lines[line] {
+    if at == 1 { continue }
+    var slipped = copy draft
+    slipped.lines[line][at] = "{word}x"
+    expect read_network(slipped.text()) fails BadLine(bad) and bad.number == line + 1
+  }
 }
