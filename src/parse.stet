@@ -1,10 +1,13 @@
 // Reads a network from its text. Every name has to be declared above the lines that use it, so a
 // misspelled hazard is an error, and not a new hazard that nothing else shares.
+part proofs/parse
+
 import unicode
 import ./network {
   Circuit, Delay, Demand, Exposure, Hazard, HazardId, Link, Milliseconds, Network, Site, SiteId,
   Units,
 }
+import ./wording
 
 pub table Keyword | form: Str {
   hazard          | "hazard NAME"
@@ -42,18 +45,30 @@ pub fn Problem.message(self) -> Text {
 }
 
 pub fn read_network(input: [u8]) -> Network {
+  // The network has all that the file says, and nothing else.
+  claim if succeeds { wording.describes(wording.lines_of(input), result) }
+
+  spec lines = wording.lines_of(input)
   var reader = Reader {}, number = 0
   for line in (input.strip_prefix("\u{feff}") else input).split('\n') {
+    invariant 0 <= number <= lines.size
+    invariant _rest.remaining() == (input.strip_prefix("\u{feff}") else input).parts('\n')[number..]
+    invariant reader.finds_names() and wording.describes(lines[..number], reader.network)
+
+    spec before = reader.network
     number += 1
     reader.add(words_of(line)) catch problem { fail BadLine { number, problem } }
+    proof one_more_line(lines[..number - 1], lines[number - 1], before, reader.network)
+    prove lines[..number] == lines[..number - 1] + [lines[number - 1]]
   }
 
-  Reader { hazards, sites, links, circuits, .. } = take reader
-  Network { hazards, sites, links, circuits }
+  reader.network
 }
 
 // Only a word that begins with # starts a comment, so a name such as duct#7 stays whole.
 fn words_of(line: [u8]) -> List<Str> {
+  claim if succeeds { result == wording.words_on(line) }
+
   text = line.trim_end().utf8() else fail Problem.not_utf8
 
   // This covers comments too, where a lone carriage return would hide the line that follows it.
@@ -65,15 +80,15 @@ fn words_of(line: [u8]) -> List<Str> {
 }
 
 type Reader {
-  hazards: List<Hazard> = [],
-  sites: List<Site> = [],
-  links: List<Link> = [],
-  circuits: List<Circuit> = [],
+  network: Network = Network { hazards: [], sites: [], links: [], circuits: [] },
   // Where each name is in the list for its keyword.
   positions: Map<(Keyword, Text), Size> = Map(),
 }
 
 fn Reader.add(edit self, words: [Str]) {
+  proved require @finds_names()
+  claim if succeeds { @finds_names() and adds_line(old @network, @network, words) }
+
   first = words.first() else return
   keyword = Keyword.from_name(first) else fail Problem.unknown_keyword(first)
   match keyword {
@@ -85,39 +100,55 @@ fn Reader.add(edit self, words: [Str]) {
 }
 
 fn Reader.add_hazard(edit self, words: [Str]) {
+  proved require @finds_names()
+  claim if succeeds {
+    @finds_names() and adds_hazard(old @network, @network, words)
+  }
+
   [name] = words else fail Problem.wrong_form(:hazard)
-  @declare(:hazard, name, @hazards.size)
-  @hazards.push(:listed(name))
+  @declare(:hazard, name, @network.hazards.size)
+  @network.hazards.push(:listed(name))
 }
 
 fn Reader.add_site(edit self, words: [Str]) {
+  proved require @finds_names()
+  claim if succeeds { @finds_names() and adds_site(old @network, @network, words) }
+
   ([name] | [name, "in", _, ..]) = words else fail Problem.wrong_form(:site)
-  @declare(:site, name, @sites.size)
+  @declare(:site, name, @network.sites.size)
   hazards = @add_exposure(:site(name), words_after(words, 2))
-  @sites.push(Site { name, hazards })
+  @network.sites.push(Site { name, hazards })
 }
 
 fn Reader.add_link(edit self, words: [Str]) {
+  proved require @finds_names()
+  claim if succeeds { @finds_names() and adds_link(old @network, @network, words) }
+
   [name, one, other, "capacity", units, "delay", time, ..] =
     words else fail Problem.wrong_form(:link)
   if words[7..] is not ([] | ["through", _, ..]) { fail Problem.wrong_form(:link) }
 
-  @declare(:link, name, @links.size)
+  @declare(:link, name, @network.links.size)
   (from, to) = @ends(:link, one, other)
   capacity = read_units(units, least: 0)
   delay = read_delay(time)
   hazards = @add_exposure(:link(name), words_after(words, 8))
-  @links.push(Link { name, from, to, capacity, delay, hazards })
+  @network.links.push(Link { name, from, to, capacity, delay, hazards })
 }
 
 fn Reader.add_circuit(edit self, words: [Str]) {
+  proved require @finds_names()
+  claim if succeeds {
+    @finds_names() and adds_circuit(old @network, @network, words)
+  }
+
   [name, one, other, "demand", units, "max-delay", time] =
     words else fail Problem.wrong_form(:circuit)
 
-  @declare(:circuit, name, @circuits.size)
+  @declare(:circuit, name, @network.circuits.size)
   (from, to) = @ends(:circuit, one, other)
   demand: Demand = read_units(units, least: 1)
-  @circuits.push(Circuit { name, from, to, demand, max_delay: read_delay(time) })
+  @network.circuits.push(Circuit { name, from, to, demand, max_delay: read_delay(time) })
 }
 
 fn Reader.declare(edit self, keyword: Keyword, name: Str, position: Size) {
@@ -136,10 +167,27 @@ fn Reader.ends(self, keyword: Keyword, one: Str, other: Str) -> (SiteId, SiteId)
 
 // Adds a site's or a link's own hazard, and returns it after those that are listed on its line.
 fn Reader.add_exposure(edit self, take own: Hazard, listed: [Str]) -> Exposure {
+  proved require @finds_hazards()
+  claim if succeeds {
+    wording.is_exposure(@network, result, listed, old own)
+      and @network.hazards == old @network.hazards + [old own]
+  }
+
   var exposure = List<HazardId>()
-  for name in listed { exposure.push_unique(HazardId(@position(:hazard, name))) }
-  exposure.push(HazardId(@hazards.size))
-  @hazards.push(own)
+  for at, name in listed {
+    invariant every i in 0..at {
+      any id in exposure { wording.is_hazard_named(@network, id, listed[i]) }
+    }
+
+    invariant every id in exposure {
+      any named in listed { wording.is_hazard_named(@network, id, named) }
+    }
+
+    exposure.push_unique(HazardId(@position(:hazard, name)))
+  }
+
+  exposure.push(HazardId(@network.hazards.size))
+  @network.hazards.push(own)
   exposure
 }
 

@@ -1,0 +1,68 @@
+// What each line does to a Reader, and why those steps add up to the whole file.
+part of parse
+
+// Looking a name up gives the hazard or the site that has it.
+spec fn Reader.finds_names(self) -> Bool { @finds_hazards() and @finds_sites() }
+
+spec fn Reader.finds_hazards(self) -> Bool {
+  every name: Text {
+    if @positions.get((:hazard, name)) is some(at) {
+      @network.hazards.get(at) == Hazard.listed(name)
+    }
+  }
+}
+
+spec fn Reader.finds_sites(self) -> Bool {
+  every name: Text {
+    if @positions.get((:site, name)) is some(at) { @network.sites.get(at)?.name == name }
+  }
+}
+
+spec fn adds_hazard(before: Network, after: Network, words: [Str]) -> Bool {
+  after.hazards.last() is some(hazard)
+    and wording.is_hazard(hazard, words)
+    and after.hazards == before.hazards + [hazard]
+    and after.sites == before.sites
+    and after.links == before.links
+    and after.circuits == before.circuits
+}
+
+spec fn adds_site(before: Network, after: Network, words: [Str]) -> Bool {
+  after.sites.last() is some(site)
+    and wording.is_site(after, site, words)
+    and after.hazards == before.hazards + [Hazard.site(site.name)]
+    and after.sites == before.sites + [site]
+    and after.links == before.links
+    and after.circuits == before.circuits
+}
+
+spec fn adds_link(before: Network, after: Network, words: [Str]) -> Bool {
+  after.links.last() is some(link)
+    and wording.is_link(after, link, words)
+    and after.hazards == before.hazards + [Hazard.link(link.name)]
+    and after.sites == before.sites
+    and after.links == before.links + [link]
+    and after.circuits == before.circuits
+}
+
+spec fn adds_circuit(before: Network, after: Network, words: [Str]) -> Bool {
+  after.circuits.last() is some(circuit)
+    and wording.is_circuit(after, circuit, words)
+    and after.hazards == before.hazards
+    and after.sites == before.sites
+    and after.links == before.links
+    and after.circuits == before.circuits + [circuit]
+}
+
+spec fn adds_line(before: Network, after: Network, words: [Str]) -> Bool {
+  if words.size == 0 { return after == before }
+  (words[0] == "hazard" and adds_hazard(before, after, words[1..]))
+    or (words[0] == "site" and adds_site(before, after, words[1..]))
+    or (words[0] == "link" and adds_link(before, after, words[1..]))
+    or (words[0] == "circuit" and adds_circuit(before, after, words[1..]))
+}
+
+proof fn one_more_line(lines: [[Str]], words: [Str], before: Network, after: Network) {
+  require wording.describes(lines, before), adds_line(before, after, words)
+  claim wording.describes(lines + [words], after)
+}

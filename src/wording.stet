@@ -1,0 +1,126 @@
+// What the words of a file mean, in the plainest terms. None of this is built into the program:
+// parse.stet is proved against these definitions.
+import unicode
+import ./network { Circuit, Hazard, HazardId, Link, Milliseconds, Network, Site, SiteId }
+
+// ## Lines and words
+
+// Cutting text at its spaces is left to the library.
+fn split_at_spaces(line: [u8]) -> List<Str>? { unicode.words(try line.trim_end().utf8()) }
+
+pub spec fn words_on(line: [u8]) -> [Str] {
+  words = split_at_spaces(line) else return []
+  words[..words.find_where(word => word.starts_with("#")) else words.size]
+}
+
+pub spec fn lines_of(input: [u8]) -> [[Str]] {
+  (input.strip_prefix("\u{feff}") else input).parts('\n').map(line => words_on(line))
+}
+
+pub spec fn begins_with(words: [Str], keyword: Str) -> Bool {
+  words.size > 0 and words[0] == keyword
+}
+
+// What follows the keyword on each line of one kind, in the order that they're written.
+pub spec fn lines_for(lines: [[Str]], keyword: Str) -> [[Str]] {
+  lines.filter(words => begins_with(words, keyword)).map(words => words_from(words, 1))
+}
+
+pub spec fn words_from(words: [Str], start: Size) -> [Str] { words[min(start, words.size)..] }
+
+// ## One line
+
+pub spec fn is_time(word: Str, time: Milliseconds) -> Bool {
+  word.strip_suffix("ms") is some(number)
+    and number.size <= Size.max_items()
+    and Milliseconds.read(number) == time
+}
+
+pub spec fn is_site_named(network: Network, id: SiteId, name: Str) -> Bool {
+  network.sites.get(Int(id)) is some(site) and site.name == name
+}
+
+pub spec fn is_hazard_named(network: Network, id: HazardId, name: Str) -> Bool {
+  network.hazards.get(Int(id)) is some(:listed(listed)) and listed == name
+}
+
+// The ids are those of the named hazards, all of them and no others, and then the site's or the
+// link's own.
+pub spec fn is_exposure(network: Network, ids: [HazardId], names: [Str], own: Hazard) -> Bool {
+  ids.size > 0
+    and network.hazards.get(Int(ids[ids.size - 1])) == own
+    and (every name in names {
+      any id in ids { is_hazard_named(network, id, name) }
+    })
+    and (every i in 0..ids.size - 1 {
+      any name in names { is_hazard_named(network, ids[i], name) }
+    })
+}
+
+pub spec fn is_hazard(hazard: Hazard, words: [Str]) -> Bool {
+  words.size == 1 and hazard is :listed(name) and name == words[0]
+}
+
+pub spec fn is_site(network: Network, site: Site, words: [Str]) -> Bool {
+  (words.size == 1 or (words.size > 2 and words[1] == "in"))
+    and site.name == words[0]
+    and is_exposure(network, site.hazards, words_from(words, 2), :site(site.name))
+}
+
+pub spec fn is_link(network: Network, link: Link, words: [Str]) -> Bool {
+  (words.size == 7 or (words.size > 8 and words[7] == "through"))
+    and link.name == words[0]
+    and is_site_named(network, link.from, words[1])
+    and is_site_named(network, link.to, words[2])
+    and link.from != link.to
+    and words[3] == "capacity"
+    and parsed_int(words[4]) == link.capacity
+    and words[5] == "delay"
+    and is_time(words[6], link.delay)
+    and is_exposure(network, link.hazards, words_from(words, 8), :link(link.name))
+}
+
+pub spec fn is_circuit(network: Network, circuit: Circuit, words: [Str]) -> Bool {
+  words.size == 7
+    and circuit.name == words[0]
+    and is_site_named(network, circuit.from, words[1])
+    and is_site_named(network, circuit.to, words[2])
+    and circuit.from != circuit.to
+    and words[3] == "demand"
+    and parsed_int(words[4]) == circuit.demand
+    and words[5] == "max-delay"
+    and is_time(words[6], circuit.max_delay)
+}
+
+// ## The whole file
+
+pub spec fn has_hazards(network: Network, lines: [[Str]]) -> Bool {
+  listed = network.hazards.filter(hazard => hazard is :listed(_))
+  listed.size == lines.size and (every i in 0..lines.size { is_hazard(listed[i], lines[i]) })
+}
+
+pub spec fn has_sites(network: Network, lines: [[Str]]) -> Bool {
+  network.sites.size == lines.size
+    and (every i in 0..lines.size { is_site(network, network.sites[i], lines[i]) })
+}
+
+pub spec fn has_links(network: Network, lines: [[Str]]) -> Bool {
+  network.links.size == lines.size
+    and (every i in 0..lines.size { is_link(network, network.links[i], lines[i]) })
+}
+
+pub spec fn has_circuits(network: Network, lines: [[Str]]) -> Bool {
+  network.circuits.size == lines.size
+    and (every i in 0..lines.size { is_circuit(network, network.circuits[i], lines[i]) })
+}
+
+// Each line is blank or has a keyword, and the network has just what those lines say, in order.
+pub spec fn describes(lines: [[Str]], network: Network) -> Bool {
+  (every words in lines {
+    words.size == 0 or words[0] is "hazard" | "site" | "link" | "circuit"
+  })
+    and has_hazards(network, lines_for(lines, "hazard"))
+    and has_sites(network, lines_for(lines, "site"))
+    and has_links(network, lines_for(lines, "link"))
+    and has_circuits(network, lines_for(lines, "circuit"))
+}
