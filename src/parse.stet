@@ -47,12 +47,17 @@ pub fn Problem.message(self) -> Text {
 pub fn read_network(input: [u8]) -> Network {
   // The network has all that the file says, and nothing else.
   claim if succeeds { wording.describes(wording.lines_of(input), result) }
+  claim if succeeds { wording.has_unique_names(result) }
+  claim if succeeds {
+    every line in wording.raw_lines(input) { wording.is_plain_text(line) }
+  }
 
   spec lines = wording.lines_of(input)
   var reader = Reader {}, number = 0
   for line in (input.strip_prefix("\u{feff}") else input).split('\n') {
     invariant 0 <= number <= lines.size
-    invariant _rest.remaining() == (input.strip_prefix("\u{feff}") else input).parts('\n')[number..]
+    invariant _rest.remaining() == wording.raw_lines(input)[number..]
+    invariant every i in 0..number { wording.is_plain_text(wording.raw_lines(input)[i]) }
     invariant reader.finds_names() and wording.describes(lines[..number], reader.network)
 
     spec before = reader.network
@@ -67,7 +72,9 @@ pub fn read_network(input: [u8]) -> Network {
 
 // Only a word that begins with # starts a comment, so a name such as duct#7 stays whole.
 fn words_of(line: [u8]) -> List<Str> {
-  claim if succeeds { result == wording.words_on(line) }
+  claim if succeeds {
+    wording.is_plain_text(line) and result == wording.words_on(line)
+  }
 
   text = line.trim_end().utf8() else fail Problem.not_utf8
 

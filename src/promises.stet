@@ -1,8 +1,9 @@
 // What a sound plan means for the customers, stated without the planner's bookkeeping. If a rule
 // in rules.stet were too weak, one of these would fail.
 import ./network { Circuit, HazardId, LinkId, Network, SiteId }
-import ./plan { Plan, Route }
+import ./plan { Path, Plan, Route }
 import ./rules { cuts, strikes_site }
+import ./wording { is_hazard_named, lines_for, words_from }
 
 // Unless a hazard takes out one of its ends, a protected circuit still has a path after it.
 pub proof fn protected_circuit_survives(network: Network, plan: Plan, i: Int, hazard: HazardId) {
@@ -87,4 +88,51 @@ proof fn traffic_is_working_or_moved(
   if count > 0 {
     traffic_is_working_or_moved(network, plan, count - 1, link, hazard)
   }
+}
+
+// ## In the file's own words
+
+// The name is written on the line of one of the path's links, or of a site between its ends.
+spec fn is_written_along(lines: [[Str]], path: Path, name: Str) -> Bool {
+  (any id in path.links {
+    lines_for(lines, "link").get(Int(id)) is some(words) and words_from(words, 8).has(name)
+  })
+    or (any i in 1..path.sites.size - 1 {
+      lines_for(lines, "site").get(Int(path.sites[i])) is some(words)
+        and words_from(words, 2).has(name)
+    })
+}
+
+// A hazard that's written along both of a circuit's paths is listed as shared, so that circuit
+// isn't protected.
+pub proof fn written_hazard_is_shared(
+  lines: [[Str]],
+  network: Network,
+  circuit: Circuit,
+  route: Route,
+  name: Str,
+) {
+  require wording.describes(lines, network), wording.has_unique_names(network)
+  require rules.is_sound_route(network, circuit, route)
+  require is_written_along(lines, route.working, name), is_written_along(lines, route.backup, name)
+  claim any id in route.shared { is_hazard_named(network, id, name) }
+  claim not route.is_protected()
+
+  written_hazard_strikes(lines, network, route.working, name)
+  written_hazard_strikes(lines, network, route.backup, name)
+}
+
+proof fn written_hazard_strikes(lines: [[Str]], network: Network, path: Path, name: Str) {
+  require wording.describes(lines, network), is_written_along(lines, path, name)
+  claim any id: HazardId {
+    is_hazard_named(network, id, name) and rules.strikes_between(network, id, path)
+  }
+}
+
+// A file that names a hazard on a link or a site, and doesn't declare it, stands for no network.
+pub proof fn written_hazard_is_declared(lines: [[Str]], network: Network, name: Str) {
+  require wording.describes(lines, network)
+  require (any words in lines_for(lines, "link") { words_from(words, 8).has(name) })
+    or (any words in lines_for(lines, "site") { words_from(words, 2).has(name) })
+  claim any words in lines_for(lines, "hazard") { words == [name] }
 }

@@ -9,12 +9,21 @@ import ./network { Circuit, Hazard, HazardId, Link, Milliseconds, Network, Site,
 fn split_at_spaces(line: [u8]) -> List<Str>? { unicode.words(try line.trim_end().utf8()) }
 
 pub spec fn words_on(line: [u8]) -> [Str] {
+  if line.size > Size.max_items() { return [] }  // No file has such a line.
   words = split_at_spaces(line) else return []
   words[..words.find_where(word => word.starts_with("#")) else words.size]
 }
 
-pub spec fn lines_of(input: [u8]) -> [[Str]] {
-  (input.strip_prefix("\u{feff}") else input).parts('\n').map(line => words_on(line))
+pub spec fn raw_lines(input: [u8]) -> [[u8]] {
+  (input.strip_prefix("\u{feff}") else input).parts('\n')
+}
+
+pub spec fn lines_of(input: [u8]) -> [[Str]] { raw_lines(input).map(line => words_on(line)) }
+
+// Any other line might hide words, or a second line, from `words_on`.
+pub spec fn is_plain_text(line: [u8]) -> Bool {
+  line.trim_end().utf8() is some(text)
+    and (every c in text.chars { c == '\t' or not c.is_unsafe_to_print() })
 }
 
 pub spec fn begins_with(words: [Str], keyword: Str) -> Bool {
@@ -112,6 +121,23 @@ pub spec fn has_links(network: Network, lines: [[Str]]) -> Bool {
 pub spec fn has_circuits(network: Network, lines: [[Str]]) -> Bool {
   network.circuits.size == lines.size
     and (every i in 0..lines.size { is_circuit(network, network.circuits[i], lines[i]) })
+}
+
+// Otherwise two links could name the same hazard, and still not share it.
+pub spec fn has_unique_names(network: Network) -> Bool {
+  Network { hazards, sites, links, circuits } = network
+  (every j in 0..hazards.size {
+    every i in 0..j { hazards[i] is not :listed(_) or hazards[i] != hazards[j] }
+  })
+    and (every j in 0..sites.size {
+      every i in 0..j { sites[i].name != sites[j].name }
+    })
+    and (every j in 0..links.size {
+      every i in 0..j { links[i].name != links[j].name }
+    })
+    and (every j in 0..circuits.size {
+      every i in 0..j { circuits[i].name != circuits[j].name }
+    })
 }
 
 // Each line is blank or has a keyword, and the network has just what those lines say, in order.

@@ -1,8 +1,19 @@
 // What each line does to a Reader, and why those steps add up to the whole file.
 part of parse
 
-// Looking a name up gives the hazard or the site that has it.
-spec fn Reader.finds_names(self) -> Bool { @finds_hazards() and @finds_sites() }
+// Looking a name up gives the hazard or the site that has it, and no name has been missed.
+spec fn Reader.finds_names(self) -> Bool {
+  @finds_hazards() and @finds_sites() and @has_every_name()
+}
+
+spec fn Reader.has_every_name(self) -> Bool {
+  (every at, hazard in @network.hazards {
+    if hazard is :listed(name) { @positions.get((:hazard, name)) == at }
+  })
+    and (every at, site in @network.sites { @positions.get((:site, site.name)) == at })
+    and (every at, link in @network.links { @positions.get((:link, link.name)) == at })
+    and (every at, circuit in @network.circuits { @positions.get((:circuit, circuit.name)) == at })
+}
 
 spec fn Reader.finds_hazards(self) -> Bool {
   every name: Text {
