@@ -56,6 +56,10 @@ fn serves(network: Network, circuit: Circuit, path: Path) -> Bool {
 fn lists_shared(network: Network, route: Route) -> Bool {
   claim result == rules.lists_shared(network, route)
 
+  for i, hazard in route.shared {
+    if route.shared[..i].has(hazard) { return false }
+  }
+
   on_working = hazards_between(network, route.working)
   on_backup = hazards_between(network, route.backup)
   route.shared.all(hazard => on_working.has(hazard) and on_backup.has(hazard))

@@ -42,6 +42,10 @@ test "a shared site or link has to be listed, and nothing else may be" {
   expect not accepts("a north b", "a south b", shared: each("bridge", "tower"))
 }
 
+test "a shared hazard is listed only once, since the count says how safe a route is" {
+  expect not accepts("a north b", "a am m mb b", shared: "bridge bridge")
+}
+
 test "neither path may be late, broken, looped or between other sites" {
   wrong = each("a slow b", "a mb b", "a am m am2 a north b", "a am m", "b north a", "a", "")
   expect not accepts("a south b", wrong) and not accepts(wrong, "a south b")

@@ -43,13 +43,14 @@ pub spec fn strikes_between(network: Network, hazard: HazardId, path: Path) -> B
     or (any i in 1..path.sites.size - 1 { strikes_site(network, hazard, path.sites[i]) })
 }
 
-// The route lists all the hazards that its paths share between their ends, and no others.
+// The route lists all the hazards that its paths share between their ends, once each, and no
+// others.
 pub spec fn lists_shared(network: Network, route: Route) -> Bool {
-  every hazard: HazardId {
+  (every hazard: HazardId {
     route.shared.has(hazard)
       == (strikes_between(network, hazard, route.working)
         and strikes_between(network, hazard, route.backup))
-  }
+  }) and (every i in 0..route.shared.size { not route.shared[..i].has(route.shared[i]) })
 }
 
 pub spec fn is_sound_route(network: Network, circuit: Circuit, route: Route) -> Bool {
