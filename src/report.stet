@@ -1,8 +1,8 @@
 // Writes a plan out for the engineer.
 import unicode
-import ./hazards
-import ./network { CircuitId, HazardId, Milliseconds, Network }
+import ./network { CircuitId, HazardId, Milliseconds, Network, SiteId }
 import ./plan { Obstacle, Path, Plan, Route, Status }
+import ./printout
 import ./rules
 
 pub fn render(network: Network, plan: Plan) -> Text {
@@ -35,6 +35,8 @@ fn summary(network: Network, plan: Plan) -> Text {
 }
 
 fn circuit_section(network: Network, plan: Plan, id: CircuitId) -> Text {
+  claim result == printout.entry(network, plan, id)
+
   circuit = network.circuits[id]
   route = plan.routes[Int(id)]
   ends = "{network.sites[circuit.from].name} to {network.sites[circuit.to].name}"
@@ -45,7 +47,10 @@ fn circuit_section(network: Network, plan: Plan, id: CircuitId) -> Text {
       "{circuit.demand.with_noun("unit", "units")} from {ends} within {time_text(circuit.max_delay)}",
     )
   )
-  if route is some(found) { text.add(route_details(network, found)) }
+  if route is some(found) {
+    text.add(route_details(network, found, listed_at(network, circuit.from, circuit.to)))
+  }
+
   if plan.obstacles.get(id) is some(obstacle) {
     text.add(detail("because", explanation(obstacle, is_routed: route is not none)))
   }
@@ -53,7 +58,7 @@ fn circuit_section(network: Network, plan: Plan, id: CircuitId) -> Text {
   text
 }
 
-table explanation(obstacle: Obstacle, is_routed: Bool) -> Str {
+pub table explanation(obstacle: Obstacle, is_routed: Bool) -> Str {
   :capacity | false => "no path within the delay limit has enough free capacity"
   :capacity | true  => "it would share less if links had more free capacity"
   :delay    | false => "every path is over the delay limit"
@@ -63,7 +68,9 @@ table explanation(obstacle: Obstacle, is_routed: Bool) -> Str {
   :effort   | _     => "the search gave up, and a higher --effort may find paths that share less"
 }
 
-fn route_details(network: Network, route: Route) -> Text {
+fn route_details(network: Network, route: Route, at_ends: [HazardId]) -> Text {
+  claim result == printout.route_lines(network, route, at_ends)
+
   var text = detail("working", path_text(network, route.working))
   text.add(
     detail("backup", if route.has_backup() { path_text(network, route.backup) } else { "none" })
@@ -72,26 +79,38 @@ fn route_details(network: Network, route: Route) -> Text {
     text.add(detail("shares", hazard_names(network, route.shared)))
   }
 
-  // These don't count against protection, but the engineer should know that no backup helps.
-  at_ends = Set.of(hazards.at_ends(network, route.working))
-    .keys()
-    .filter(id => network.hazards[id] is :listed(_))
   if not at_ends.is_empty() { text.add(detail("ends in", hazard_names(network, at_ends))) }
   text
+}
+
+// These don't count against protection, but the engineer should know that no backup helps.
+fn listed_at(network: Network, from: SiteId, to: SiteId) -> List<HazardId> {
+  claim result == printout.listed_at(network, from, to)
+
+  (one, other) = (network.sites[from].hazards, network.sites[to].hazards)
+  (one + other.filter(id => not one.has(id))).filter(id => network.hazards[id] is :listed(_))
 }
 
 fn detail(label: Str, value: Str) -> Text { "  {label.pad_end(7)}  {value}\n" }
 
 fn path_text(network: Network, path: Path) -> Text {
+  claim result == printout.path_text(network, path)
+
   var text = copy network.sites[path.sites[0]].name
   for i, link in path.links {
+    invariant text == printout.hops(network, path, i)
+
     text.add(" -[{network.links[link].name}]- {network.sites[path.sites[i + 1]].name}")
   }
 
   "{text}  ({time_text(path.links.sum(link => network.links[link].delay))})"
 }
 
-fn time_text(time: Milliseconds) -> Text { "{time.text().without_trailing_zeros()}ms" }
+fn time_text(time: Milliseconds) -> Text {
+  claim result == printout.time_text(time.units)
+
+  "{time.text().without_trailing_zeros()}ms"
+}
 
 fn links_section(network: Network, plan: Plan) -> Text {
   var rows: List<List<Text>> = [
@@ -128,10 +147,14 @@ fn hazards_section(network: Network, plan: Plan) -> Text {
 }
 
 fn hazard_names(network: Network, ids: [HazardId]) -> Text {
+  claim result == printout.hazard_names(network, ids)
+
   ids.map(id => hazard_name(network, id)).join(", ")
 }
 
 fn hazard_name(network: Network, id: HazardId) -> Text {
+  claim result == printout.hazard_name(network, id)
+
   match network.hazards[id] {
     :listed(name) => name
     :site(name) => "site {name}"
