@@ -1,7 +1,7 @@
 // What the report has to say of a plan, line by line. None of this is built into the program:
 // report.stet is proved against these definitions.
-import ./network { CircuitId, HazardId, LinkId, Milliseconds, Network, SiteId }
-import ./plan { Path, Plan, Route }
+import ./network { CircuitId, HazardId, Link, LinkId, Milliseconds, Network, SiteId }
+import ./plan { Path, Plan, Reservation, Route }
 import ./report
 import ./rules
 
@@ -84,9 +84,9 @@ pub spec fn route_lines(network: Network, route: Route, at_ends: [HazardId]) -> 
     + (if at_ends.size > 0 { "  ends in  " + hazard_names(network, at_ends) + "\n" } else { [] })
 }
 
-pub spec fn entry(network: Network, plan: Plan, id: CircuitId) -> [u8] {
-  circuit = network.circuits.get(Int(id)) else return []
-  route = plan.routes.get(Int(id)) else return []
+pub spec fn entry(network: Network, plan: Plan, i: Int) -> [u8] {
+  circuit = network.circuits.get(i) else return []
+  route = plan.routes.get(i) else return []
   units = decimal_with_commas(circuit.demand) + if circuit.demand == 1 { " unit" } else { " units" }
   ends = site_name(network, circuit.from) + " to " + site_name(network, circuit.to)
   needs = units + " from " + ends + " within " + time_text(circuit.max_delay.units)
@@ -96,7 +96,7 @@ pub spec fn entry(network: Network, plan: Plan, id: CircuitId) -> [u8] {
     []
   }
 
-  because = if plan.obstacles.get(id) is some(obstacle) {
+  because = if i < 1 << 32 and plan.obstacles.get(CircuitId(i)) is some(obstacle) {
     "  because  " + report.explanation(obstacle, is_routed: route is not none).bytes + "\n"
   } else {
     []
@@ -106,4 +106,69 @@ pub spec fn entry(network: Network, plan: Plan, id: CircuitId) -> [u8] {
     + ("  needs    " + needs + "\n")
     + paths
     + because
+}
+
+// Those of the first `count` circuits, each with a blank line after it.
+pub spec fn entries(network: Network, plan: Plan, count: Int) -> [u8] {
+  if count <= 0 {
+    []
+  } else {
+    entries(network, plan, count - 1) + entry(network, plan, count - 1) + "\n"
+  }
+}
+
+// ## The summary
+
+pub spec fn unpooled_units(network: Network, plan: Plan, count: Int) -> Int {
+  range_list(0, count).sum(i => {
+    if plan.routes.get(i) is some(some(route)) and network.circuits.get(i) is some(circuit) {
+      circuit.demand * route.backup.links.count(link => not route.working.links.has(link))
+    } else {
+      0
+    }
+  })
+}
+
+pub spec fn status_counts(plan: Plan) -> [u8] {
+  protected = plan.routes.count(route => is_protected(route))
+  exposed = plan.routes.count(route => route is not none and not is_protected(route))
+  unrouted = plan.routes.count(route => route is none)
+  ("Circuits: " + signed_decimal(protected) + " protected, ")
+    + (signed_decimal(exposed) + " exposed, " + signed_decimal(unrouted) + " unrouted\n")
+}
+
+pub spec fn summary(network: Network, plan: Plan) -> [u8] {
+  working = signed_decimal(plan.reservations.sum(held => held.working))
+  spare = signed_decimal(plan.reservations.sum(held => held.spare))
+  unpooled = signed_decimal(unpooled_units(network, plan, network.circuits.size))
+  status_counts(plan)
+    + ("Units reserved: " + working + " working, " + spare + " spare ")
+    + ("(" + unpooled + " without pooling)\n")
+}
+
+// ## The tables
+
+pub spec fn is_link_row(network: Network, link: Link, held: Reservation, row: [Text]) -> Bool {
+  row.size == (if held.worst is none { 5 } else { 6 })
+    and row[0] == link.name
+    and row[1] == signed_decimal(link.capacity)
+    and row[2] == signed_decimal(held.working)
+    and row[3] == signed_decimal(held.spare)
+    and row[4] == signed_decimal(link.capacity - held.working - held.spare)
+    and (if held.worst is some(worst) { row[5] == hazard_name(network, worst) })
+}
+
+// The names of those of the first `count` circuits whose paths share the hazard.
+pub spec fn exposed_to(network: Network, plan: Plan, count: Int, hazard: HazardId) -> [Text] {
+  circuit = network.circuits.get(count - 1) else return []
+  is_exposed = plan.routes.get(count - 1) is some(some(route)) and route.shared.has(hazard)
+  exposed_to(network, plan, count - 1, hazard) + if is_exposed { [circuit.name] } else { [] }
+}
+
+pub spec fn is_hazard_row(network: Network, plan: Plan, hazard: HazardId, row: [Text]) -> Bool {
+  names = exposed_to(network, plan, network.circuits.size, hazard)
+  names.size > 0
+    and row.size == 2
+    and row[0] == hazard_name(network, hazard)
+    and row[1] == names.map(name => name.bytes).join(", ")
 }

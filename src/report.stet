@@ -9,33 +9,60 @@ pub fn render(network: Network, plan: Plan) -> Text {
   // No plan is ever shown unless it meets the rules.
   proved require rules.is_sound(network, plan)
 
-  var sections: List<Text> = [summary(network, plan)]
-  for id: CircuitId, _ in network.circuits { sections.push(circuit_section(network, plan, id)) }
-  sections.push(links_section(network, plan))
-  sections.push(hazards_section(network, plan))
-  sections.join("\n")
+  // The report has these parts, with one entry for each circuit in order, and nothing else.
+  claim result
+    == printout.summary(network, plan)
+      + "\n"
+      + printout.entries(network, plan, network.circuits.size)
+      + links_table(link_rows(network, plan))
+      + "\n"
+      + hazards_table(hazard_rows(network, plan))
+
+  var text = "{summary(network, plan)}\n"
+  for id: CircuitId, _ in network.circuits {
+    invariant text
+      == printout.summary(network, plan) + "\n" + printout.entries(network, plan, Int(id))
+
+    text.add("{circuit_section(network, plan, id)}\n")
+  }
+
+  text.add("{links_table(link_rows(network, plan))}\n")
+  text.add(hazards_table(hazard_rows(network, plan)))
+  text
 }
 
 fn summary(network: Network, plan: Plan) -> Text {
-  counts = Status.all.map(
-    status => "{plan.routes.count(route => Status.of(route) == status)} {status.name}"
-  )
+  claim result == printout.summary(network, plan)
 
   var working: i128 = 0, spare: i128 = 0, unpooled: i128 = 0
-  for held in plan.reservations {
+  for i, held in plan.reservations {
+    invariant working == plan.reservations[..i].sum(done => done.working)
+    invariant spare == plan.reservations[..i].sum(done => done.spare)
+
     working += held.working
     spare += held.spare
   }
 
   for i, circuit in network.circuits {
+    invariant unpooled == printout.unpooled_units(network, plan, i)
+
     if plan.routes[i] is some(route) { unpooled += i128(circuit.demand) * route.spare_links().size }
   }
 
-  "Circuits: {counts.join(", ")}\nUnits reserved: {working} working, {spare} spare ({unpooled} without pooling)\n"
+  "{status_counts(plan)}Units reserved: {working} working, {spare} spare ({unpooled} without pooling)\n"
+}
+
+fn status_counts(plan: Plan) -> Text {
+  claim result == printout.status_counts(plan)
+
+  protected = plan.routes.count(route => Status.of(route) == :protected)
+  exposed = plan.routes.count(route => Status.of(route) == :exposed)
+  unrouted = plan.routes.count(route => Status.of(route) == :unrouted)
+  "Circuits: {protected} protected, {exposed} exposed, {unrouted} unrouted\n"
 }
 
 fn circuit_section(network: Network, plan: Plan, id: CircuitId) -> Text {
-  claim result == printout.entry(network, plan, id)
+  claim result == printout.entry(network, plan, Int(id))
 
   circuit = network.circuits[id]
   route = plan.routes[Int(id)]
@@ -112,10 +139,22 @@ fn time_text(time: Milliseconds) -> Text {
   "{time.text().without_trailing_zeros()}ms"
 }
 
-fn links_section(network: Network, plan: Plan) -> Text {
-  var rows: List<List<Text>> = [
-    ["link", "capacity", "working", "spare", "free", "spare is sized for"],
-  ]
+fn links_table(rows: [List<Text>]) -> Text {
+  claim any unicode.format_table(cells, _) returned text {
+    cells.size > 0 and cells[1..] == rows and result == text
+  }
+
+  heading: List<Text> = ["link", "capacity", "working", "spare", "free", "spare is sized for"]
+  unicode.format_table([heading] + rows, [:left, :right, :right, :right, :right])
+}
+
+fn link_rows(network: Network, plan: Plan) -> List<List<Text>> {
+  claim result.size == network.links.size
+  claim every i, link in network.links {
+    plan.reservations.get(i) is some(held) and printout.is_link_row(network, link, held, result[i])
+  }
+
+  var rows = List<List<Text>>()
   for i, link in network.links {
     held = plan.reservations[i]
     free = link.capacity - held.working - held.spare
@@ -124,26 +163,78 @@ fn links_section(network: Network, plan: Plan) -> Text {
     rows.push(row)
   }
 
-  unicode.format_table(rows, [:left, :right, :right, :right, :right])
+  rows
+}
+
+fn hazards_table(rows: [List<Text>]) -> Text {
+  claim rows.is_empty() or any unicode.format_table(cells, _) returned text {
+    cells.size > 0 and cells[1..] == rows and result == text
+  }
+
+  if rows.is_empty() { return "No routed circuit's paths share a hazard.\n" }
+  heading: List<Text> = ["hazard not avoided", "shared by both paths of"]
+  unicode.format_table([heading] + rows, [])
 }
 
 // Lists each hazard that some circuit's paths share, with those that expose the most circuits
 // first.
-fn hazards_section(network: Network, plan: Plan) -> Text {
+fn hazard_rows(network: Network, plan: Plan) -> List<List<Text>> {
+  proved require rules.has_sound_routes(network, plan)
+  claim every row in result {
+    any hazard: HazardId { printout.is_hazard_row(network, plan, hazard, row) }
+  }
+
+  claim every hazard: HazardId {
+    if printout.exposed_to(network, plan, network.circuits.size, hazard).size > 0 {
+      any row in result { printout.is_hazard_row(network, plan, hazard, row) }
+    }
+  }
+
+  exposed_circuits(network, plan)
+    .entry_list()
+    .sorted_by(entry => (-entry.value.size, entry.key))
+    .map(entry => hazard_row(network, entry.key, entry.value))
+}
+
+fn hazard_row(network: Network, hazard: HazardId, circuits: [Text]) -> List<Text> {
+  [hazard_name(network, hazard), circuits.join(", ")]
+}
+
+fn exposed_circuits(network: Network, plan: Plan) -> Map<HazardId, List<Text>> {
+  proved require rules.has_sound_routes(network, plan)
+  claim every hazard: HazardId {
+    (result.get(hazard) else [])
+      == printout.exposed_to(network, plan, network.circuits.size, hazard)
+  }
+
+  claim every _, names in result { names.size > 0 }
+
   var exposed = Map<HazardId, List<Text>>()
   for i, circuit in network.circuits {
+    invariant every hazard: HazardId {
+      (exposed.get(hazard) else []) == printout.exposed_to(network, plan, i, hazard)
+    }
+
+    invariant every _, names in exposed { names.size > 0 }
+
     route = plan.routes[i] else continue
-    for hazard in route.shared { exposed.get_or_insert(hazard, []).push(circuit.name) }
+    for at, hazard in route.shared {
+      invariant every other: HazardId {
+        (exposed.get(other) else []) == printout.exposed_to(
+          network,
+          plan,
+          if route.shared[..at].has(other) { i + 1 } else { i },
+          other,
+        )
+      }
+
+      invariant every _, names in exposed { names.size > 0 }
+
+      exposed.get_or_insert(hazard, []).push(circuit.name)
+    }
   }
 
-  if exposed.is_empty() { return "No routed circuit's paths share a hazard.\n" }
-
-  var rows: List<List<Text>> = [["hazard not avoided", "shared by both paths of"]]
-  for entry in exposed.entry_list().sorted_by(entry => (-entry.value.size, entry.key)) {
-    rows.push([hazard_name(network, entry.key), entry.value.join(", ")])
-  }
-
-  unicode.format_table(rows, [])
+  exposed
 }
 
 fn hazard_names(network: Network, ids: [HazardId]) -> Text {
