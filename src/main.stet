@@ -7,6 +7,7 @@ import ./pairs { Effort }
 import ./parse
 import ./plan { Status }
 import ./planner
+import ./printout
 import ./report
 
 // Routes working and backup circuits so that they share no hazard.
@@ -21,6 +22,13 @@ Options is cli.Cli { file as "FILE" }
 type Failure = bad_input(Text) | write_failed(Text)
 
 fn load(file: cli.FileOrDash) -> Network {
+  claim before io.reader_or_stdin(path) { path == file.path() }
+  claim if succeeds {
+    any io.Reader.read_all(_, _) returned input { parse.read_network(input) == result }
+  }
+
+  claim if succeeds { result.circuits.size > 0 }
+
   input = io.reader_or_stdin(file.path()).read_all() catch e { fail Failure.bad_input("{e}") }
   network = parse.read_network(input) catch bad {
     fail Failure.bad_input("line {bad.number}: {bad.problem.message()}")
@@ -32,6 +40,21 @@ fn load(file: cli.FileOrDash) -> Network {
 }
 
 fn run(options: Options) -> u8 {
+  // What's printed is the report on the input's plan, and the exit code is that plan's. A claim can
+  // only call functions that always give the same result, so these depend on nothing but the input
+  // and the effort.
+  claim if succeeds {
+    any io.Reader.read_all(_, _) returned input {
+      network = parse.read_network(input)
+      plan = planner.make_plan(network, options.effort)
+      io.printed() == report.render(network, plan)
+        and result == if plan.routes.all(route => printout.is_protected(route)) { 0 } else { 1 }
+    }
+  }
+
+  claim io.Reader.read_all.calls.size <= 1
+  claim if fails :bad_input(_) { io.printed() == "" }
+
   network = load(options.file)
   plan = planner.make_plan(network, options.effort)
   output = report.render(network, plan)
@@ -47,6 +70,16 @@ fn report_error(exit_code: u8, message: Str) -> u8 {
 }
 
 fn main() -> u8 {
+  claim every run(_) returned exit_code { result == exit_code }
+  claim if run failed :bad_input(_) { result == 2 }
+  claim if run failed :write_failed(_) { result == 3 }
+  claim before run(options) {
+    any cli.read<Options>(_, _, _, _, _) returned given { given == options }
+  }
+
+  claim if cli.read<Options> returned _ { run.calls.size == 1 }
+  claim never uses Stdout except [run, cli.read, cli.report]
+
   options = cli.read<Options>("circuits") catch e { return cli.report(e) }
   run(options) catch failure {
     match failure {

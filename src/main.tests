@@ -66,6 +66,20 @@ test "a circuit with one path or none is reported, and exits with 1" with scenar
   })
 }
 
+test "one circuit that isn't protected makes it exit with 1, wherever it's listed" with scenarios {
+  odd_one = each(0..3)
+  needs = each("demand 1 max-delay 1ms", "demand 11 max-delay 2ms")
+  var input = copy two_links.cut_text("circuit").0
+  for i in 0..3 {
+    input.add("circuit c{i} a b {if i == odd_one { needs } else { "demand 1 max-delay 2ms" }}\n")
+  }
+
+  with_tool(() => {
+    result = run_command("-", input)
+    expect result.exit_code == 1 and result.stdout.starts_with("Circuits: 2 protected, ")
+  })
+}
+
 test "wrong input is refused with 2" with scenarios {
   with_tool(() => {
     expect run_command("two-links --effort 0").exit_code == 2

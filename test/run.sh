@@ -31,5 +31,11 @@ expect_text out 'circuit bank: protected'
 expect_exit 2 "$PROGRAM" missing
 expect_text err 'no such file or folder'
 
+# A report that was lost must never pass for one in which all is protected.
+if [ -w /dev/full ]; then
+  expect_exit 3 sh -c '"$PROGRAM" network > /dev/full'
+  expect_text err 'the report is incomplete'
+fi
+
 expect_exit 0 "$PROGRAM" --help
 expect_text out usage
