@@ -91,13 +91,22 @@ fn Planner.repack_for(edit self, newest: CircuitId) -> Bool {
 
 // A move may leave room for a circuit that had its turn before it.
 fn Planner.settle(edit self) {
-  var has_moved = true
-  while has_moved {
-    has_moved = false
-    for id in copy @admitted {
-      if not @is_protected(id) and @has_new_room(id) and @reconsider(id) { has_moved = true }
-    }
+  // It ends only after a round in which no circuit moved.
+  claim last Planner.offer_room returned false
+
+  while @offer_room() {}
+}
+
+// Reconsiders each unprotected circuit that may have new room, and returns whether any moved.
+fn Planner.offer_room(edit self) -> Bool {
+  claim result or @routes == old @routes
+
+  var has_moved = false
+  for id in copy @admitted {
+    if not @is_protected(id) and @has_new_room(id) and @reconsider(id) { has_moved = true }
   }
+
+  has_moved
 }
 
 // Whether any shortage that a circuit's last search met is over. If not, it needs no other search.

@@ -238,6 +238,28 @@ test "the room that's left by a move for a later circuit goes to an earlier one"
   expect statuses_of(network) == [:protected, :protected, :protected]
 }
 
+// The mill has room only in the second round of `settle`. Few drawn networks need one.
+test "a circuit that moves into freed room can free more for one above it" {
+  network = network_of("""
+    site a
+    site b
+    link north a b capacity 6 delay 1ms
+    link south a b capacity 5 delay 1ms
+    link wide a b capacity 10 delay 2ms
+    link slow a b capacity 5 delay 4ms
+    link east a b capacity 5 delay 1ms
+    circuit bank a b demand 4 max-delay 4ms
+    circuit clinic a b demand 5 max-delay 5ms
+    circuit school a b demand 5 max-delay 5ms
+    circuit shop a b demand 2 max-delay 3ms
+    circuit mill a b demand 5 max-delay 3ms
+    circuit guest a b demand 1 max-delay 2ms
+    circuit trader a b demand 2 max-delay 1ms
+    """)
+  expect statuses_of(network)
+    == [:protected, :protected, :protected, :protected, :exposed, :protected, :protected]
+}
+
 test "earlier backups are pooled again for a circuit that's short of capacity" {
   network = network_of("""
     site a
