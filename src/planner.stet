@@ -1,6 +1,8 @@
 // Admits the circuits one at a time, in the order that they're listed. Nothing that's done for one
 // depends on those below it, and no move leaves a circuit less safe. So a longer file passes
 // through the plan for a shorter one, and from there each circuit's status can only get better.
+part proofs/planner
+
 import ./audit
 import ./diagnosis
 import ./ledger { Ledger, Shortage }
@@ -8,7 +10,7 @@ import ./network { CircuitId, LinkId, Network }
 import ./pairs { Effort, Finding, Request }
 import ./pathfinder { Atlas }
 import ./plan { Obstacle, Plan, Route, Status }
-import ./rules
+import ./rules { are_as_safe, is_as_safe }
 
 // Each sweep takes as long as the first, and saves less than the one before.
 const max_final_sweeps = 3
@@ -57,6 +59,9 @@ fn Planner.new(network: Network, effort: Effort) -> Planner {
 
 // Gives a circuit a route or takes it away, and returns the one that it had.
 fn Planner.assign(edit self, id: CircuitId, take route: Route?) -> ignorable Route? {
+  claim Int(id) < @routes.items.size and result == (old @routes)[id]
+  claim @routes.items == (old @routes.items).with_item_at(Int(id), old route)
+
   demand = @network.circuits[id].demand
   if @routes[id] is some(previous) { @ledger.release(@network, previous, demand) }
   if route is some(next) { @ledger.book(@network, next, demand) }
@@ -69,6 +74,8 @@ fn Planner.statuses(self) -> List<Status> { @routes.items.map(route => Status.of
 
 // Adds the next circuit, and leaves a plan that would do if the file ended there.
 fn Planner.admit(edit self, id: CircuitId) {
+  claim are_as_safe(@routes.items, old @routes.items)
+
   @admitted.push(id)
   _ = @reconsider(id)
   if @make_room(id) or @repack_for(id) { @settle() }
@@ -78,11 +85,15 @@ fn Planner.admit(edit self, id: CircuitId) {
 // its spare with those that came later. That's slow, so it then waits until there are half as many
 // again. Returns whether any circuit moved.
 fn Planner.repack_for(edit self, newest: CircuitId) -> Bool {
+  claim are_as_safe(@routes.items, old @routes.items)
+
   if @admitted.size < @next_repack or @safer_route_alone(newest) is none { return false }
   @next_repack = @admitted.size + @admitted.size / 2
 
   var has_moved = @sweep(only_unprotected: false)
   for id in copy @admitted {
+    invariant are_as_safe(@routes.items, old @routes.items)
+
     if @make_room(id) { has_moved = true }
   }
 
@@ -91,18 +102,25 @@ fn Planner.repack_for(edit self, newest: CircuitId) -> Bool {
 
 // A move may leave room for a circuit that had its turn before it.
 fn Planner.settle(edit self) {
+  claim are_as_safe(@routes.items, old @routes.items)
+
   // It ends only after a round in which no circuit moved.
   claim last Planner.offer_room returned false
 
-  while @offer_room() {}
+  while @offer_room() {
+    invariant are_as_safe(@routes.items, old @routes.items)
+  }
 }
 
 // Reconsiders each unprotected circuit that may have new room, and returns whether any moved.
 fn Planner.offer_room(edit self) -> Bool {
+  claim are_as_safe(@routes.items, old @routes.items)
   claim result or @routes == old @routes
 
   var has_moved = false
   for id in copy @admitted {
+    invariant are_as_safe(@routes.items, old @routes.items)
+
     if not @is_protected(id) and @has_new_room(id) and @reconsider(id) { has_moved = true }
   }
 
@@ -123,6 +141,7 @@ fn Planner.has_new_room(edit self, id: CircuitId) -> Bool {
 // Moves circuits to cheaper routes, once all are admitted. A longer file wouldn't make these moves,
 // and so could lose any status that they won. If they'd change one, the plan stays as it is.
 fn Planner.save_units(edit self) {
+  claim are_as_safe(@routes.items, old @routes.items)
   claim @statuses() == (old self).statuses()
 
   // The ledger takes most of the memory, so it's rebuilt if need be, and not copied.
@@ -137,20 +156,31 @@ fn Planner.save_units(edit self) {
 
 // Sweeps until little more would be saved, or stops and returns false once a status has changed.
 fn Planner.try_final_sweeps(edit self) -> Bool {
+  claim are_as_safe(@routes.items, old @routes.items)
+
   statuses = @statuses()
   for _ in 0..max_final_sweeps {
+    invariant are_as_safe(@routes.items, old @routes.items)
+
     if not @sweep(only_unprotected: false) { break }
     if @statuses() != statuses { return false }
   }
 
-  while @sweep(only_unprotected: true) {}
+  while @sweep(only_unprotected: true) {
+    invariant are_as_safe(@routes.items, old @routes.items)
+  }
+
   @statuses() == statuses
 }
 
 // Reconsiders the chosen circuits in order, and returns whether any of them moved.
 fn Planner.sweep(edit self, only_unprotected: Bool) -> Bool {
+  claim are_as_safe(@routes.items, old @routes.items)
+
   var has_moved = false
   for id in copy @admitted {
+    invariant are_as_safe(@routes.items, old @routes.items)
+
     if only_unprotected and @is_protected(id) { continue }
     if @reconsider(id) { has_moved = true }
   }
@@ -160,6 +190,9 @@ fn Planner.sweep(edit self, only_unprotected: Bool) -> Bool {
 
 // Searches again for a circuit, and moves it only to a route that's safer, or as safe and cheaper.
 fn Planner.reconsider(edit self, id: CircuitId) -> Bool {
+  claim are_as_safe(@routes.items, old @routes.items)
+  claim result or @routes == old @routes
+
   current = @assign(id, none)
   (finding, shortages) = @search(id, @ledger, to_match: current)
   @shortages[id] = if Status.of(finding?.route) == :protected { Set() } else { shortages }
@@ -183,6 +216,10 @@ fn Planner.is_better(self, id: CircuitId, route: Route, current: Route?) -> Bool
 
 // The route that a circuit would have if it were alone, if that's safer than the one it has.
 fn Planner.safer_route_alone(self, id: CircuitId) -> Route? {
+  claim if result is not none {
+    @routes.get(id) is some(current) and is_as_safe(result, current)
+  }
+
   if @is_protected(id) { return none }
   Finding { route, .. } = try @search(id, Ledger.new(@network), to_match: @routes[id]).0
   if route.is_safer_than(@routes[id]) { route } else { none }
@@ -191,10 +228,17 @@ fn Planner.safer_route_alone(self, id: CircuitId) -> Route? {
 // Gives a circuit the route that it would have if it were alone, by moving the circuits that are
 // in the way. If any of those would end up less safe, everything is put back.
 fn Planner.make_room(edit self, id: CircuitId) -> Bool {
+  claim are_as_safe(@routes.items, old @routes.items)
+  claim result or @routes == old @routes
+
   ideal = @safer_route_alone(id) else return false
   current = @assign(id, none)
   var displaced = List<(CircuitId, Route)>()
+  spec was = (old @routes.items).with_item_at(Int(id), none)
   while @ledger.full_link(@network, ideal, @network.circuits[id].demand) is some(link) {
+    invariant holds_routes_from(displaced, was) and differ_only_at(displaced, @routes.items, was)
+    invariant every i in 0..was.size { @routes.items[i] is none or @routes.items[i] == was[i] }
+
     other = @last_user(link)
     displaced.push((other, @assign(other, none) else panic("a link's user has a route")))
   }
@@ -204,15 +248,42 @@ fn Planner.make_room(edit self, id: CircuitId) -> Bool {
   if @reroute_as_safely(displaced) { return true }
 
   @assign(id, none)
-  for (other, _) in displaced { @assign(other, none) }
-  for (other, route) in take displaced { @assign(other, route) }
+  for (other, _) in displaced {
+    invariant differ_only_at(displaced, @routes.items, was)
+
+    @assign(other, none)
+  }
+
+  spec to_restore = displaced
+  for at, (other, route) in take displaced {
+    invariant differ_only_at(to_restore[at..], @routes.items, was)
+
+    @assign(other, route)
+  }
+
   @assign(id, current)
   false
 }
 
 // Stops at the first circuit that can't be made as safe as it was.
 fn Planner.reroute_as_safely(edit self, displaced: [(CircuitId, Route)]) -> Bool {
-  for (id, previous) in displaced {
+  claim differ_only_at(displaced, @routes.items, old @routes.items)
+  claim if result {
+    every i in 0..@routes.items.size {
+      if is_displaced(displaced, i) {
+        any (id, previous) in displaced { Int(id) == i and is_as_safe(@routes.items[i], previous) }
+      }
+    }
+  }
+
+  for at, (id, previous) in displaced {
+    invariant differ_only_at(displaced, @routes.items, old @routes.items)
+    invariant every i in 0..@routes.items.size {
+      if is_displaced(displaced[..at], i) {
+        any (other, had) in displaced { Int(other) == i and is_as_safe(@routes.items[i], had) }
+      }
+    }
+
     Finding { route, .. } = @search(id, @ledger, to_match: previous).0 else return false
     if previous.is_safer_than(route) { return false }
     @assign(id, route)

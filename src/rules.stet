@@ -140,3 +140,17 @@ pub spec fn has_sound_reservations(network: Network, plan: Plan) -> Bool {
 pub spec fn is_sound(network: Network, plan: Plan) -> Bool {
   has_sound_routes(network, plan) and has_sound_reservations(network, plan)
 }
+
+// ## Moves
+
+// A route isn't lost, and its paths share no more hazards than they did.
+pub spec fn is_as_safe(now: Route?, was: Route?) -> Bool {
+  if was is some(before) {
+    now is some(after) and after.shared.size <= before.shared.size
+  }
+}
+
+// No circuit that had a place in `was` is less safe now.
+pub spec fn are_as_safe(now: [Route?], was: [Route?]) -> Bool {
+  was.size <= now.size and (every i in 0..was.size { is_as_safe(now[i], was[i]) })
+}
