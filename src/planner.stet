@@ -6,7 +6,7 @@ part proofs/planner
 import ./audit
 import ./diagnosis
 import ./ledger { Ledger, Shortage }
-import ./network { CircuitId, LinkId, Network }
+import ./network { Circuit, CircuitId, LinkId, Network }
 import ./pairs { Effort, Finding, Request }
 import ./pathfinder { Atlas }
 import ./plan { Obstacle, Plan, Route, Status }
@@ -20,7 +20,7 @@ pub fn make_plan(network: Network, effort: Effort) -> Plan {
   claim rules.is_sound(network, result)
 
   var planner = Planner.new(network, effort)
-  for id: CircuitId, _ in network.circuits { planner.admit(id) }
+  for circuit in network.circuits { planner.admit(circuit) }
   planner.save_units()
 
   plan = Plan {
@@ -33,28 +33,44 @@ pub fn make_plan(network: Network, effort: Effort) -> Plan {
   plan
 }
 
+// Its network has only the circuits that it has admitted, so no move can depend on a later one.
 type Planner {
-  network: read Network,
+  network: Network,
   atlas: Atlas,
   effort: Effort,
   routes: SideTable<CircuitId, Route?>,
   ledger: Ledger,  // always has exactly these routes booked
   gave_up: SideTable<CircuitId, Bool>,  // whether each circuit's last search ran out of effort
   shortages: SideTable<CircuitId, Set<Shortage>>,  // and what kept it from finding protection
-  admitted: List<CircuitId> = [],  // the circuits that have had their turn, in order
   next_repack: Size = 0,  // how many have to be admitted before the next repack
 }
 
+// Starts with the network's sites and links, and none of its circuits.
 fn Planner.new(network: Network, effort: Effort) -> Planner {
+  empty = Network { ..network, circuits: [] }
   Planner {
-    network,
-    atlas: Atlas.new(network),
+    network: empty,
+    atlas: Atlas.new(empty),
     effort,
-    routes: SideTable.filled(network.circuits, none),
-    ledger: Ledger.new(network),
-    gave_up: SideTable.filled(network.circuits, false),
-    shortages: SideTable.filled(network.circuits, Set()),
+    routes: SideTable.new(),
+    ledger: Ledger.new(empty),
+    gave_up: SideTable.new(),
+    shortages: SideTable.new(),
   }
+}
+
+// Adds a circuit that has no route yet.
+fn Planner.enroll(edit self, circuit: Circuit) -> CircuitId {
+  @network.circuits.push(circuit)
+  @routes.push(none)
+  @gave_up.push(false)
+  @shortages.push(Set())
+  CircuitId(@network.circuits.size - 1)
+}
+
+// The circuits that have had their turn, in order.
+fn Planner.admitted(self) -> List<CircuitId> {
+  List.filled_by(@network.circuits.size, i => CircuitId(i))
 }
 
 // Gives a circuit a route or takes it away, and returns the one that it had.
@@ -73,10 +89,10 @@ fn Planner.is_protected(self, id: CircuitId) -> Bool { Status.of(@routes[id]) ==
 fn Planner.statuses(self) -> List<Status> { @routes.items.map(route => Status.of(route)) }
 
 // Adds the next circuit, and leaves a plan that would do if the file ended there.
-fn Planner.admit(edit self, id: CircuitId) {
+fn Planner.admit(edit self, circuit: Circuit) {
   claim are_as_safe(@routes.items, old @routes.items)
 
-  @admitted.push(id)
+  id = @enroll(circuit)
   _ = @reconsider(id)
   if @make_room(id) or @repack_for(id) { @settle() }
 }
@@ -87,11 +103,12 @@ fn Planner.admit(edit self, id: CircuitId) {
 fn Planner.repack_for(edit self, newest: CircuitId) -> Bool {
   claim are_as_safe(@routes.items, old @routes.items)
 
-  if @admitted.size < @next_repack or @safer_route_alone(newest) is none { return false }
-  @next_repack = @admitted.size + @admitted.size / 2
+  count = @network.circuits.size
+  if count < @next_repack or @safer_route_alone(newest) is none { return false }
+  @next_repack = count + count / 2
 
   var has_moved = @sweep(only_unprotected: false)
-  for id in copy @admitted {
+  for id in @admitted() {
     invariant are_as_safe(@routes.items, old @routes.items)
 
     if @make_room(id) { has_moved = true }
@@ -118,7 +135,7 @@ fn Planner.offer_room(edit self) -> Bool {
   claim result or @routes == old @routes
 
   var has_moved = false
-  for id in copy @admitted {
+  for id in @admitted() {
     invariant are_as_safe(@routes.items, old @routes.items)
 
     if not @is_protected(id) and @has_new_room(id) and @reconsider(id) { has_moved = true }
@@ -178,7 +195,7 @@ fn Planner.sweep(edit self, only_unprotected: Bool) -> Bool {
   claim are_as_safe(@routes.items, old @routes.items)
 
   var has_moved = false
-  for id in copy @admitted {
+  for id in @admitted() {
     invariant are_as_safe(@routes.items, old @routes.items)
 
     if only_unprotected and @is_protected(id) { continue }

@@ -1,6 +1,5 @@
 import ./fixtures { busy_network, link_id, network_of, random_network }
 import ./model { Pair }
-import ./network { Circuit }
 
 const ample: Effort = 10_000
 
@@ -167,6 +166,7 @@ test "an earlier circuit doesn't give up its protection for a later one" {
 test "no move leaves a circuit less safe, and a failed one changes nothing" (seed: u32) {
   network = random_network(seed)
   var planner = Planner.new(network, effort: each(1, ample))
+  for circuit in network.circuits { _ = planner.enroll(circuit) }
   for _ in 0..2 {
     for id: CircuitId, _ in network.circuits {
       before = (copy planner.routes.items, planner.ledger.reservations())
@@ -296,9 +296,9 @@ test "after each admission, a fresh search improves no circuit's status" (seed: 
   for offset in 0..40 {
     network = busy_network(Int(seed) + offset)
     var planner = Planner.new(network, ample)
-    for id: CircuitId, _ in network.circuits {
-      planner.admit(id)
-      for other in planner.admitted {
+    for circuit in network.circuits {
+      planner.admit(circuit)
+      for other in planner.admitted() {
         if planner.is_protected(other) { continue }
         var again = copy planner
         _ = again.reconsider(other)
@@ -321,7 +321,7 @@ test "a circuit is searched for again only when there's enough room where it was
     circuit trader a b demand 3 max-delay 1ms
     """)
   var planner = Planner.new(network, ample)
-  for id: CircuitId, _ in network.circuits { planner.admit(id) }
+  for circuit in network.circuits { planner.admit(circuit) }
   (leaving, is_enough) = each((0, false), (1, true), (2, false))
   planner.assign(CircuitId(leaving), none)
   expect planner.has_new_room(CircuitId(3)) == is_enough
