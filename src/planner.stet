@@ -19,8 +19,20 @@ pub fn make_plan(network: Network, effort: Effort) -> Plan {
   // The searches need no proof, since a plan only leaves here if it passes the audit.
   claim rules.is_sound(network, result)
 
+  // Each circuit has the status that it had when the last one was admitted.
+  claim after_admitting(new_planner(network, effort), network.circuits) is some(admitted)
+    and have_same_statuses(result.routes, admitted.routes.items)
+
   var planner = Planner.new(network, effort)
-  for circuit in network.circuits { planner.admit(circuit) }
+  for at, circuit in network.circuits {
+    invariant identical(
+      after_admitting(new_planner(network, effort), network.circuits[..at]),
+      some(planner),
+    )
+
+    planner.admit(circuit)
+  }
+
   planner.save_units()
 
   plan = Plan {
