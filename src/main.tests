@@ -43,6 +43,7 @@ test "exits with 0 when every circuit is protected" with scenarios {
 
     expect run_command("-", input: two_links) == run_command("two-links")
     expect run_command("--help").stdout.contains("usage")
+    expect run_command("--help").stdout.contains("(200 by default)")
   })
 }
 

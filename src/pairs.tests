@@ -84,6 +84,23 @@ test "on an empty network, no pair of paths shares less" (seed: u32) {
   }
 }
 
+test "on an empty network, no protected pair has a working path with fewer links" (seed: u32) {
+  for offset in 0..10 {
+    network = random_network(Int(seed) + offset)
+    for circuit in network.circuits {
+      route = find(network, Ledger.new(network), circuit)?.route else continue
+      if not route.is_protected() { continue }
+      paths = model.all_paths(network, circuit)
+      for working in paths.filter(path => path.links.size < route.working.links.size) {
+        expect not paths.any(backup => {
+          model.shared_count(network, working, backup) == 0
+            and model.fits(network, [Pair { demand: circuit.demand, working, backup }])
+        })
+      }
+    }
+  }
+}
+
 test "while a search's shortages last, no other circuit's leaving changes its status" (seed: u32) {
   for offset in 0..10 {
     network = busy_network(Int(seed) + offset)

@@ -93,6 +93,41 @@ test "a search that gave up is never passed off as a fact about the network" {
   expect make_plan(network, ample).obstacles.is_empty()
 }
 
+// The search that ignores the delay limit is the one that gives up here.
+test "the layout isn't blamed when a search for slower paths gave up" {
+  network = network_of("""
+    hazard bridge
+    hazard tunnel
+    site a
+    site b
+    link quick a b capacity 1 delay 1ms through bridge tunnel
+    link over a b capacity 1 delay 2ms through bridge
+    link under a b capacity 1 delay 3ms through tunnel
+    circuit bank a b demand 1 max-delay 2ms
+    """)
+  expect make_plan(network, effort: 1).obstacles.values() == [:effort]
+  expect make_plan(network, ample).obstacles.values() == [:delay]
+}
+
+test "dropping the last sweeps doesn't hide that a search gave up" {
+  network = network_of("""
+    hazard bridge
+    site a
+    site b in bridge
+    link north a b capacity 7 delay 3ms through bridge
+    link south a b capacity 9 delay 2ms through bridge
+    link slow a b capacity 5 delay 5ms
+    link quick a b capacity 10 delay 0ms through bridge
+    link thin a b capacity 1 delay 3ms
+    circuit bank a b demand 2 max-delay 10ms
+    circuit clinic a b demand 4 max-delay 8ms
+    circuit school a b demand 2 max-delay 11ms
+    circuit shop a b demand 5 max-delay 9ms
+    circuit trader a b demand 2 max-delay 4ms
+    """)
+  expect make_plan(network, effort: 2).obstacles.get(CircuitId(3)) == :effort
+}
+
 fn could_share_less(network: Network, circuit: Circuit, count: Int?) -> Bool {
   paths = model.all_paths(network, circuit)
   paths.any(one => paths.any(other => {
@@ -272,6 +307,27 @@ test "earlier backups are pooled again for a circuit that's short of capacity" {
     circuit trader a b demand 3 max-delay 1ms
     """)
   expect statuses_of(network) == [:protected, :protected, :exposed]
+}
+
+test "the room that's left by pooling again goes to a circuit that was turned away" {
+  network = network_of("""
+    site a
+    site b
+    link west a b capacity 10 delay 5ms
+    link fair a b capacity 9 delay 1ms
+    link east a b capacity 8 delay 5ms
+    link quick a b capacity 11 delay 0ms
+    circuit bank a b demand 5 max-delay 11ms
+    circuit clinic a b demand 4 max-delay 4ms
+    circuit school a b demand 5 max-delay 9ms
+    circuit trader a b demand 2 max-delay 3ms
+    circuit mill a b demand 5 max-delay 10ms
+    circuit shop a b demand 3 max-delay 10ms
+    circuit guest a b demand 1 max-delay 4ms
+    circuit farm a b demand 5 max-delay 7ms
+    circuit studio a b demand 4 max-delay 2ms
+    """)
+  expect statuses_of(network)[6..] == [:exposed, :unrouted, :unrouted]
 }
 
 // Without the shop, the last sweeps would make room for the trader.
