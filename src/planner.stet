@@ -23,12 +23,20 @@ pub fn make_plan(network: Network, effort: Effort) -> Plan {
   claim after_admitting(new_planner(network, effort), network.circuits) is some(admitted)
     and have_same_statuses(result.routes, admitted.routes.items)
 
+  // A reason is given for each circuit that isn't protected, and for no other.
+  claim every id: CircuitId {
+    result.obstacles.has(id)
+      == (result.routes.get(Int(id)) is some(route) and Status.of(route) != :protected)
+  }
+
   var planner = Planner.new(network, effort)
   for at, circuit in network.circuits {
     invariant identical(
       after_admitting(new_planner(network, effort), network.circuits[..at]),
       some(planner),
     )
+
+    invariant planner.network.circuits.size == at
 
     planner.admit(circuit)
   }
@@ -185,6 +193,8 @@ fn Planner.save_units(edit self) {
 
 // Sweeps until little more would be saved, or stops and returns false once a status has changed.
 fn Planner.try_final_sweeps(edit self) -> Bool {
+  // These moves may leave room too, so it ends only once no unprotected circuit takes any.
+  claim if result { last Planner.sweep returned false }
   claim are_as_safe(@routes.items, old @routes.items)
 
   statuses = @statuses()
@@ -347,6 +357,10 @@ fn Planner.search(
 }
 
 fn Planner.obstacles(self) -> Map<CircuitId, Obstacle> {
+  claim every id: CircuitId {
+    result.has(id) == (Int(id) < @network.circuits.size and Status.of(@routes[id]) != :protected)
+  }
+
   var obstacles = Map<CircuitId, Obstacle>()
   for id: CircuitId, circuit in @network.circuits {
     if @is_protected(id) { continue }
