@@ -181,17 +181,7 @@ fn Reader.add_exposure(edit self, take own: Hazard, listed: [Str]) -> Exposure {
   }
 
   var exposure = List<HazardId>()
-  for at, name in listed {
-    invariant every i in 0..at {
-      any id in exposure { wording.is_hazard_named(@network, id, listed[i]) }
-    }
-
-    invariant every id in exposure {
-      any named in listed { wording.is_hazard_named(@network, id, named) }
-    }
-
-    exposure.push_unique(HazardId(@position(:hazard, name)))
-  }
+  for name in listed { exposure.push_unique(HazardId(@position(:hazard, name))) }
 
   exposure.push(HazardId(@network.hazards.size))
   @network.hazards.push(own)

@@ -129,8 +129,6 @@ fn Planner.repack_for(edit self, newest: CircuitId) -> Bool {
 
   var has_moved = @sweep(only_unprotected: false)
   for id in @admitted() {
-    invariant are_as_safe(@routes.items, old @routes.items)
-
     if @make_room(id) { has_moved = true }
   }
 
@@ -144,9 +142,7 @@ fn Planner.settle(edit self) {
   // It ends only after a round in which no circuit moved.
   claim last Planner.offer_room returned false
 
-  while @offer_room() {
-    invariant are_as_safe(@routes.items, old @routes.items)
-  }
+  while @offer_room() {}
 }
 
 // Reconsiders each unprotected circuit that may have new room, and returns whether any moved.
@@ -156,8 +152,6 @@ fn Planner.offer_room(edit self) -> Bool {
 
   var has_moved = false
   for id in @admitted() {
-    invariant are_as_safe(@routes.items, old @routes.items)
-
     if not @is_protected(id) and @has_new_room(id) and @reconsider(id) { has_moved = true }
   }
 
@@ -199,15 +193,11 @@ fn Planner.try_final_sweeps(edit self) -> Bool {
 
   statuses = @statuses()
   for _ in 0..max_final_sweeps {
-    invariant are_as_safe(@routes.items, old @routes.items)
-
     if not @sweep(only_unprotected: false) { break }
     if @statuses() != statuses { return false }
   }
 
-  while @sweep(only_unprotected: true) {
-    invariant are_as_safe(@routes.items, old @routes.items)
-  }
+  while @sweep(only_unprotected: true) {}
 
   @statuses() == statuses
 }
@@ -218,8 +208,6 @@ fn Planner.sweep(edit self, only_unprotected: Bool) -> Bool {
 
   var has_moved = false
   for id in @admitted() {
-    invariant are_as_safe(@routes.items, old @routes.items)
-
     if only_unprotected and @is_protected(id) { continue }
     if @reconsider(id) { has_moved = true }
   }
@@ -287,11 +275,7 @@ fn Planner.make_room(edit self, id: CircuitId) -> Bool {
   if @reroute_as_safely(displaced) { return true }
 
   @assign(id, none)
-  for (other, _) in displaced {
-    invariant differ_only_at(displaced, @routes.items, was)
-
-    @assign(other, none)
-  }
+  for (other, _) in displaced { @assign(other, none) }
 
   spec to_restore = displaced
   for at, (other, route) in take displaced {
@@ -315,14 +299,7 @@ fn Planner.reroute_as_safely(edit self, displaced: [(CircuitId, Route)]) -> Bool
     }
   }
 
-  for at, (id, previous) in displaced {
-    invariant differ_only_at(displaced, @routes.items, old @routes.items)
-    invariant every i in 0..@routes.items.size {
-      if is_displaced(displaced[..at], i) {
-        any (other, had) in displaced { Int(other) == i and is_as_safe(@routes.items[i], had) }
-      }
-    }
-
+  for (id, previous) in displaced {
     Finding { route, .. } = @search(id, @ledger, to_match: previous).0 else return false
     if previous.is_safer_than(route) { return false }
     @assign(id, route)

@@ -17,6 +17,7 @@ pub proof fn later_circuits_cost_no_status(shorter: Network, longer: Network, ef
     }
   }
 
+  // Both runs start alike, so the longer one passes through the shorter one's last admission.
   prove identical(new_planner(shorter, effort), new_planner(longer, effort))
 
   start = new_planner(longer, effort)
