@@ -401,3 +401,20 @@ test "a circuit's own route doesn't hide the room that it could move to" {
     """)
   expect statuses_of(network) == [:protected, :protected, :exposed, :exposed]
 }
+
+// The spare on `quick` is for a cut in `main`. That would cut both of the clinic's paths, so the
+// clinic needs the same units only for a cut in `slow`.
+test "a backup needs no room for a hazard that it shares" {
+  network = network_of("""
+    site a
+    site m
+    site b
+    link main a m capacity 5 delay 0ms
+    link slow m b capacity 4 delay 3ms
+    link quick m b capacity 4 delay 1ms
+    link direct a b capacity 4 delay 4ms
+    circuit bank a m demand 3 max-delay 6ms
+    circuit clinic a b demand 2 max-delay 4ms
+    """)
+  expect shared_counts(make_plan(network, ample)) == [0, 2]
+}
