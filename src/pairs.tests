@@ -2,7 +2,6 @@ import ./fixtures { busy_network, hazard_id, network_of, path_of, random_network
 import ./model { Pair }
 import ./network { Circuit }
 import ./pathfinder { Atlas }
-import ./plan { Status }
 
 fn find(network: Network, ledger: Ledger, circuit: Circuit, effort: Effort = 10_000) -> Finding? {
   atlas = Atlas.new(network)
@@ -56,8 +55,7 @@ test "a site with one link still gets a backup for the rest of the way" {
   }
 }
 
-test "protects each circuit that any pair of paths could, beside those before it" (seed: u32) {
-  network = random_network(seed)
+fn expect_safest_pairs(network: Network) {
   var ledger = Ledger.new(network), booked = List<Pair>()
   for circuit in network.circuits {
     fewest = model.fewest_shared(network, circuit, booked)
@@ -66,7 +64,7 @@ test "protects each circuit that any pair of paths could, beside those before it
       continue
     }
 
-    expect not gave_up and route.is_protected() == (fewest == 0)
+    expect not gave_up and route.shared.size == fewest
     expect route.shared.size == model.shared_count(network, route.working, route.backup)
     ledger.book(network, route, circuit.demand)
     booked.push(Pair { demand: circuit.demand, working: route.working, backup: route.backup })
@@ -74,6 +72,10 @@ test "protects each circuit that any pair of paths could, beside those before it
     expect ledger.reservations().map(held => held.working + held.spare)
       == model.peak_loads(network, booked)
   }
+}
+
+test "no pair of paths that fits beside the circuits before it shares less" (seed: u32) {
+  for offset in 0..50 { expect_safest_pairs(random_network(Int(seed) + offset)) }
 }
 
 test "on an empty network, no pair of paths shares less" (seed: u32) {
@@ -101,7 +103,7 @@ test "on an empty network, no protected pair has a working path with fewer links
   }
 }
 
-test "while a search's shortages last, no other circuit's leaving changes its status" (seed: u32) {
+test "while a search's shortages last, no circuit's leaving makes its route safer" (seed: u32) {
   for offset in 0..10 {
     network = busy_network(Int(seed) + offset)
     atlas = Atlas.new(network)
@@ -114,7 +116,7 @@ test "while a search's shortages last, no other circuit's leaving changes its st
         var without = copy ledger
         without.release(network, other, demand)
         if request.shortages.all(shortage => without.still_has(shortage, circuit.demand)) {
-          expect Status.of(find(network, without, circuit)?.route) == Status.of(route)
+          expect find(network, without, circuit)?.route.shared.size == route?.shared.size
         }
       }
 

@@ -69,12 +69,14 @@ test "at any effort, each link holds just what striking every hazard shows" (see
     == model.peak_loads(network, routed)
 }
 
-test "no circuit goes without a route or protection that fits beside the others" (seed: u32) {
-  network = random_network(seed)
-  plan = make_plan(network, ample)
-  for i, count in shared_counts(plan) {
-    fewest = model.fewest_shared(network, network.circuits[i], pairs_except(network, plan, i))
-    expect (count is none) == (fewest is none) and (count == 0) == (fewest == 0)
+test "no circuit goes without a route, or a safer one, that fits beside the others" (seed: u32) {
+  for offset in 0..10 {
+    network = random_network(Int(seed) + offset)
+    plan = make_plan(network, ample)
+    for i, count in shared_counts(plan) {
+      others = pairs_except(network, plan, i)
+      expect count == model.fewest_shared(network, network.circuits[i], others)
+    }
   }
 }
 
@@ -155,7 +157,7 @@ test "the reason given for each unprotected circuit is true" (seed: u32) {
     expect given == expected or (effort == 1 and count != 0 and given == :effort)
     if given == :capacity {
       fewest = model.fewest_shared(network, circuit, pairs_except(network, plan, i))
-      expect fewest != 0 and (count is none) == (fewest is none)
+      expect fewest != 0 and count == fewest
     }
   }
 }
@@ -248,7 +250,7 @@ test "wherever the file ends, what fits is given, or the search says it gave up"
       if obstacle == :effort and effort == 1 { continue }
       fewest =
         model.fewest_shared(network, network.circuits[id], pairs_except(network, plan, Int(id)))
-      expect fewest != 0 and (plan.routes[Int(id)] is none) == (fewest is none)
+      expect fewest != 0 and plan.routes[Int(id)]?.shared.size == fewest
     }
   }
 }
