@@ -8,7 +8,7 @@ None.
 2. After any one hazard strikes, the traffic fits every link, in whole capacity units.
 3. Both paths of a circuit run unbroken from one of its ends to the other, within its delay limit.
 4. Backups share capacity: no link holds more spare than its worst single hazard calls for.
-5. I'm never told that a circuit can't be routed or protected when that would fit beside the others, unless the report says that the search gave up.
+5. I'm never told that a circuit can't be routed or protected, or can't share fewer hazards, when that would fit beside the others, unless the report says that the search gave up.
 6. A mistake in my file, such as a misspelled hazard, is refused. It never makes two links look independent.
 7. Circuits added to the end of my file never cost one above them its route or its protection, at the same effort.
 
@@ -23,7 +23,6 @@ None.
 - Demand is never split over several paths.
 - A circuit keeps its working units when its path is cut. Other backups don't count on them, and its own backup needs no spare on a link that both paths cross.
 - A hazard that cuts both of a circuit's paths, or one of its ends, calls on no spare for it.
-- We choose a backup only if it has room for every hazard on the working path that some path could avoid, even one that this backup shares. That's why an exposed circuit may share more than it has to.
 - Capacity may be 0, but demand is at least 1. A link or a circuit can't join a site to itself.
 - Hazards, sites, links and circuits each have their own names, which are case-sensitive and can't be declared twice.
 - Input is UTF-8, with no control characters but tabs and line endings. Input with no circuits is refused, so that an empty file can't pass as protected.

@@ -1,5 +1,5 @@
 // Which hazards a path meets, for the planner. The audit works these out again for itself.
-import ./network { HazardId, Network }
+import ./network { HazardId, LinkId, Network }
 import ./plan { Path, Route }
 
 // The hazards on a path's links and at the sites between its ends, in the order that it meets them.
@@ -16,6 +16,11 @@ pub fn between(network: Network, path: Path) -> Set<HazardId> {
 // The hazards that take out one of a path's ends, and so the whole circuit.
 pub fn at_ends(network: Network, path: Path) -> List<HazardId> {
   network.sites[path.sites[0]].hazards + network.sites[path.sites[path.links.size]].hazards
+}
+
+// The hazard that takes out this link and nothing else.
+pub fn own(network: Network, link: LinkId) -> HazardId {
+  network.links[link].hazards.last() else panic("a link's own hazard is listed last")
 }
 
 pub fn route_along(network: Network, take working: Path, take backup: Path) -> Route {

@@ -13,7 +13,7 @@ import ./report
 // Routes working and backup circuits so that they share no hazard.
 data Options {
   file: cli.FileOrDash,  // the network and its circuits, or - for standard input
-  effort: Effort = 200,  // how many working paths to try in one search for a pair
+  effort: Effort = 200,  // how many pairs of paths to try in one search
 }
 
 Options is cli.Cli { file as "FILE" }

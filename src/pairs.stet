@@ -4,6 +4,9 @@
 // cross a hazard of every other one. When it does, we find a small set of its hazards that leave
 // no backup between them. Any better pair has to avoid one of those on its working path, or else
 // share it, and the search branches on which.
+//
+// A backup needs no room for a hazard that it shares, but we can't steer it through one. If it
+// misses one, and so doesn't fit, the search also branches on which of its links to do without.
 import bitset { BitSet }
 import ./hazards
 import ./ledger { Ledger, Shortage }
@@ -11,7 +14,7 @@ import ./network { HazardId, LinkId, Network, Units }
 import ./pathfinder { Exit, Price, Trip }
 import ./plan { Path, Route }
 
-// How many working paths one search may try. The problem is NP-hard, so there has to be a limit.
+// How many pairs of paths one search may try. The problem is NP-hard, so there has to be a limit.
 pub type Effort = Int where it >= 1
 
 // A request for `demand` units along a trip, beside all that's booked in the ledger.
@@ -33,13 +36,15 @@ pub data Finding {
 type Branch {
   avoided: List<HazardId>,  // the working path stays clear of these
   met: List<HazardId>,  // the working path meets these, so the backup has to stay clear of them
-  tolerated: List<HazardId>,  // both paths may meet these
+  tolerated: List<HazardId>,  // both paths meet these
+  barred: List<HazardId> = [],  // the backup stays off the links whose own hazards these are
   working: Path,
 }
 
-fn is_more_promising(a: Branch, b: Branch) -> Bool {
-  (a.tolerated.size, a.working.links.size) < (b.tolerated.size, b.working.links.size)
-}
+// Branches that bar links multiply quickly, so they get only the effort that's left over.
+fn Branch.rank(self) -> (Size, Size, Size) { (@barred.size, @tolerated.size, @working.links.size) }
+
+fn is_more_promising(a: Branch, b: Branch) -> Bool { a.rank() < b.rank() }
 
 // Returns none if there isn't even a working path. No effort goes into pairs that would be less
 // safe than `to_match`, so if the result is one of those, it may not be the best of them.
@@ -54,31 +59,70 @@ pub fn Request.find_route(edit self, effort: Effort, to_match: read Route? = non
   )
 
   while branches.pop(is_more_promising) is some(branch) {
-    if branch.tolerated.size >= best.shared.size { break }
-    if to_match is some(known) and branch.tolerated.size > known.shared.size { break }
+    if branch.tolerated.size >= best.shared.size { continue }
+    if to_match is some(known) and branch.tolerated.size > known.shared.size { continue }
     if tries == effort { return Finding { route: best, gave_up: true } }
     tries += 1
 
-    on_working = hazards.between(@network, branch.working).keys()
-    (tolerated, suspects) = (
-      on_working.filter(h => branch.tolerated.has(h)),
-      on_working.filter(h => not branch.tolerated.has(h)),
-    )
-    backup = @backup_path(branch.working, needs_of(suspects, tolerated, harmless))
-    route = hazards.route_along(@network, branch.working, backup)
+    (route, children) = @explore(branch, harmless)
     if route.shared.size < best.shared.size { best = route }
-    if best.shared.size <= branch.tolerated.size { break }
-
-    conflict = smallest_blocking_set(
-      suspects.filter(hazard => not branch.met.has(hazard)),
-      chosen => {
-        not @has_backup(needs_of(branch.met + chosen, tolerated, harmless))
-      },
-    )
-    for child in @split(branch, conflict) { branches.push(child, is_more_promising) }
+    for child in take children { branches.push(child, is_more_promising) }
   }
 
   Finding { route: best, gave_up: false }
+}
+
+// Returns a route that fits, and smaller branches that hold all of this one's safer pairs.
+fn Request.explore(edit self, branch: Branch, harmless: [HazardId]) -> (Route, List<Branch>) {
+  on_working = hazards.between(@network, branch.working).keys()
+  tolerated = on_working.filter(hazard => branch.tolerated.has(hazard))
+  suspects = on_working.filter(hazard => not branch.tolerated.has(hazard))
+
+  // This counts on the backup to share the tolerated hazards, and so to need no room for them.
+  hopeful = @route_on(branch.working, branch.needs(suspects, covered: [], harmless))
+  fits = @ledger.full_link(@network, hopeful, @demand) is none
+  route = if fits {
+    hopeful
+  } else {
+    @route_on(branch.working, branch.needs(suspects, covered: tolerated, harmless))
+  }
+
+  if route.shared.size <= branch.tolerated.size { return (route, []) }
+  if fits or not @has_backup(branch.needs(branch.met + suspects, covered: [], harmless)) {
+    return (route, @split(branch, @conflict(branch, suspects, covered: [], harmless)))
+  }
+
+  // The hopeful backup avoided every suspect, but missed a hazard that it had no room for.
+  var children = @bar_each_link(branch, hopeful.backup)
+
+  // Those branches may never get a turn, so go on with the backups that have room for everything.
+  if branch.barred.is_empty() {
+    children += @split(branch, @conflict(branch, suspects, covered: tolerated, harmless))
+  }
+
+  (route, children)
+}
+
+// The branches for every backup but this one. Any other stays off one of its links.
+fn Request.bar_each_link(self, branch: Branch, backup: Path) -> List<Branch> {
+  backup.links
+    .map(link => hazards.own(@network, link))
+    .filter(own => not branch.tolerated.has(own))
+    .map(own => Branch { ..branch, barred: branch.barred + [own] })
+}
+
+// Some of the suspects that leave the branch no backup between them.
+fn Request.conflict(
+  edit self,
+  branch: Branch,
+  suspects: [HazardId],
+  covered: [HazardId],
+  harmless: [HazardId],
+) -> List<HazardId> {
+  smallest_blocking_set(
+    suspects.filter(hazard => not branch.met.has(hazard)),
+    chosen => not @has_backup(branch.needs(branch.met + chosen, covered, harmless)),
+  )
 }
 
 // The branches in which each hazard is the first of the conflict to be avoided or tolerated.
@@ -88,7 +132,7 @@ fn Request.split(edit self, branch: Branch, conflict: [HazardId]) -> List<Branch
     met = branch.met + conflict[..i]
     avoided = branch.avoided + [hazard]
     if @working_path(avoided) is some(working) {
-      children.push(Branch { avoided, met, tolerated: branch.tolerated, working })
+      children.push(Branch { ..branch, avoided, met, working })
     }
 
     children.push(Branch { ..branch, met, tolerated: branch.tolerated + [hazard] })
@@ -132,11 +176,11 @@ type Needs {
   triggers: List<HazardId>,  // and have room when any of these strikes
 }
 
-// A harmless hazard is sure to cut both paths, so it never calls on the backup. A tolerated one
-// still might, since the backup is free to miss it.
-fn needs_of(shunned: [HazardId], tolerated: [HazardId], harmless: [HazardId]) -> Needs {
-  triggers = (shunned + tolerated).filter(hazard => not harmless.has(hazard))
-  Needs { shunned: set_of(shunned), triggers }
+// The backup needs room for the shunned hazards and the covered ones. A harmless hazard is sure to
+// cut both paths, so it never calls on the backup.
+fn Branch.needs(self, shunned: [HazardId], covered: [HazardId], harmless: [HazardId]) -> Needs {
+  triggers = (shunned + covered).filter(hazard => not harmless.has(hazard))
+  Needs { shunned: set_of(shunned + @barred), triggers }
 }
 
 fn set_of(ids: [HazardId]) -> BitSet { BitSet.of(ids.map(id => Size(Int(id)))) }
@@ -155,8 +199,8 @@ fn Request.working_path(edit self, avoided: [HazardId]) -> Path? {
   })
 }
 
-// The backup that meets no shunned hazard if it can, and then needs the least new spare.
-fn Request.backup_path(edit self, working: Path, needs: Needs) -> Path {
+// Adds the backup that meets no shunned hazard if it can, and then needs the least new spare.
+fn Request.route_on(edit self, working: Path, needs: Needs) -> Route {
   // The search comes back to a link many times, so each one's spare is worked out only once.
   var extra_spare = SideTable<LinkId, Units??>.filled(@network.links, none)
   for link in working.links { extra_spare[link] = some(some(0)) }
@@ -165,7 +209,7 @@ fn Request.backup_path(edit self, working: Path, needs: Needs) -> Path {
     units = extra_spare[exit.link] else @ledger.extra_spare(exit.link, @demand, needs.triggers)
     extra_spare[exit.link] = some(units)
     Price { risks: @risks(exit, needs.shunned), units: try units }
-  })
+  }) else panic("the working path itself is open to the backup")
 
   for link: LinkId, _ in @network.links {
     if extra_spare[link] is some(none) {
@@ -173,7 +217,7 @@ fn Request.backup_path(edit self, working: Path, needs: Needs) -> Path {
     }
   }
 
-  backup else panic("the working path itself is open to the backup")
+  hazards.route_along(@network, working, backup)
 }
 
 fn Request.has_backup(edit self, needs: Needs) -> Bool { @quickest_backup(needs) is not none }

@@ -420,3 +420,20 @@ test "a backup needs no room for a hazard that it shares" {
     """)
   expect shared_counts(make_plan(network, ample)) == [0, 2]
 }
+
+// `direct` would share nothing, but it has no room for a cut in `main`.
+test "a backup that would share less but doesn't fit doesn't hide one that does fit" {
+  network = network_of("""
+    site a
+    site m
+    site b
+    link main a m capacity 3 delay 4ms
+    link direct a b capacity 2 delay 2ms
+    link thin m b capacity 2 delay 0ms
+    link wide m b capacity 7 delay 0ms
+    circuit bank m a demand 1 max-delay 13ms
+    circuit clinic a b demand 2 max-delay 9ms
+    """)
+  plan = make_plan(network, ample)
+  expect shared_counts(plan) == [0, 2] and plan.obstacles.values() == [:capacity]
+}
