@@ -127,3 +127,18 @@ test "while a search's shortages last, no circuit's leaving makes its route safe
     }
   }
 }
+
+test "the quicker of two paths is the working one, even after the first choice is given up" {
+  (over_delay, under_delay, quicker) = each((2, 3, "a over b"), (3, 2, "a under b"))
+  network = network_of("""
+    hazard bridge
+    hazard tunnel
+    site a
+    site b
+    link quick a b capacity 1 delay 1ms through bridge tunnel
+    link over a b capacity 1 delay {over_delay}ms through bridge
+    link under a b capacity 1 delay {under_delay}ms through tunnel
+    circuit bank a b demand 1 max-delay 3ms
+    """)
+  expect find_first(network).route.working == path_of(network, quicker)
+}
