@@ -86,18 +86,32 @@ test "on an empty network, no pair of paths shares less" (seed: u32) {
   }
 }
 
-test "on an empty network, no protected pair has a working path with fewer links" (seed: u32) {
-  for offset in 0..10 {
+fn is_shorter(network: Network, one: Path, other: Path) -> Bool {
+  (one.links.size, model.delay_of(network, one))
+    < (other.links.size, model.delay_of(network, other))
+}
+
+fn would_protect(network: Network, circuit: Circuit, working: Path, backup: Path) -> Bool {
+  model.shared_count(network, working, backup) == 0
+    and model.fits(network, [Pair { demand: circuit.demand, working, backup }])
+}
+
+// On an empty network, the backup with the fewest links is the one that needs the least spare.
+test "on an empty network, protected paths have the fewest links, then least delay" (seed: u32) {
+  for offset in 0..200 {
     network = random_network(Int(seed) + offset)
     for circuit in network.circuits {
       route = find(network, Ledger.new(network), circuit)?.route else continue
       if not route.is_protected() { continue }
       paths = model.all_paths(network, circuit)
-      for working in paths.filter(path => path.links.size < route.working.links.size) {
-        expect not paths.any(backup => {
-          model.shared_count(network, working, backup) == 0
-            and model.fits(network, [Pair { demand: circuit.demand, working, backup }])
-        })
+      for path in paths {
+        if is_shorter(network, path, route.working) {
+          expect not paths.any(backup => would_protect(network, circuit, path, backup))
+        }
+
+        if is_shorter(network, path, route.backup) {
+          expect not would_protect(network, circuit, route.working, path)
+        }
       }
     }
   }
