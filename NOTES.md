@@ -17,7 +17,7 @@ None.
 - A circuit that can't be protected is still routed, on the pair of paths that shares the fewest hazards that we can find, with spare for the hazards that its backup does escape.
 - An earlier circuit's backup comes before a later one's working path.
 - Priority matters more than totals. Once all circuits are placed, the moves that save units are dropped if they'd change any status, even for the better, since a longer file could lose it again.
-- Among equally safe routes, we prefer a working path with fewer links, and a backup that needs less new spare. Delay breaks ties. A circuit keeps its route unless another is safer, or as safe and takes fewer units, or it has to make room.
+- Among equally safe routes, we prefer a working path with fewer links, and then a backup that needs less new spare. Delay breaks a tie between backups. It usually breaks one between working paths too, but the search stops at the first pair that's as safe as can be. A circuit keeps its route unless another is safer, or as safe and takes fewer units, or it has to make room.
 - "Safer" means that the two paths share fewer hazards. Every hazard counts as one, including a site's and a link's own.
 - A circuit may be moved to make room for another, but never to a route that's less safe.
 - Demand is never split over several paths.

@@ -39,13 +39,10 @@ type Branch {
   tolerated: List<HazardId>,  // both paths meet these
   barred: List<HazardId> = [],  // the backup stays off the links whose own hazards these are
   working: Path,
-  delay: i128,  // the working path's
 }
 
 // Branches that bar links multiply quickly, so they get only the effort that's left over.
-fn Branch.rank(self) -> (Size, Size, Size, i128) {
-  (@barred.size, @tolerated.size, @working.links.size, @delay)
-}
+fn Branch.rank(self) -> (Size, Size, Size) { (@barred.size, @tolerated.size, @working.links.size) }
 
 fn is_more_promising(a: Branch, b: Branch) -> Bool { a.rank() < b.rank() }
 
@@ -57,13 +54,7 @@ pub fn Request.find_route(edit self, effort: Effort, to_match: read Route? = non
   harmless = unavoidable + hazards.at_ends(@network, first)
   var best = hazards.route_along(@network, first, first), branches = Heap<Branch>(), tries = 0
   branches.push(
-    Branch {
-      avoided: [],
-      met: [],
-      tolerated: unavoidable,
-      working: first,
-      delay: @delay_of(first),
-    },
+    Branch { avoided: [], met: [], tolerated: unavoidable, working: first },
     is_more_promising,
   )
 
@@ -141,7 +132,7 @@ fn Request.split(edit self, branch: Branch, conflict: [HazardId]) -> List<Branch
     met = branch.met + conflict[..i]
     avoided = branch.avoided + [hazard]
     if @working_path(avoided) is some(working) {
-      children.push(Branch { ..branch, avoided, met, working, delay: @delay_of(working) })
+      children.push(Branch { ..branch, avoided, met, working })
     }
 
     children.push(Branch { ..branch, met, tolerated: branch.tolerated + [hazard] })
@@ -206,11 +197,6 @@ fn Request.working_path(edit self, avoided: [HazardId]) -> Path? {
 
     Price { units: 1 }
   })
-}
-
-// In millionths of a millisecond. With no delay limit, this may not fit in an Int.
-fn Request.delay_of(self, path: Path) -> i128 {
-  path.links.sum(link => i128(@network.links[link].delay.units))
 }
 
 // Adds the backup that meets no shunned hazard if it can, and then needs the least new spare.

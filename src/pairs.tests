@@ -96,8 +96,9 @@ fn would_protect(network: Network, circuit: Circuit, working: Path, backup: Path
     and model.fits(network, [Pair { demand: circuit.demand, working, backup }])
 }
 
-// On an empty network, the backup with the fewest links is the one that needs the least spare.
-test "on an empty network, protected paths have the fewest links, then least delay" (seed: u32) {
+// The working path has the fewest links. The backup then does too, which here means the least
+// spare, and is the quickest of those.
+test "on an empty network, a protected circuit's paths are as short as they can be" (seed: u32) {
   for offset in 0..200 {
     network = random_network(Int(seed) + offset)
     for circuit in network.circuits {
@@ -105,7 +106,7 @@ test "on an empty network, protected paths have the fewest links, then least del
       if not route.is_protected() { continue }
       paths = model.all_paths(network, circuit)
       for path in paths {
-        if is_shorter(network, path, route.working) {
+        if path.links.size < route.working.links.size {
           expect not paths.any(backup => would_protect(network, circuit, path, backup))
         }
 
@@ -140,19 +141,4 @@ test "while a search's shortages last, no circuit's leaving makes its route safe
       }
     }
   }
-}
-
-test "the quicker of two paths is the working one, even after the first choice is given up" {
-  (over_delay, under_delay, quicker) = each((2, 3, "a over b"), (3, 2, "a under b"))
-  network = network_of("""
-    hazard bridge
-    hazard tunnel
-    site a
-    site b
-    link quick a b capacity 1 delay 1ms through bridge tunnel
-    link over a b capacity 1 delay {over_delay}ms through bridge
-    link under a b capacity 1 delay {under_delay}ms through tunnel
-    circuit bank a b demand 1 max-delay 3ms
-    """)
-  expect find_first(network).route.working == path_of(network, quicker)
 }
