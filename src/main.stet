@@ -77,6 +77,7 @@ fn main() -> u8 {
     any cli.read<Options>(_, _, _, _, _) returned given { given == options }
   }
 
+  claim cli.read<Options>.calls.size == 1
   claim if cli.read<Options> returned _ { run.calls.size == 1 }
   claim never uses Stdout except [run, cli.read, cli.report]
 
