@@ -1,7 +1,10 @@
 # Notes
 
 ## Open questions about the spec
-None.
+The first two can make a circuit look protected when it isn't. Either cure would refuse some files that are accepted today.
+- **Should a word like `#7` start a comment?** It does. With `hazard duct #7`, a link that's `through duct #7 bridge` is read as `through duct`, and the bridge is lost with no warning. We could refuse a comment unless a space follows its `#`.
+- **Should two hazards whose names look the same be refused?** They aren't. If `Bridge` and `bridge` are both declared, they're two hazards. So are two spellings of `pont-é`, or names that differ by an invisible character. Joining two teams' lists could do this.
+- **Must the quicker of two equally good paths be the working one?** It usually is, and both always meet the delay limit. Making sure of it takes up to twice as long on large networks.
 
 ## Rules that must always hold
 1. A circuit is called protected only if its two paths share no hazard between their endpoints. Every hazard that they do share is reported.
@@ -9,7 +12,7 @@ None.
 3. Both paths of a circuit run unbroken from one of its ends to the other, within its delay limit.
 4. Backups share capacity: no link holds more spare than its worst single hazard calls for.
 5. I'm never told that a circuit can't be routed or protected, or can't share fewer hazards, when that would fit beside the others, unless the report says that the search gave up.
-6. A mistake in my file, such as a misspelled hazard, is refused. It never makes two links look independent.
+6. A mistake in my file, such as a misspelled hazard, is refused. It never makes two links look independent, apart from the two cases in the questions above.
 7. Circuits added to the end of my file never cost one above them its route or its protection, at the same effort.
 
 ## Other rules
@@ -17,6 +20,8 @@ None.
 - A circuit that can't be protected is still routed, on the pair of paths that shares the fewest hazards that we can find, with spare for the hazards that its backup does escape.
 - An earlier circuit's backup comes before a later one's working path.
 - Priority matters more than totals. Once all circuits are placed, the moves that save units are dropped if they'd change any status, even for the better, since a longer file could lose it again.
+- Only a circuit's status is kept as the file grows. An exposed one may share more hazards in the longer file's plan.
+- A higher effort is a different plan, in which some circuit's status may be worse.
 - Among equally safe routes, we prefer a working path with fewer links, and then a backup that needs less new spare. Delay breaks a tie between backups. It usually breaks one between working paths too, but the search stops at the first pair that's as safe as can be. A circuit keeps its route unless another is safer, or as safe and takes fewer units, or it has to make room.
 - "Safer" means that the two paths share fewer hazards. Every hazard counts as one, including a site's and a link's own.
 - A circuit may be moved to make room for another, but never to a route that's less safe.
