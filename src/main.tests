@@ -312,3 +312,59 @@ test "an earlier circuit's backup comes before a later one's working path" with 
     }
   })
 }
+
+// ## Slips that could pass as protected
+
+test "a duct's number doesn't swallow the bridge that follows it" with scenarios {
+  input = """
+    hazard bridge
+    hazard duct
+    site a
+    site b
+    link north a b capacity 10 delay 1ms through duct #7 bridge
+    link south a b capacity 10 delay 2ms through bridge
+    circuit bank a b demand 5 max-delay 5ms
+    """
+  with_tool(() => {
+    expect run_command("-", input)
+      == refusal("line 5: '#7' can't be a name, and a comment needs a space after its #")
+  })
+}
+
+test "a # may be inside a name or a comment, or begin a line" with scenarios {
+  input = """
+    #Surveyed in May
+    hazard bridge ## see drawing #12
+    hazard duct#7
+    site a #
+    site b
+      #link old a b capacity 10 delay 1ms
+    link north a b capacity 10 delay 1ms through duct#7 bridge # was #6
+    link south a b capacity 10 delay 2ms through bridge
+    circuit bank a b demand 5 max-delay 5ms
+    """
+  with_tool(() => {
+    expect run_command("-", input) == CommandResult {
+      exit_code: 1,
+      stdout: """
+        Circuits: 0 protected, 1 exposed, 0 unrouted
+        Units reserved: 5 working, 5 spare (5 without pooling)
+
+        circuit bank: exposed
+          needs    5 units from a to b within 5ms
+          working  a -[north]- b  (1ms)
+          backup   a -[south]- b  (2ms)
+          shares   bridge
+          because  no two paths in the network share less
+
+        link   capacity  working  spare  free  spare is sized for
+        north        10        5      0     5
+        south        10        0      5     5  duct#7
+
+        hazard not avoided  shared by both paths of
+        bridge              bank
+
+        """,
+    }
+  })
+}
