@@ -52,6 +52,11 @@ pub fn read_network(input: [u8]) -> Network {
     every line in wording.raw_lines(input) { wording.is_plain_text(line) }
   }
 
+  // A word such as #7 may have been meant as a name or as a comment, so it's taken for neither.
+  claim if succeeds {
+    every words in wording.lines_of(input) { wording.has_no_stray_hash(words) }
+  }
+
   spec lines = wording.lines_of(input)
   var reader = Reader {}, number = 0
   for line in (input.strip_prefix("\u{feff}") else input).split('\n') {

@@ -220,7 +220,7 @@ fn Draft.add_hazards(edit self, word: Str, take own: Hazard) -> Exposure {
 // Writes the lines out, with any spacing, comments and line endings.
 fn Draft.text(edit self) -> Text {
   gaps = [" ", " ", "   ", "\t", "\u{a0}", "\u{3000}"]
-  endings = ["\n", "\r\n", " #through a\n", "\t# site b in a\r\n"]
+  endings = ["\n", "\r\n", " #\n", " ### through a #7\n", "\t# site b in a\r\n"]
   var text = ""
   for words in @lines {
     for word in words { text.add("{gaps[@rng.below(gaps.size)]}{word}") }
@@ -243,5 +243,18 @@ test "a slip in any word but a new name is refused, with its line" (seed: u32) {
     var slipped = copy draft
     slipped.lines[line][at] = "{word}x"
     expect read_network(slipped.text()) fails BadLine(bad) and bad.number == line + 1
+  }
+}
+
+test "a word that begins with # is refused wherever it's put, with its line" (seed: u32) {
+  var draft = Draft.new(seed)
+  line = draft.rng.below(draft.lines.size)
+  stray = each("#7", "##a", "#a#", "#\u{6a4b}", "#\u{200b}")
+  for at in 1..=draft.lines[line].size {
+    var slipped = copy draft
+    slipped.lines[line].insert(at, stray)
+    expect read_network(slipped.text()) fails BadLine(bad)
+      and bad.number == line + 1
+      and bad.problem.message().contains("'{stray}' can't be a name")
   }
 }

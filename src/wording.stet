@@ -8,10 +8,13 @@ import ./network { Circuit, Hazard, HazardId, Link, Milliseconds, Network, Site,
 // Cutting text at its spaces is left to the library.
 fn split_at_spaces(line: [u8]) -> List<Str>? { unicode.words(try line.trim_end().utf8()) }
 
+// All but the comment. That's the whole line if its first word begins with #, and otherwise it
+// starts at a word that's nothing but # signs.
 pub spec fn words_on(line: [u8]) -> [Str] {
   if line.size > Size.max_items() { return [] }  // No file has such a line.
   words = split_at_spaces(line) else return []
-  words[..words.find_where(word => word.starts_with("#")) else words.size]
+  if words.size > 0 and words[0].starts_with("#") { return [] }
+  words[..words.find_where(word => word.bytes.all(byte => byte == '#')) else words.size]
 }
 
 pub spec fn raw_lines(input: [u8]) -> [[u8]] {
@@ -24,6 +27,10 @@ pub spec fn lines_of(input: [u8]) -> [[Str]] { raw_lines(input).map(line => word
 pub spec fn is_plain_text(line: [u8]) -> Bool {
   line.trim_end().utf8() is some(text)
     and (every c in text.chars { c == '\t' or not c.is_unsafe_to_print() })
+}
+
+pub spec fn has_no_stray_hash(words: [Str]) -> Bool {
+  every word in words { not word.starts_with("#") }
 }
 
 pub spec fn begins_with(words: [Str], keyword: Str) -> Bool {
