@@ -1,8 +1,7 @@
 # Notes
 
 ## Open questions about the spec
-The first two can make a circuit look protected when it isn't, which rule 6 is meant to prevent. Either cure would refuse some files that are accepted today.
-- **Should a word like `#7` start a comment?** It does. With `hazard duct #7`, a link that's `through duct #7 bridge` is read as `through duct`, and the bridge is lost with no warning. We could refuse a comment unless a space follows its `#`.
+The first can make a circuit look protected when it isn't, which rule 6 is meant to prevent. The cure would refuse some files that are accepted today.
 - **Should two hazards whose names look the same be refused?** They aren't. If `Bridge` and `bridge` are both declared, they're two hazards. So are two spellings of `pont-é`, or names that differ by an invisible character. Joining two teams' lists could do this.
 - **Must the quicker of two equally good paths be the working one?** It usually is, and both always meet the delay limit. Making sure of it takes up to twice as long on large networks.
 
@@ -14,6 +13,7 @@ The first two can make a circuit look protected when it isn't, which rule 6 is m
 5. I'm never told that a circuit can't be routed or protected, or can't share fewer hazards, when that would fit beside the others, unless the report says that the search gave up.
 6. A mistake in my file, such as a misspelled hazard, is refused. It never makes two links look independent.
 7. Circuits added to the end of my file never cost one above them its route or its protection, at the same effort.
+8. No word of my file is dropped unless it's in a comment, as README.md defines one.
 
 ## Other rules
 - "Between their endpoints" leaves out only the two end sites themselves. A hazard that both paths meet on a link, or at a site on the way, counts as shared, even if it's also listed on an end site.

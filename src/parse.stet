@@ -20,6 +20,7 @@ pub type Problem =
   | not_utf8
   | control_character
   | unknown_keyword(Text)
+  | stray_hash(Text)
   | wrong_form(Keyword)
   | declared_twice(Keyword, Text)
   | undeclared(Keyword, Text)
@@ -34,6 +35,7 @@ pub fn Problem.message(self) -> Text {
     :not_utf8 => "this line isn't UTF-8"
     :control_character => "this line has a control character"
     :unknown_keyword(word) => "expected hazard, site, link or circuit, but found '{word}'"
+    :stray_hash(word) => "'{word}' can't be a name, and a comment needs a space after its #"
     :wrong_form(keyword) => "expected: {keyword.form}"
     :declared_twice(keyword, name) => "there's already a {keyword.name} named '{name}'"
     :undeclared(keyword, name) => "no {keyword.name} named '{name}' is declared above this line"
@@ -63,6 +65,7 @@ pub fn read_network(input: [u8]) -> Network {
     invariant 0 <= number <= lines.size
     invariant _rest.remaining() == wording.raw_lines(input)[number..]
     invariant every i in 0..number { wording.is_plain_text(wording.raw_lines(input)[i]) }
+    invariant every i in 0..number { wording.has_no_stray_hash(lines[i]) }
     invariant reader.finds_names() and wording.describes(lines[..number], reader.network)
 
     spec before = reader.network
@@ -75,7 +78,7 @@ pub fn read_network(input: [u8]) -> Network {
   reader.network
 }
 
-// Only a word that begins with # starts a comment, so a name such as duct#7 stays whole.
+// Leaves out the comment. After a line's first word, only # signs that stand alone start one.
 fn words_of(line: [u8]) -> List<Str> {
   claim if succeeds {
     wording.is_plain_text(line) and result == wording.words_on(line)
@@ -87,7 +90,11 @@ fn words_of(line: [u8]) -> List<Str> {
   if text.chars.any(c => c != '\t' and c.is_unsafe_to_print()) { fail Problem.control_character }
 
   var words = unicode.words(text)
-  if words.find_where(word => word.starts_with("#")) is some(comment) { words.truncate(comment) }
+  if words.first() is some(first) and first.starts_with("#") { return [] }
+  if words.find_where(word => word.bytes.all(byte => byte == '#')) is some(comment) {
+    words.truncate(comment)
+  }
+
   words
 }
 
@@ -100,9 +107,14 @@ type Reader {
 fn Reader.add(edit self, words: [Str]) {
   proved require @finds_names()
   claim if succeeds { @finds_names() and adds_line(old @network, @network, words) }
+  claim if succeeds { wording.has_no_stray_hash(words) }
 
   first = words.first() else return
   keyword = Keyword.from_name(first) else fail Problem.unknown_keyword(first)
+  if words.first_where(word => word.starts_with("#")) is some(word) {
+    fail Problem.stray_hash(word)
+  }
+
   match keyword {
     :hazard => @add_hazard(words[1..])
     :site => @add_site(words[1..])

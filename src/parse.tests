@@ -79,6 +79,11 @@ test "no word is skipped" {
   expect read_network([0xff]) fails BadLine { number: 1, problem: :not_utf8 }
 }
 
+test "a # that stands alone starts a comment, even before a number" {
+  expect read_network("hazard duct # 7 #8") == read_network("hazard duct")
+  expect problem_in("hazard duct #7 # 8") == :stray_hash("#7")
+}
+
 test "a link or a circuit joins two sites" {
   expect problem_in("link x a a capacity 1 delay 1ms") == :same_ends(:link)
   expect problem_in("circuit x b b demand 1 max-delay 1ms") == :same_ends(:circuit)
