@@ -124,7 +124,7 @@ test "each mistake has its own message" {
 // Every kind of line takes its names from these, which differ little or look like the format's own.
 const awkward_names: List<Text> = [
   "a",
-  "A",
+  "\u{c1}",
   "ab",
   "a#1",
   "7",
@@ -261,5 +261,33 @@ test "a word that begins with # is refused wherever it's put, with its line" (se
     expect read_network(slipped.text()) fails BadLine(bad)
       and bad.number == line + 1
       and bad.problem.message().contains("'{stray}' can't be a name")
+  }
+}
+
+// Another way to type a name, with any mix of case, accents and invisible characters.
+fn Draft.disguise(edit self, name: Str) -> Text {
+  invisible = ["", "", "", "\u{ad}", "\u{34f}", "\u{200b}", "\u{fe0f}", "\u{feff}"]
+  letters = if @rng.chance(0.5) { unicode.nfd(name) } else { unicode.nfc(name) }
+  var typed = ""
+  for c in letters.chars {
+    typed.add(invisible[@rng.below(invisible.size)])
+    typed.push_char(if @rng.chance(0.5) { unicode.upper_char(c) } else { unicode.lower_char(c) })
+  }
+
+  if typed == name { "{name}\u{200b}" } else { typed }
+}
+
+test "a line that's repeated under a name that looks alike is refused, with both" (seed: u32) {
+  var draft = Draft.new(seed)
+  for line, words in copy draft.lines {
+    var repeated = copy words
+    repeated[1] = draft.disguise(words[1])
+    at = draft.rng.between(line + 1, draft.lines.size)
+    var slipped = copy draft
+    slipped.lines.insert(at, repeated)
+    expect read_network(slipped.text()) fails BadLine(bad)
+      and bad.number == at + 1
+      and bad.problem.message()
+        .starts_with("'{repeated[1]}' looks like the {words[0]} '{words[1]}'")
   }
 }

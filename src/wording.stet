@@ -1,6 +1,7 @@
 // What the words of a file mean, in the plainest terms. None of this is built into the program:
 // parse.stet is proved against these definitions.
 import unicode
+import ./names
 import ./network { Circuit, Hazard, HazardId, Link, Milliseconds, Network, Site, SiteId }
 
 // ## Lines and words
@@ -130,20 +131,25 @@ pub spec fn has_circuits(network: Network, lines: [[Str]]) -> Bool {
     and (every i in 0..lines.size { is_circuit(network, network.circuits[i], lines[i]) })
 }
 
-// Otherwise two links could name the same hazard, and still not share it.
+spec fn look_alike(one: Text, other: Text) -> Bool { names.key(one) == names.key(other) }
+
+// No two names of one kind look alike. Otherwise two links could name the same hazard, and still
+// not share it.
 pub spec fn has_unique_names(network: Network) -> Bool {
   Network { hazards, sites, links, circuits } = network
   (every j in 0..hazards.size {
-    every i in 0..j { hazards[i] is not :listed(_) or hazards[i] != hazards[j] }
+    every i in 0..j {
+      if hazards[i] is :listed(one) and hazards[j] is :listed(other) { not look_alike(one, other) }
+    }
   })
     and (every j in 0..sites.size {
-      every i in 0..j { sites[i].name != sites[j].name }
+      every i in 0..j { not look_alike(sites[i].name, sites[j].name) }
     })
     and (every j in 0..links.size {
-      every i in 0..j { links[i].name != links[j].name }
+      every i in 0..j { not look_alike(links[i].name, links[j].name) }
     })
     and (every j in 0..circuits.size {
-      every i in 0..j { circuits[i].name != circuits[j].name }
+      every i in 0..j { not look_alike(circuits[i].name, circuits[j].name) }
     })
 }
 
