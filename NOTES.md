@@ -1,8 +1,7 @@
 # Notes
 
 ## Open questions about the spec
-The first can make a circuit look protected when it isn't, which rule 6 is meant to prevent. The cure would refuse some files that are accepted today.
-- **Should two hazards whose names look the same be refused?** They aren't. If `Bridge` and `bridge` are both declared, they're two hazards. So are two spellings of `pont-é`, or names that differ by an invisible character. Joining two teams' lists could do this.
+- **Should Turkish capitals count as a difference of case?** They don't. Case follows Unicode's default rules, which pair `i` with `I`. So `kapı` and `KAPI` are two names, as are `izmir` and `İzmir`, and a bridge that's declared both ways still counts as two. Refusing those would take a second comparison, by Turkish rules.
 - **Must the quicker of two equally good paths be the working one?** It usually is, and both always meet the delay limit. Making sure of it takes up to twice as long on large networks.
 
 ## Rules that must always hold
@@ -14,6 +13,7 @@ The first can make a circuit look protected when it isn't, which rule 6 is meant
 6. A mistake in my file, such as a misspelled hazard, is refused. It never makes two links look independent.
 7. Circuits added to the end of my file never cost one above them its route or its protection, at the same effort.
 8. No word of my file is dropped unless it's in a comment, as README.md defines one.
+9. No accepted file has two names of one kind that look alike, as README.md defines that.
 
 ## Other rules
 - "Between their endpoints" leaves out only the two end sites themselves. A hazard that both paths meet on a link, or at a site on the way, counts as shared, even if it's also listed on an end site.
@@ -29,6 +29,6 @@ The first can make a circuit look protected when it isn't, which rule 6 is meant
 - A circuit keeps its working units when its path is cut. Other backups don't count on them, and its own backup needs no spare on a link that both paths cross.
 - A hazard that cuts both of a circuit's paths, or one of its ends, calls on no spare for it.
 - Capacity may be 0, but demand is at least 1. A link or a circuit can't join a site to itself.
-- Hazards, sites, links and circuits each have their own names, which are case-sensitive and can't be declared twice.
-- Input is UTF-8, with no control characters but tabs and line endings. Input with no circuits is refused, so that an empty file can't pass as protected.
+- A letter whose capital is several letters looks like those letters, so `Straße`, `STRASSE` and `Strasse` all look alike.
+- Input is UTF-8, with no control characters but tabs and line endings, and no marks that change the direction of text. Input with no circuits is refused, so that an empty file can't pass as protected.
 - The same input and effort always give the same report.

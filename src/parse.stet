@@ -3,6 +3,7 @@
 part proofs/parse
 
 import unicode
+import ./names
 import ./network {
   Circuit, Delay, Demand, Exposure, Hazard, HazardId, Link, Milliseconds, Network, Site, SiteId,
   Units,
@@ -23,6 +24,7 @@ pub type Problem =
   | stray_hash(Text)
   | wrong_form(Keyword)
   | declared_twice(Keyword, Text)
+  | looks_alike(keyword: Keyword, name: Text, earlier: Text)
   | undeclared(Keyword, Text)
   | same_ends(Keyword)
   | bad_units(word: Text, least: Int)
@@ -38,6 +40,9 @@ pub fn Problem.message(self) -> Text {
     :stray_hash(word) => "'{word}' can't be a name, and a comment needs a space after its #"
     :wrong_form(keyword) => "expected: {keyword.form}"
     :declared_twice(keyword, name) => "there's already a {keyword.name} named '{name}'"
+    :looks_alike(keyword, name, earlier) =>
+      "'{name}' looks like the {keyword.name} '{earlier}' above, and differs only in case, "
+        + "in invisible characters or in how an accent is typed"
     :undeclared(keyword, name) => "no {keyword.name} named '{name}' is declared above this line"
     :same_ends(keyword) => "a {keyword.name} has to join two different sites"
     :bad_units(word, least) =>
@@ -102,6 +107,8 @@ type Reader {
   network: Network = Network { hazards: [], sites: [], links: [], circuits: [] },
   // Where each name is in the list for its keyword.
   positions: Map<(Keyword, Text), Size> = Map(),
+  // Each of those names as it was typed, by its `names.key`.
+  spellings: Map<(Keyword, Text), Text> = Map(),
 }
 
 fn Reader.add(edit self, words: [Str]) {
@@ -177,6 +184,13 @@ fn Reader.add_circuit(edit self, words: [Str]) {
 
 fn Reader.declare(edit self, keyword: Keyword, name: Str, position: Size) {
   if @positions.has((keyword, name)) { fail Problem.declared_twice(keyword, name) }
+
+  key = names.key(name)
+  if @spellings.get((keyword, key)) is some(earlier) {
+    fail Problem.looks_alike(keyword, name, earlier)
+  }
+
+  @spellings[(keyword, key)] = name
   @positions[(keyword, name)] = position
 }
 

@@ -68,6 +68,12 @@ test "a name is declared only once" {
   expect problem_in(circuit.repeat(2)) == :declared_twice(:circuit, "x")
 }
 
+test "a name is used exactly as it was declared" {
+  name = each("Bridge", "bri\u{200b}dge")
+  expect problem_in("site c in {name}") == :undeclared(:hazard, name)
+  expect problem_in("link x a A capacity 1 delay 1ms") == :undeclared(:site, "A")
+}
+
 test "no word is skipped" {
   expect problem_in("lnik x a b") == :unknown_keyword("lnik")
   expect problem_in("hazard old bridge") == :wrong_form(:hazard)

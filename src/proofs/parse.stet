@@ -3,7 +3,12 @@ part of parse
 
 // Looking a name up gives the hazard or the site that has it, and no name has been missed.
 spec fn Reader.finds_names(self) -> Bool {
-  @finds_hazards() and @finds_sites() and @has_every_name()
+  @finds_hazards() and @finds_sites() and @has_every_name() and @has_every_spelling()
+}
+
+// Each name is the one spelling for its key, so no two have the same key.
+spec fn Reader.has_every_spelling(self) -> Bool {
+  every (keyword, name), _ in @positions { @spellings.get((keyword, names.key(name))) == name }
 }
 
 spec fn Reader.has_every_name(self) -> Bool {
