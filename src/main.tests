@@ -453,3 +453,47 @@ test "an accent makes another name, and so does being of another kind" with scen
     }
   })
 }
+
+// ## Reasons
+
+test "a full link is mentioned even though the search gave up" with scenarios {
+  input = """
+    hazard bridge
+    site a
+    site b
+    link north a b capacity 8 delay 2ms through bridge
+    link south a b capacity 6 delay 3ms
+    circuit bank a b demand 3 max-delay 6ms
+    circuit shop a b demand 4 max-delay 6ms
+    """
+  with_tool(() => {
+    expect run_command("--effort 1 -", input) == CommandResult {
+      exit_code: 1,
+      stdout: """
+        Circuits: 1 protected, 1 exposed, 0 unrouted
+        Units reserved: 7 working, 3 spare (3 without pooling)
+
+        circuit bank: protected
+          needs    3 units from a to b within 6ms
+          working  a -[north]- b  (2ms)
+          backup   a -[south]- b  (3ms)
+
+        circuit shop: exposed
+          needs    4 units from a to b within 6ms
+          working  a -[north]- b  (2ms)
+          backup   none
+          shares   bridge, link north
+          because  it would share less if links had more free capacity; the search gave up, so a higher --effort may help too
+
+        link   capacity  working  spare  free  spare is sized for
+        north         8        7      0     1
+        south         6        0      3     3  bridge
+
+        hazard not avoided  shared by both paths of
+        bridge              shop
+        link north          shop
+
+        """,
+    }
+  })
+}
