@@ -1,5 +1,6 @@
 import ./fixtures { busy_network, link_id, network_of, random_network }
 import ./model { Pair }
+import ./report
 
 const ample: Effort = 10_000
 
@@ -159,6 +160,25 @@ test "the reason given for each unprotected circuit is true" (seed: u32) {
       fewest = model.fewest_shared(network, circuit, pairs_except(network, plan, i))
       expect fewest != 0 and count == fewest
     }
+  }
+}
+
+// Whichever path it worked on, it would have a backup that shares nothing. So with capacity set
+// aside, even one try is enough to protect it.
+fn is_easy_to_protect(network: Network, circuit: Circuit) -> Bool {
+  paths = model.all_paths(network, circuit)
+  not paths.is_empty()
+    and paths.all(one => paths.any(other => model.shared_count(network, one, other) == 0))
+}
+
+test "at any effort, the reason names capacity if that's plainly in the way" (seed: u32) {
+  network = busy_network(seed)
+  plan = make_plan(network, effort: each(1, 2, ample))
+  for id, obstacle in plan.obstacles {
+    (circuit, count) = (network.circuits[id], shared_counts(plan)[Int(id)])
+    names_capacity = report.explanation(obstacle, is_routed: count is not none).contains("capacity")
+    if is_easy_to_protect(network, circuit) { expect names_capacity }
+    if names_capacity { expect could_share_less(network, circuit, count) }
   }
 }
 
