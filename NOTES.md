@@ -2,7 +2,6 @@
 
 ## Open questions about the spec
 - **Should Turkish capitals count as a difference of case?** They don't. Case follows Unicode's default rules, which pair `i` with `I`. So `kapı` and `KAPI` are two names, as are `izmir` and `İzmir`, and a bridge that's declared both ways still counts as two. Refusing those would take a second comparison, by Turkish rules.
-- **Must the quicker of two equally good paths be the working one?** It usually is, and both always meet the delay limit. Making sure of it takes up to twice as long on large networks.
 
 ## Rules that must always hold
 1. A circuit is called protected only if its two paths share no hazard between their endpoints. Every hazard that they do share is reported.
@@ -22,7 +21,7 @@
 - Priority matters more than totals. Once all circuits are placed, the moves that save units are dropped if they'd change any status, even for the better, since a longer file could lose it again.
 - Only a circuit's status is kept as the file grows. An exposed one may share more hazards in the longer file's plan.
 - A higher effort is a different plan, in which some circuit's status may be worse.
-- Among equally safe routes, we prefer a working path with fewer links, and then a backup that needs less new spare. Delay breaks a tie between backups. It usually breaks one between working paths too, but the search stops at the first pair that's as safe as can be. A circuit keeps its route unless another is safer, or as safe and takes fewer units, or it has to make room.
+- Among equally safe routes, we prefer a working path with fewer links, and then a backup that needs less new spare. Delay breaks a tie between backups. It usually breaks one between working paths too, but the search stops at the first pair that's as safe as can be, so the quicker of two equally good paths needn't be the working one. A circuit keeps its route unless another is safer, or as safe and takes fewer units, or it has to make room.
 - "Safer" means that the two paths share fewer hazards. Every hazard counts as one, including a site's and a link's own.
 - A circuit may be moved to make room for another, but never to a route that's less safe.
 - Demand is never split over several paths.

@@ -17,7 +17,7 @@ pub fn find_obstacle(
   if search_ignoring_capacity(network, atlas, circuit, circuit.max_delay.units, effort)
       is some(roomy) {
     if roomy.route.is_safer_than(route) {
-      return if gave_up { :effort } else { :capacity }
+      return if gave_up { :capacity_or_effort } else { :capacity }
     }
 
     if roomy.gave_up { return :effort }

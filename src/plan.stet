@@ -38,10 +38,11 @@ pub fn Status.of(route: Route?) -> Status {
 
 // What keeps a circuit from having a safer route than it has.
 pub type Obstacle =
-  | capacity  // it would have one if the links had more room
-  | delay     // there is one, but it's too slow
-  | layout    // there is none
-  | effort    // a search gave up, so we can't tell
+  | capacity            // it would have one if the links had more room
+  | delay               // there is one, but it's too slow
+  | layout              // there is none
+  | effort              // a search gave up, so we can't tell
+  | capacity_or_effort  // more room would give it one, and so might more effort
 
 pub data Reservation {
   working: Units,

@@ -128,7 +128,7 @@ test "dropping the last sweeps doesn't hide that a search gave up" {
     circuit shop a b demand 5 max-delay 9ms
     circuit trader a b demand 2 max-delay 4ms
     """)
-  expect make_plan(network, effort: 2).obstacles.get(CircuitId(3)) == :effort
+  expect make_plan(network, effort: 2).obstacles.get(CircuitId(3)) == :capacity_or_effort
 }
 
 fn could_share_less(network: Network, circuit: Circuit, count: Int?) -> Bool {
@@ -155,7 +155,9 @@ test "the reason given for each unprotected circuit is true" (seed: u32) {
     }
 
     given = plan.obstacles.get(CircuitId(i))
-    expect given == expected or (effort == 1 and count != 0 and given == :effort)
+    expect given == expected
+      or (effort == 1 and count != 0 and given == :effort)
+      or (effort == 1 and expected == :capacity and given == :capacity_or_effort)
     if given == :capacity {
       fewest = model.fewest_shared(network, circuit, pairs_except(network, plan, i))
       expect fewest != 0 and count == fewest
@@ -267,7 +269,7 @@ test "wherever the file ends, what fits is given, or the search says it gave up"
     network = cut_short(whole, count)
     plan = make_plan(network, effort)
     for id, obstacle in plan.obstacles {
-      if obstacle == :effort and effort == 1 { continue }
+      if effort == 1 and obstacle is :effort | :capacity_or_effort { continue }
       fewest =
         model.fewest_shared(network, network.circuits[id], pairs_except(network, plan, Int(id)))
       expect fewest != 0 and plan.routes[Int(id)]?.shared.size == fewest
