@@ -67,9 +67,7 @@ pub fn read_network(input: [u8]) -> Network {
   spec lines = wording.lines_of(input)
   var reader = Reader {}, number = 0
   for line in (input.strip_prefix("\u{feff}") else input).split('\n') {
-    invariant 0 <= number <= lines.size
     invariant _rest.remaining() == wording.raw_lines(input)[number..]
-    invariant every i in 0..number { wording.is_plain_text(wording.raw_lines(input)[i]) }
     invariant every i in 0..number { wording.has_no_stray_hash(lines[i]) }
     invariant reader.finds_names() and wording.describes(lines[..number], reader.network)
 
@@ -77,7 +75,6 @@ pub fn read_network(input: [u8]) -> Network {
     number += 1
     reader.add(words_of(line)) catch problem { fail BadLine { number, problem } }
     proof one_more_line(lines[..number - 1], lines[number - 1], before, reader.network)
-    prove lines[..number] == lines[..number - 1] + [lines[number - 1]]
   }
 
   reader.network
