@@ -1,7 +1,7 @@
 # Notes
 
 ## Open questions about the spec
-- **Should Turkish capitals count as a difference of case?** They don't. Case follows Unicode's default rules, which pair `i` with `I`. So `kapı` and `KAPI` are two names, as are `izmir` and `İzmir`, and a bridge that's declared both ways still counts as two. Refusing those would take a second comparison, by Turkish rules.
+None.
 
 ## Rules that must always hold
 1. A circuit is called protected only if its two paths share no hazard between their endpoints. Every hazard that they do share is reported.
@@ -10,14 +10,21 @@
 4. Backups share capacity: no link holds more spare than its worst single hazard calls for.
 5. I'm never told that a circuit can't be routed or protected, or can't share fewer hazards, when that would fit beside the others, unless the report says that the search gave up.
 6. A mistake in my file, such as a misspelled hazard, is refused. It never makes two links look independent.
-7. Circuits added to the end of my file never cost one above them its route or its protection, at the same effort.
+7. Circuits with no kept path, added to the end of my file, never cost one above them its route or its protection, at the same effort.
 8. No word of my file is dropped unless it's in a comment, as README.md defines one.
 9. No accepted file has two names of one kind that look alike, as README.md defines that.
+10. A kept path is never changed, whatever else is in the file, at any effort.
+11. Kept paths meet the same rules on hazards, capacity and delay as planned ones.
+12. What `--paths` prints, added to the end of my file, is always accepted, and keeps the paths that the report would have shown.
 
 ## Other rules
 - "Between their endpoints" leaves out only the two end sites themselves. A hazard that both paths meet on a link, or at a site on the way, counts as shared, even if it's also listed on an end site.
 - A circuit that can't be protected is still routed, on the pair of paths that shares the fewest hazards that we can find, with spare for the hazards that its backup does escape.
-- An earlier circuit's backup comes before a later one's working path.
+- Kept paths, and the spare that kept backups need, get their capacity first. Apart from those, an earlier circuit's backup comes before a later one's working path.
+- A circuit that keeps only its working path gets its backup in its turn, by the place of its `circuit` line. That backup may be moved like any other.
+- An exposed circuit's reason blames its kept working path only once it's known that no other backup would share less. If the search for one gave up, the reason says that instead.
+- If several hazards call for the same spare on a link, the table and the message about an overfull link name the one that was declared first.
+- A circuit that `--paths` records with no backup keeps only its working path, so a later run may find it one.
 - Priority matters more than totals. Once all circuits are placed, the moves that save units are dropped if they'd change any status, even for the better, since a longer file could lose it again.
 - Only a circuit's status is kept as the file grows. An exposed one may share more hazards in the longer file's plan.
 - A higher effort is a different plan, in which some circuit's status may be worse.
