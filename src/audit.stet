@@ -1,7 +1,7 @@
 // Checks a finished plan against the rules. It shares no code with the planner, so that one slip
 // can't be in both.
-import ./network { Circuit, HazardId, LinkId, Network, SiteId }
-import ./plan { Path, Plan, Reservation, Route }
+import ./network { Circuit, HazardId, LinkId, Network, Path, SiteId }
+import ./plan { Plan, Reservation, Route }
 import ./rules
 
 pub fn is_sound(network: Network, plan: Plan) -> Bool {

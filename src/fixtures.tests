@@ -1,8 +1,7 @@
 // Helpers that make networks for the tests, and let them write paths by name.
 import random
-import ./network { HazardId, LinkId, Network, SiteId }
+import ./network { HazardId, LinkId, Network, Path, SiteId }
 import ./parse
-import ./plan { Path }
 
 pub fn network_of(text: Str) -> Network {
   parse.read_network(text) catch bad { panic("line {bad.number}: {bad.problem.message()}") }

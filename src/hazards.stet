@@ -1,6 +1,6 @@
 // Which hazards a path meets, for the planner. The audit works these out again for itself.
-import ./network { HazardId, LinkId, Network }
-import ./plan { Path, Route }
+import ./network { HazardId, LinkId, Network, Path }
+import ./plan { Route }
 
 // The hazards on a path's links and at the sites between its ends, in the order that it meets them.
 pub fn between(network: Network, path: Path) -> Set<HazardId> {

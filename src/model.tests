@@ -1,7 +1,6 @@
 // A slow and obvious version of the spec, for the tests to compare with. It calls nothing of the
 // planner's or the audit's.
-import ./network { Circuit, HazardId, LinkId, Network }
-import ./plan { Path }
+import ./network { Circuit, HazardId, LinkId, Network, Path }
 
 pub fn delay_of(network: Network, path: Path) -> Int {
   path.links.sum(id => network.links[id].delay.units)

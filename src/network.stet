@@ -30,6 +30,9 @@ pub data Link {
   hazards: Exposure,
 }
 
+// `links[i]` joins `sites[i]` to `sites[i + 1]`.
+pub data Path { sites: List<SiteId>, links: List<LinkId> }
+
 pub data Circuit { name: Text, from: SiteId, to: SiteId, demand: Demand, max_delay: Delay }
 
 pub data Network {

@@ -10,9 +10,9 @@
 import bitset { BitSet }
 import ./hazards
 import ./ledger { Ledger, Shortage }
-import ./network { HazardId, LinkId, Network, Units }
+import ./network { HazardId, LinkId, Network, Path, Units }
 import ./pathfinder { Exit, Price, Trip }
-import ./plan { Path, Route }
+import ./plan { Route }
 
 // How many pairs of paths one search may try. The problem is NP-hard, so there has to be a limit.
 pub type Effort = Int where it >= 1

@@ -1,6 +1,5 @@
 // Finds the cheapest path between two sites that meets a delay limit.
-import ./network { LinkId, Network, SiteId }
-import ./plan { Path }
+import ./network { LinkId, Network, Path, SiteId }
 
 // One way out of a site. Delays here are in millionths of a millisecond, and are added up in an
 // i128, where no path can overflow.

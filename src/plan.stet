@@ -1,8 +1,5 @@
 // What the program answers with: the paths of each circuit, and what each link holds for them.
-import ./network { CircuitId, HazardId, LinkId, SiteId, Units }
-
-// `links[i]` joins `sites[i]` to `sites[i + 1]`.
-pub data Path { sites: List<SiteId>, links: List<LinkId> }
+import ./network { CircuitId, HazardId, LinkId, Path, Units }
 
 // A circuit that has no second path has its working path as its backup. The two then share every
 // hazard, and the backup needs no spare, so the rules hold with no special case.

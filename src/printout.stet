@@ -1,7 +1,7 @@
 // What the report has to say of a plan, line by line. None of this is built into the program:
 // report.stet is proved against these definitions.
-import ./network { CircuitId, HazardId, Link, LinkId, Milliseconds, Network, SiteId }
-import ./plan { Path, Plan, Reservation, Route }
+import ./network { CircuitId, HazardId, Link, LinkId, Milliseconds, Network, Path, SiteId }
+import ./plan { Plan, Reservation, Route }
 import ./report
 import ./rules
 

@@ -1,7 +1,7 @@
 // What a sound plan means for the customers, stated without the planner's bookkeeping. If a rule
 // in rules.stet were too weak, one of these would fail.
-import ./network { Circuit, HazardId, LinkId, Network, SiteId }
-import ./plan { Path, Plan, Route }
+import ./network { Circuit, HazardId, LinkId, Network, Path, SiteId }
+import ./plan { Plan, Route }
 import ./rules { cuts, strikes_site }
 import ./wording { is_hazard_named, lines_for, words_from }
 

@@ -1,7 +1,7 @@
 // Writes a plan out for the engineer.
 import unicode
-import ./network { CircuitId, HazardId, Milliseconds, Network, SiteId }
-import ./plan { Obstacle, Path, Plan, Route, Status }
+import ./network { CircuitId, HazardId, Milliseconds, Network, Path, SiteId }
+import ./plan { Obstacle, Plan, Route, Status }
 import ./printout
 import ./rules
 

@@ -1,7 +1,7 @@
 // The rules that every plan has to meet, in the plainest terms. None of this is built into the
 // program: audit.stet has the checks that run, and they're proved against these definitions.
-import ./network { Circuit, HazardId, LinkId, Network, SiteId }
-import ./plan { Path, Plan, Reservation, Route }
+import ./network { Circuit, HazardId, LinkId, Network, Path, SiteId }
+import ./plan { Plan, Reservation, Route }
 
 // ## Paths
 
