@@ -39,12 +39,16 @@ pub fn path_of(network: Network, text: Str) -> Path {
 }
 
 // A small and crowded network, where hazards, delay limits and capacity each often get in the way.
-pub fn random_network(seed: Int) -> Network { draw_network(seed, max_capacity: 9, max_circuits: 6) }
+pub fn random_file(seed: Int) -> Text { draw_file(seed, max_capacity: 9, max_circuits: 6) }
 
 // The same with more room and many more circuits, so that they often have to move for each other.
-pub fn busy_network(seed: Int) -> Network { draw_network(seed, max_capacity: 16, max_circuits: 30) }
+pub fn busy_file(seed: Int) -> Text { draw_file(seed, max_capacity: 16, max_circuits: 30) }
 
-fn draw_network(seed: Int, max_capacity: Int, max_circuits: Int) -> Network {
+pub fn random_network(seed: Int) -> Network { network_of(random_file(seed)) }
+
+pub fn busy_network(seed: Int) -> Network { network_of(busy_file(seed)) }
+
+fn draw_file(seed: Int, max_capacity: Int, max_circuits: Int) -> Text {
   var rng = random.new(seed), text = ""
   site_count = rng.between(2, 6)
   hazard_count = rng.between(0, 5)
@@ -65,7 +69,7 @@ fn draw_network(seed: Int, max_capacity: Int, max_circuits: Int) -> Network {
     text.add(" max-delay {rng.between(2, 12)}ms\n")
   }
 
-  network_of(text)
+  text
 }
 
 fn two_sites(edit rng: random.Rng, count: Int) -> Text {

@@ -33,7 +33,17 @@ pub data Link {
 // `links[i]` joins `sites[i]` to `sites[i + 1]`.
 pub data Path { sites: List<SiteId>, links: List<LinkId> }
 
-pub data Circuit { name: Text, from: SiteId, to: SiteId, demand: Demand, max_delay: Delay }
+// The paths that a circuit has in service, which no plan may change.
+pub data Kept { working: Path, backup: Path? = none }
+
+pub data Circuit {
+  name: Text,
+  from: SiteId,
+  to: SiteId,
+  demand: Demand,
+  max_delay: Delay,
+  kept: Kept? = none,
+}
 
 pub data Network {
   hazards: List<Hazard>,

@@ -5,9 +5,10 @@ part proofs/parse
 import unicode
 import ./names
 import ./network {
-  Circuit, Delay, Demand, Exposure, Hazard, HazardId, Link, Milliseconds, Network, Site, SiteId,
-  Units,
+  Circuit, Delay, Demand, Exposure, Hazard, HazardId, Kept, Link, LinkId, Milliseconds, Network,
+  Path, Site, SiteId, Units,
 }
+import ./rules
 import ./wording
 
 pub table Keyword | form: Str {
@@ -15,6 +16,8 @@ pub table Keyword | form: Str {
   site            | "site NAME [in HAZARD...]"
   link            | "link NAME SITE SITE capacity UNITS delay TIME [through HAZARD...]"
   circuit         | "circuit NAME SITE SITE demand UNITS max-delay TIME"
+  working         | "working CIRCUIT LINK..."
+  backup          | "backup CIRCUIT LINK..."
 }
 
 pub type Problem =
@@ -29,6 +32,14 @@ pub type Problem =
   | same_ends(Keyword)
   | bad_units(word: Text, least: Int)
   | bad_delay(Text)
+  | kept_twice(keyword: Keyword, circuit: Text)
+  | no_working(circuit: Text)
+  | same_path(circuit: Text)
+  | no_links
+  | broken_path(link: Text, site: Text)
+  | visited_twice(site: Text)
+  | wrong_ends(from: Text, to: Text)
+  | too_slow(limit: Delay)
 
 pub data BadLine { number: Int, problem: Problem }
 
@@ -36,7 +47,8 @@ pub fn Problem.message(self) -> Text {
   match self {
     :not_utf8 => "this line isn't UTF-8"
     :control_character => "this line has a control character"
-    :unknown_keyword(word) => "expected hazard, site, link or circuit, but found '{word}'"
+    :unknown_keyword(word) =>
+      "expected hazard, site, link, circuit, working or backup, but found '{word}'"
     :stray_hash(word) => "'{word}' can't be a name, and a comment needs a space after its #"
     :wrong_form(keyword) => "expected: {keyword.form}"
     :declared_twice(keyword, name) => "there's already a {keyword.name} named '{name}'"
@@ -48,6 +60,15 @@ pub fn Problem.message(self) -> Text {
     :bad_units(word, least) =>
       "expected a whole number of units from {least} to 2^63 - 1, but found '{word}'"
     :bad_delay(word) => "expected a time such as 2.5ms, with up to 6 decimals, but found '{word}'"
+    :kept_twice(keyword, circuit) => "there's already a {keyword.name} line for '{circuit}'"
+    :no_working(circuit) => "a backup needs a working line for '{circuit}' above it"
+    :same_path(circuit) => "this backup is the same as the working path of '{circuit}'"
+    :no_links => "this path has no links"
+    :broken_path(link, site) => "this path is broken, since '{link}' doesn't go on from '{site}'"
+    :visited_twice(site) => "this path visits '{site}' twice"
+    :wrong_ends(from, to) => "this path doesn't join the circuit's ends, from '{from}' to '{to}'"
+    :too_slow(limit) =>
+      "this path is over the circuit's delay limit of {limit.text().without_trailing_zeros()}ms"
   }
 }
 
@@ -124,6 +145,8 @@ fn Reader.add(edit self, words: [Str]) {
     :site => @add_site(words[1..])
     :link => @add_link(words[1..])
     :circuit => @add_circuit(words[1..])
+    :working => @add_working(words[1..])
+    :backup => @add_backup(words[1..])
   }
 }
 
@@ -177,6 +200,77 @@ fn Reader.add_circuit(edit self, words: [Str]) {
   (from, to) = @ends(:circuit, one, other)
   demand: Demand = read_units(units, least: 1)
   @network.circuits.push(Circuit { name, from, to, demand, max_delay: read_delay(time) })
+}
+
+fn Reader.add_working(edit self, words: [Str]) {
+  proved require @finds_names()
+  claim if succeeds {
+    @finds_names() and adds_working(old @network, @network, words)
+  }
+
+  (at, working) = @read_path(:working, words)
+  edit circuit = @network.circuits[at]
+  if circuit.kept is not none { fail Problem.kept_twice(:working, circuit.name) }
+  circuit.kept = Kept { working }
+}
+
+fn Reader.add_backup(edit self, words: [Str]) {
+  proved require @finds_names()
+  claim if succeeds {
+    @finds_names() and adds_backup(old @network, @network, words)
+  }
+
+  (at, backup) = @read_path(:backup, words)
+  edit circuit = @network.circuits[at]
+  edit kept = circuit.kept else fail Problem.no_working(circuit.name)
+  if kept.backup is not none { fail Problem.kept_twice(:backup, circuit.name) }
+  if backup == kept.working { fail Problem.same_path(circuit.name) }
+  kept.backup = backup
+}
+
+// Returns the position of the circuit that a line names, and the path that it gives.
+fn Reader.read_path(self, keyword: Keyword, words: [Str]) -> (Size, Path) {
+  proved require @finds_names()
+  claim if succeeds {
+    @network.circuits.get(result.0) is some(circuit)
+      and wording.is_path(@network, circuit.name, result.1, words)
+  }
+
+  name = words.first() else fail Problem.wrong_form(keyword)
+  at = @position(:circuit, name)
+  var links = List<LinkId>()
+  for word in words[1..] { links.push(LinkId(@position(:link, word))) }
+
+  (at, follow(@network, @network.circuits[at], links))
+}
+
+// Follows the links from the circuit's first site.
+fn follow(network: Network, circuit: Circuit, take links: List<LinkId>) -> Path {
+  claim if succeeds {
+    result.links == old links and rules.serves(network, circuit, result)
+  }
+
+  if links.is_empty() { fail Problem.no_links }
+
+  wrong_ends = Problem.wrong_ends(network.sites[circuit.from].name, network.sites[circuit.to].name)
+  var sites: List<SiteId> = [circuit.from], delay: i128 = 0
+  for i, id in links {
+    link = network.links[id]
+    here = sites[i]
+    if here != link.from and here != link.to {
+      if i == 0 { fail wrong_ends }
+      fail Problem.broken_path(link.name, network.sites[here].name)
+    }
+
+    next = if here == link.from { link.to } else { link.from }
+    if sites.has(next) { fail Problem.visited_twice(network.sites[next].name) }
+    sites.push(next)
+    delay += link.delay.units
+  }
+
+  if sites.last() != circuit.to { fail wrong_ends }
+  if delay > circuit.max_delay.units { fail Problem.too_slow(circuit.max_delay) }
+  Path { sites, links }
 }
 
 fn Reader.declare(edit self, keyword: Keyword, name: Str, position: Size) {

@@ -1,5 +1,6 @@
 import random
-import ./network { LinkId }
+import ./fixtures { path_of }
+import ./model
 
 const declarations = "hazard bridge\nsite a\nsite b\n"
 
@@ -109,7 +110,7 @@ test "a delay has its unit, and is never rounded" {
 
 test "each mistake has its own message" {
   (line, message) = each(
-    ("lnik x", "expected hazard, site, link or circuit, but found 'lnik'"),
+    ("lnik x", "expected hazard, site, link, circuit, working or backup, but found 'lnik'"),
     ("site c\u{2028}site d", "this line has a control character"),
     ("site a", "there's already a site named 'a'"),
     ("link x a a capacity 1 delay 1ms", "a link has to join two different sites"),
@@ -123,6 +124,80 @@ test "each mistake has its own message" {
     ),
   )
   expect problem_in(line)?.message() == message
+}
+
+// ## Kept paths
+
+const triangle = """
+  site a
+  site b
+  site c
+  link ab a b capacity 9 delay 1ms
+  link bc b c capacity 9 delay 1ms
+  link ca c a capacity 9 delay 1ms
+  link slow c b capacity 9 delay 1.000001ms
+  circuit bank a b demand 4 max-delay 2ms
+  """
+
+test "reads a kept path in order from the circuit's first site, whichever way its links run" {
+  network = read_network("{triangle}\nworking bank ca bc  # lit in May\nbackup bank ab")
+  expect network.circuits[0].kept
+    == Kept { working: path_of(network, "a ca c bc b"), backup: path_of(network, "a ab b") }
+}
+
+// The number and the message of the first wrong line, where the lines follow the triangle's 8.
+fn refusal_of(lines: Str) -> Text {
+  _ = read_network("{triangle}\n{lines}") catch bad {
+    return "{bad.number}: {bad.problem.message()}"
+  }
+
+  "accepted"
+}
+
+test refusal_of {
+  "working"                            => "9: expected: working CIRCUIT LINK..."
+  "backup"                             => "9: expected: backup CIRCUIT LINK..."
+  "working bank"                       => "9: this path has no links"
+  "working Bank ab"                    => "9: no circuit named 'Bank' is declared above this line"
+  "working bank ca cb"                 => "9: no link named 'cb' is declared above this line"
+  "working bank ab\nworking bank ab"   => "10: there's already a working line for 'bank'"
+  "backup bank ab\nworking bank ca bc" => "9: a backup needs a working line for 'bank' above it"
+  "working bank ab\nbackup bank ab"    => "10: this backup is the same as the working path of 'bank'"
+  "working bank ab\nbackup bank ca bc\nbackup bank ca bc" => "11: there's already a backup line for 'bank'"
+}
+
+test "a kept path has to run from one end to the other, with no loop and in time" {
+  (links, message) = each(
+    ("ca ab", "this path is broken, since 'ab' doesn't go on from 'c'"),
+    ("ca ca ab", "this path visits 'a' twice"),
+    ("ab bc slow", "this path visits 'b' twice"),
+    ("ca", "this path doesn't join the circuit's ends, from 'a' to 'b'"),
+    ("ab bc", "this path doesn't join the circuit's ends, from 'a' to 'b'"),
+    ("bc ca", "this path doesn't join the circuit's ends, from 'a' to 'b'"),
+    ("ca slow", "this path is over the circuit's delay limit of 2ms"),
+  )
+  expect refusal_of("working bank {links}") == "9: {message}"
+  expect refusal_of("working bank ab\nbackup bank {links}") == "10: {message}"
+}
+
+test "a kept path's delays don't overflow" {
+  slow = triangle.replace("delay 1ms", "delay 9000000000000ms")
+  expect read_network("{slow}\nworking bank ca bc") fails BadLine { problem: :too_slow(_), .. }
+}
+
+test "of all lists of up to three links, just those that serve the circuit are kept" (seed: u32) {
+  text = fixtures.random_file(seed)
+  network = read_network(text)
+  paths = model.all_paths(network, network.circuits[0])
+  var lists: List<List<LinkId>> = [[]]
+  for _ in 0..3 {
+    lists = lists.flat_map(links => List.filled_by(network.links.size, i => links + [LinkId(i)]))
+    for links in lists {
+      line = "working c0 {links.map(id => network.links[id].name).join(" ")}"
+      kept = (read_network(text + line).circuits[0].kept?.working) catch _ { none }
+      expect kept == paths.first_where(path => path.links == links)
+    }
+  }
 }
 
 // ## Drawn files

@@ -2,7 +2,9 @@
 // parse.stet is proved against these definitions.
 import unicode
 import ./names
-import ./network { Circuit, Hazard, HazardId, Link, Milliseconds, Network, Site, SiteId }
+import ./network {
+  Circuit, Hazard, HazardId, Link, LinkId, Milliseconds, Network, Path, Site, SiteId,
+}
 
 // ## Lines and words
 
@@ -57,6 +59,10 @@ pub spec fn is_site_named(network: Network, id: SiteId, name: Str) -> Bool {
   network.sites.get(Int(id)) is some(site) and site.name == name
 }
 
+pub spec fn is_link_named(network: Network, id: LinkId, name: Str) -> Bool {
+  network.links.get(Int(id)) is some(link) and link.name == name
+}
+
 pub spec fn is_hazard_named(network: Network, id: HazardId, name: Str) -> Bool {
   network.hazards.get(Int(id)) is some(:listed(listed)) and listed == name
 }
@@ -109,6 +115,24 @@ pub spec fn is_circuit(network: Network, circuit: Circuit, words: [Str]) -> Bool
     and is_time(words[6], circuit.max_delay)
 }
 
+// The words are the circuit's name, and then those of the path's links, in order.
+pub spec fn is_path(network: Network, circuit: Str, path: Path, words: [Str]) -> Bool {
+  words.size == path.links.size + 1
+    and words[0] == circuit
+    and (every i in 0..path.links.size { is_link_named(network, path.links[i], words[i + 1]) })
+}
+
+pub spec fn is_working(network: Network, circuit: Circuit, words: [Str]) -> Bool {
+  circuit.kept is some(kept) and is_path(network, circuit.name, kept.working, words)
+}
+
+pub spec fn is_backup(network: Network, circuit: Circuit, words: [Str]) -> Bool {
+  circuit.kept is some(kept)
+    and kept.backup is some(backup)
+    and is_path(network, circuit.name, backup, words)
+    and backup != kept.working
+}
+
 // ## The whole file
 
 pub spec fn has_hazards(network: Network, lines: [[Str]]) -> Bool {
@@ -129,6 +153,29 @@ pub spec fn has_links(network: Network, lines: [[Str]]) -> Bool {
 pub spec fn has_circuits(network: Network, lines: [[Str]]) -> Bool {
   network.circuits.size == lines.size
     and (every i in 0..lines.size { is_circuit(network, network.circuits[i], lines[i]) })
+}
+
+// Each line's path is kept, and no path is kept without a line.
+pub spec fn has_working_paths(network: Network, lines: [[Str]]) -> Bool {
+  (every words in lines {
+    any circuit in network.circuits { is_working(network, circuit, words) }
+  })
+    and (every circuit in network.circuits {
+      if circuit.kept is not none {
+        any words in lines { is_working(network, circuit, words) }
+      }
+    })
+}
+
+pub spec fn has_backups(network: Network, lines: [[Str]]) -> Bool {
+  (every words in lines {
+    any circuit in network.circuits { is_backup(network, circuit, words) }
+  })
+    and (every circuit in network.circuits {
+      if circuit.kept is some(kept) and kept.backup is not none {
+        any words in lines { is_backup(network, circuit, words) }
+      }
+    })
 }
 
 spec fn look_alike(one: Text, other: Text) -> Bool { names.key(one) == names.key(other) }
@@ -156,10 +203,12 @@ pub spec fn has_unique_names(network: Network) -> Bool {
 // Each line is blank or has a keyword, and the network has just what those lines say, in order.
 pub spec fn describes(lines: [[Str]], network: Network) -> Bool {
   (every words in lines {
-    words.size == 0 or words[0] is "hazard" | "site" | "link" | "circuit"
+    words.size == 0 or words[0] is "hazard" | "site" | "link" | "circuit" | "working" | "backup"
   })
     and has_hazards(network, lines_for(lines, "hazard"))
     and has_sites(network, lines_for(lines, "site"))
     and has_links(network, lines_for(lines, "link"))
     and has_circuits(network, lines_for(lines, "circuit"))
+    and has_working_paths(network, lines_for(lines, "working"))
+    and has_backups(network, lines_for(lines, "backup"))
 }

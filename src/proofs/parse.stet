@@ -1,9 +1,14 @@
 // What each line does to a Reader, and why those steps add up to the whole file.
 part of parse
 
-// Looking a name up gives the hazard or the site that has it, and no name has been missed.
+// Looking a name up gives whatever has it, and no name has been missed.
 spec fn Reader.finds_names(self) -> Bool {
-  @finds_hazards() and @finds_sites() and @has_every_name() and @has_every_spelling()
+  @finds_hazards()
+    and @finds_sites()
+    and @finds_links()
+    and @finds_circuits()
+    and @has_every_name()
+    and @has_every_spelling()
 }
 
 // Each name is the one spelling for its key, so no two have the same key.
@@ -31,6 +36,18 @@ spec fn Reader.finds_hazards(self) -> Bool {
 spec fn Reader.finds_sites(self) -> Bool {
   every name: Text {
     if @positions.get((:site, name)) is some(at) { @network.sites.get(at)?.name == name }
+  }
+}
+
+spec fn Reader.finds_links(self) -> Bool {
+  every name: Text {
+    if @positions.get((:link, name)) is some(at) { @network.links.get(at)?.name == name }
+  }
+}
+
+spec fn Reader.finds_circuits(self) -> Bool {
+  every name: Text {
+    if @positions.get((:circuit, name)) is some(at) { @network.circuits.get(at)?.name == name }
   }
 }
 
@@ -64,10 +81,39 @@ spec fn adds_link(before: Network, after: Network, words: [Str]) -> Bool {
 spec fn adds_circuit(before: Network, after: Network, words: [Str]) -> Bool {
   after.circuits.last() is some(circuit)
     and wording.is_circuit(after, circuit, words)
+    and circuit.kept is none
     and after.hazards == before.hazards
     and after.sites == before.sites
     and after.links == before.links
     and after.circuits == before.circuits + [circuit]
+}
+
+// Nothing differs but the paths that one circuit keeps.
+spec fn keeps_more(before: Network, after: Network, at: Int) -> Bool {
+  before.circuits.get(at) is some(was)
+    and after.circuits.get(at) is some(now)
+    and after.hazards == before.hazards
+    and after.sites == before.sites
+    and after.links == before.links
+    and after.circuits == before.circuits.with_item_at(at, Circuit { ..was, kept: now.kept })
+}
+
+spec fn adds_working(before: Network, after: Network, words: [Str]) -> Bool {
+  any at in 0..after.circuits.size {
+    keeps_more(before, after, at)
+      and wording.is_working(after, after.circuits[at], words)
+      and before.circuits[at].kept is none
+      and after.circuits[at].kept is some(Kept { backup: none, .. })
+  }
+}
+
+spec fn adds_backup(before: Network, after: Network, words: [Str]) -> Bool {
+  any at in 0..after.circuits.size {
+    keeps_more(before, after, at)
+      and wording.is_backup(after, after.circuits[at], words)
+      and before.circuits[at].kept is some(Kept { working, backup: none })
+      and after.circuits[at].kept?.working == working
+  }
 }
 
 spec fn adds_line(before: Network, after: Network, words: [Str]) -> Bool {
@@ -76,6 +122,8 @@ spec fn adds_line(before: Network, after: Network, words: [Str]) -> Bool {
     or (words[0] == "site" and adds_site(before, after, words[1..]))
     or (words[0] == "link" and adds_link(before, after, words[1..]))
     or (words[0] == "circuit" and adds_circuit(before, after, words[1..]))
+    or (words[0] == "working" and adds_working(before, after, words[1..]))
+    or (words[0] == "backup" and adds_backup(before, after, words[1..]))
 }
 
 proof fn one_more_line(lines: [[Str]], words: [Str], before: Network, after: Network) {
