@@ -1,6 +1,7 @@
 // Helpers that make networks for the tests, and let them write paths by name.
 import random
-import ./network { HazardId, LinkId, Network, Path, SiteId }
+import ./model
+import ./network { HazardId, Kept, LinkId, Network, Path, SiteId }
 import ./parse
 
 pub fn network_of(text: Str) -> Network {
@@ -47,6 +48,24 @@ pub fn busy_file(seed: Int) -> Text { draw_file(seed, max_capacity: 16, max_circ
 pub fn random_network(seed: Int) -> Network { network_of(random_file(seed)) }
 
 pub fn busy_network(seed: Int) -> Network { network_of(busy_file(seed)) }
+
+// Gives about half of the circuits a kept working path, and half of those a backup. They may be
+// any paths that are in time, whether or not they fit.
+pub fn with_any_paths_kept(take network: Network, seed: Int) -> Network {
+  var rng = random.new(seed)
+  for i in 0..network.circuits.size {
+    if rng.chance(0.5) { continue }
+    var paths = model.all_paths(network, network.circuits[i])
+    rng.shuffle(edit paths)
+    working = paths.pop() else continue
+    network.circuits[i].kept = Kept {
+      working,
+      backup: if rng.chance(0.5) { paths.pop() } else { none },
+    }
+  }
+
+  network
+}
 
 fn draw_file(seed: Int, max_capacity: Int, max_circuits: Int) -> Text {
   var rng = random.new(seed), text = ""

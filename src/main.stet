@@ -2,6 +2,7 @@
 import cli
 import io
 import system
+import ./kept
 import ./network { Network }
 import ./pairs { Effort }
 import ./parse
@@ -36,6 +37,9 @@ fn load(file: cli.FileOrDash) -> Network {
 
   // Otherwise an empty file, or a pipe whose writer died, would pass as fully protected.
   if network.circuits.is_empty() { fail Failure.bad_input("the input lists no circuits") }
+
+  overloads = kept.overloads(network).map(overload => report.overload_text(network, overload))
+  if not overloads.is_empty() { fail Failure.bad_input(overloads.join("\n")) }
   network
 }
 
@@ -66,7 +70,8 @@ fn run(options: Options) -> u8 {
 }
 
 fn report_error(exit_code: u8, message: Str) -> u8 {
-  io.report(exit_code, "circuits: {system.unquoted_line(message)}")
+  for line in message.lines() { Log.line("circuits: {system.unquoted_line(line)}") }
+  exit_code
 }
 
 fn main() -> u8 {

@@ -497,3 +497,52 @@ test "a full link is mentioned even though the search gave up" with scenarios {
     }
   })
 }
+
+// ## Kept paths
+
+const triangle = """
+  site a
+  site b
+  site c
+  link ab a b capacity 10 delay 1ms
+  link bc b c capacity 10 delay 1ms
+  link ca c a capacity 10 delay 1ms
+  """
+
+test "a kept path that's given backward is refused, with its line" with scenarios {
+  input = """
+    {triangle}
+    circuit bank a b demand 4 max-delay 5ms
+    working bank ab
+    backup bank bc ca
+    """
+  with_tool(() => {
+    expect run_command("-", input)
+      == refusal("line 9: this path doesn't join the circuit's ends, from 'a' to 'b'")
+  })
+}
+
+const one_ferry = """
+  hazard bridge
+  site a
+  site b
+  link north a b capacity 10 delay 1ms through bridge
+  link south a b capacity 10 delay 2ms through bridge
+  link ferry a b capacity 6 delay 3ms
+  circuit bank a b demand 4 max-delay 5ms
+  circuit shop a b demand 3 max-delay 5ms
+  working bank north
+  backup bank ferry
+  working shop south
+  backup shop ferry
+  """
+
+test "kept paths that don't fit are refused, with a line for each overfull link" with scenarios {
+  north = "link north has capacity 3, but kept paths need 4: 4 working (bank)"
+  ferry = "link ferry has capacity 6, but kept paths need 7: 7 spare, sized for bridge (bank, shop)"
+  with_tool(() => {
+    expect run_command("-", one_ferry) == refusal(ferry)
+    expect run_command("-", one_ferry.replace("capacity 10", "capacity 3"))
+      == refusal("{north}\ncircuits: {ferry}")
+  })
+}

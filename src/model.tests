@@ -36,6 +36,14 @@ pub fn all_paths(network: Network, circuit: Circuit) -> List<Path> {
 
 pub data Pair { demand: Int, working: Path, backup: Path }
 
+// A circuit that keeps no backup needs only its working path.
+pub fn kept_pairs(network: Network) -> List<Pair> {
+  network.circuits.filter_map(circuit => {
+    kept = try circuit.kept
+    Pair { demand: circuit.demand, working: kept.working, backup: kept.backup else kept.working }
+  })
+}
+
 fn is_struck(network: Network, path: Path, hazard: HazardId, margin: Int) -> Bool {
   path.links.any(id => network.links[id].hazards.has(hazard))
     or path.sites[margin..path.sites.size - margin].any(id => network.sites[id].hazards.has(hazard))

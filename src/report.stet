@@ -1,5 +1,6 @@
 // Writes a plan out for the engineer.
 import unicode
+import ./kept { Load, Overload }
 import ./network { CircuitId, HazardId, Milliseconds, Network, Path, SiteId }
 import ./plan { Obstacle, Plan, Route, Status }
 import ./printout
@@ -236,6 +237,23 @@ fn exposed_circuits(network: Network, plan: Plan) -> Map<HazardId, List<Text>> {
   }
 
   exposed
+}
+
+// Says why the kept paths don't fit a link, in one line.
+pub fn overload_text(network: Network, overload: Overload) -> Text {
+  link = network.links[overload.link]
+  var parts = List<Text>()
+  if overload.working.units > 0 { parts.push(load_text(network, overload.working, "working")) }
+  if overload.spare is some((hazard, load)) {
+    parts.push(load_text(network, load, "spare, sized for {hazard_name(network, hazard)}"))
+  }
+
+  "link {link.name} has capacity {link.capacity}, but kept paths need {overload.units()}: "
+    + parts.join(" and ")
+}
+
+fn load_text(network: Network, load: Load, purpose: Str) -> Text {
+  "{load.units} {purpose} ({load.circuits.map(id => network.circuits[id].name).join(", ")})"
 }
 
 fn hazard_names(network: Network, ids: [HazardId]) -> Text {
