@@ -90,12 +90,14 @@ pub fn fits(network: Network, pairs: [Pair]) -> Bool {
 }
 
 // The fewest hazards that any two paths share, if they have to fit beside the other pairs. It's
-// none if not even one path fits.
+// none if not even one path fits. Paths that the circuit keeps are the only ones that it may use.
 pub fn fewest_shared(network: Network, circuit: Circuit, others: [Pair]) -> Int? {
   var fewest: Int? = none
   paths = all_paths(network, circuit)
   for working in paths {
+    if circuit.kept is some(kept) and kept.working != working { continue }
     for backup in paths {
+      if circuit.kept?.backup is some(kept) and kept != backup { continue }
       count = shared_count(network, working, backup)
       if fewest is some(known) and known <= count { continue }
       if fits(network, others + [Pair { demand: circuit.demand, working, backup }]) {

@@ -23,6 +23,8 @@ pub data Request {
   ledger: read Ledger,
   trip: read Trip,
   demand: Units,
+  // If there's one, only a backup is sought. It has to fit, and mustn't be booked in the ledger.
+  kept_working: read Path? = none,
   // All that has turned its searches away. While these last, what they ruled out stays ruled out.
   shortages: Set<Shortage> = Set(),
 }
@@ -187,6 +189,11 @@ fn set_of(ids: [HazardId]) -> BitSet { BitSet.of(ids.map(id => Size(Int(id)))) }
 
 // A working path takes its demand on every link, so the cheapest has the fewest links.
 fn Request.working_path(edit self, avoided: [HazardId]) -> Path? {
+  // A branch only ever avoids a hazard that its parent's working path meets.
+  if @kept_working is some(kept) {
+    return if avoided.is_empty() { kept } else { none }
+  }
+
   shunned = set_of(avoided)
   @trip.cheapest(exit => {
     if @risks(exit, shunned) > 0 { return none }

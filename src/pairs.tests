@@ -1,12 +1,13 @@
 import ./fixtures { busy_network, hazard_id, network_of, path_of, random_network }
 import ./model { Pair }
-import ./network { Circuit }
+import ./network { Circuit, Kept }
 import ./pathfinder { Atlas }
 
 fn find(network: Network, ledger: Ledger, circuit: Circuit, effort: Effort = 10_000) -> Finding? {
   atlas = Atlas.new(network)
   trip = atlas.trip(circuit.from, circuit.to, circuit.max_delay.units)
-  Request { network, ledger, trip, demand: circuit.demand }.find_route(effort)
+  kept_working = circuit.kept?.working
+  Request { network, ledger, trip, demand: circuit.demand, kept_working }.find_route(effort)
 }
 
 fn find_first(network: Network, effort: Effort = 10_000) -> Finding {
@@ -76,6 +77,36 @@ fn expect_safest_pairs(network: Network) {
 
 test "no pair of paths that fits beside the circuits before it shares less" (seed: u32) {
   for offset in 0..50 { expect_safest_pairs(random_network(Int(seed) + offset)) }
+}
+
+test "a kept working path stays, even if it leaves no backup that shares nothing" {
+  network = network_of("{trap}\nworking bank quick")
+  finding = find_first(network)
+  expect finding.route.working == path_of(network, "a quick b")
+  expect finding.route.shared.size == 1 and not finding.gave_up
+}
+
+test "whichever working path is kept, no backup that fits shares less" (seed: u32) {
+  for offset in 0..10 {
+    network = busy_network(Int(seed) + offset)
+    var ledger = Ledger.new(network), booked = List<Pair>()
+    for order in network.circuits {
+      for working in model.all_paths(network, order) {
+        circuit = Circuit { ..order, kept: Kept { working } }
+        fewest = model.fewest_shared(network, circuit, booked) else continue
+        Finding { route, gave_up } = find(network, ledger, circuit) else panic("the path fits")
+        expect not gave_up and route.working == working and route.shared.size == fewest
+        expect model.fits(
+          network,
+          booked + [Pair { demand: order.demand, working, backup: route.backup }],
+        )
+      }
+
+      route = find(network, ledger, order)?.route else continue
+      ledger.book(network, route, order.demand)
+      booked.push(Pair { demand: order.demand, working: route.working, backup: route.backup })
+    }
+  }
 }
 
 test "on an empty network, no pair of paths shares less" (seed: u32) {
