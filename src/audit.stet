@@ -7,7 +7,23 @@ import ./rules
 pub fn is_sound(network: Network, plan: Plan) -> Bool {
   claim result == rules.is_sound(network, plan)
 
-  has_sound_routes(network, plan) and has_sound_reservations(network, plan)
+  has_sound_routes(network, plan)
+    and has_sound_reservations(network, plan)
+    and keeps_every_path(network, plan)
+}
+
+fn keeps_every_path(network: Network, plan: Plan) -> Bool {
+  require plan.routes.size == network.circuits.size
+  claim result == rules.keeps_every_path(network, plan)
+
+  for i, circuit in network.circuits {
+    kept = circuit.kept else continue
+    route = plan.routes[i] else return false
+    if route.working != kept.working { return false }
+    if kept.backup is some(backup) and route.backup != backup { return false }
+  }
+
+  true
 }
 
 fn has_sound_routes(network: Network, plan: Plan) -> Bool {

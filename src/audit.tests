@@ -57,6 +57,25 @@ test "a plan has an entry for each circuit" {
   expect not has_sound_routes(network, Plan { routes: [], reservations: [] })
 }
 
+fn accepts_kept(lines: Str, working: Str, backup: Str) -> Bool {
+  network = network_of("{crossing}\n{lines}")
+  routes: List<Route?> = [route_of(network, "a {working} b", "a {backup} b")]
+  keeps_every_path(network, Plan { routes, reservations: [] })
+}
+
+test "a plan has every kept path, in its own role" {
+  both = "working bank north\nbackup bank south"
+  expect accepts_kept(both, "north", "south")
+  expect not accepts_kept(both, "north", each("north", "am m mb"))
+  expect not accepts_kept(both, "south", "north")
+  expect accepts_kept("working bank north", "north", each("north", "south"))
+  expect not accepts_kept("working bank north", "south", "north")
+
+  network = network_of("{crossing}\nworking bank north")
+  idle = network.links.map(_ => Reservation { working: 0, spare: 0, worst: none })
+  expect not is_sound(network, Plan { routes: [none], reservations: idle })
+}
+
 // Two circuits whose backups meet on `reserve`. The bridge takes out both of their working paths
 // only if `second` passes through it.
 fn accepts_reserve(second_through: Str, capacity: Int, spare: Int, worst: Str?) -> Bool {

@@ -67,6 +67,17 @@ pub fn with_any_paths_kept(take network: Network, seed: Int) -> Network {
   network
 }
 
+// The same, less the kept paths that don't fit beside those of the circuits above.
+pub fn with_paths_kept(network: Network, seed: Int) -> Network {
+  var fitting = copy network
+  for i, circuit in with_any_paths_kept(network, seed).circuits {
+    fitting.circuits[i] = circuit
+    if not model.fits(fitting, model.kept_pairs(fitting)) { fitting.circuits[i].kept = none }
+  }
+
+  fitting
+}
+
 fn draw_file(seed: Int, max_capacity: Int, max_circuits: Int) -> Text {
   var rng = random.new(seed), text = ""
   site_count = rng.between(2, 6)

@@ -1,5 +1,6 @@
 // What the kept paths need by themselves, before anything is planned around them.
 import ./hazards
+import ./ledger { Ledger }
 import ./network { Circuit, CircuitId, HazardId, LinkId, Network }
 import ./plan { Route }
 
@@ -7,6 +8,16 @@ import ./plan { Route }
 pub fn route(network: Network, circuit: Circuit) -> Route? {
   kept = try circuit.kept
   hazards.route_along(network, kept.working, kept.backup else kept.working)
+}
+
+// A ledger with nothing booked but these circuits' kept paths, which have to fit.
+pub fn booked(network: Network, circuits: [Circuit]) -> Ledger {
+  var ledger = Ledger.new(network)
+  for circuit in circuits {
+    if route(network, circuit) is some(held) { ledger.book(network, held, circuit.demand) }
+  }
+
+  ledger
 }
 
 // Some circuits, and their total demand. A file's may add up to more than an Int, so these can't be

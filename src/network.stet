@@ -45,6 +45,8 @@ pub data Circuit {
   kept: Kept? = none,
 }
 
+pub fn Circuit.keeps_backup(self) -> Bool { @kept?.backup is not none }
+
 pub data Network {
   hazards: List<Hazard>,
   sites: List<Site>,

@@ -1,10 +1,12 @@
-// Admits the circuits one at a time, in the order that they're listed. Nothing that's done for one
-// depends on those below it, and no move leaves a circuit less safe. So a longer file passes
-// through the plan for a shorter one, and from there each circuit's status can only get better.
+// Books the kept paths, and then admits the circuits one at a time, in the order that they're
+// listed. Nothing that's done for one depends on those below it, apart from their kept paths, and
+// no move leaves a circuit less safe. So a file with more circuits to plan passes through the plan
+// for a shorter one, and from there each circuit's status can only get better.
 part proofs/planner
 
 import ./audit
 import ./diagnosis
+import ./kept
 import ./ledger { Ledger, Shortage }
 import ./network { Circuit, CircuitId, LinkId, Network }
 import ./pairs { Effort, Finding, Request }
@@ -15,6 +17,7 @@ import ./rules { are_as_safe, is_as_safe }
 // Each sweep takes as long as the first, and saves less than the one before.
 const max_final_sweeps = 3
 
+// The kept paths have to fit by themselves, as `kept.overloads` checks.
 pub fn make_plan(network: Network, effort: Effort) -> Plan {
   // The searches need no proof, since a plan only leaves here if it passes the audit.
   claim rules.is_sound(network, result)
@@ -59,30 +62,33 @@ type Planner {
   atlas: Atlas,
   effort: Effort,
   routes: SideTable<CircuitId, Route?>,
-  ledger: Ledger,  // always has exactly these routes booked
+  ledger: Ledger,  // always has these routes booked, and the kept paths of circuits yet to come
+  kept_only: Ledger,  // has every kept path booked, and nothing else
   gave_up: SideTable<CircuitId, Bool>,  // whether each circuit's last search ran out of effort
   shortages: SideTable<CircuitId, Set<Shortage>>,  // and what kept it from finding protection
   next_repack: Size = 0,  // how many have to be admitted before the next repack
 }
 
-// Starts with the network's sites and links, and none of its circuits.
+// Starts with the network's sites, links and kept paths, and none of its circuits.
 fn Planner.new(network: Network, effort: Effort) -> Planner {
   empty = Network { ..network, circuits: [] }
+  ledger = kept.booked(empty, network.circuits.filter(circuit => circuit.kept is not none))
   Planner {
     network: empty,
     atlas: Atlas.new(empty),
     effort,
     routes: SideTable.new(),
-    ledger: Ledger.new(empty),
+    ledger,
+    kept_only: ledger,
     gave_up: SideTable.new(),
     shortages: SideTable.new(),
   }
 }
 
-// Adds a circuit that has no route yet.
+// Adds a circuit that has only the paths that it keeps, which are booked already.
 fn Planner.enroll(edit self, circuit: Circuit) -> CircuitId {
   @network.circuits.push(circuit)
-  @routes.push(none)
+  @routes.push(kept.route(@network, circuit))
   @gave_up.push(false)
   @shortages.push(Set())
   CircuitId(@network.circuits.size - 1)
@@ -93,7 +99,8 @@ fn Planner.admitted(self) -> List<CircuitId> {
   List.filled_by(@network.circuits.size, i => CircuitId(i))
 }
 
-// Gives a circuit a route or takes it away, and returns the one that it had.
+// Gives a circuit a route or takes it away, and returns the one that it had. That frees its kept
+// paths too, so they have to be put back before another circuit is searched for.
 fn Planner.assign(edit self, id: CircuitId, take route: Route?) -> ignorable Route? {
   claim Int(id) < @routes.items.size and result == (old @routes)[id]
   claim @routes.items == (old @routes.items).with_item_at(Int(id), old route)
@@ -220,6 +227,8 @@ fn Planner.reconsider(edit self, id: CircuitId) -> Bool {
   claim are_as_safe(@routes.items, old @routes.items)
   claim result or @routes == old @routes
 
+  if @network.circuits[id].keeps_backup() { return false }
+
   current = @assign(id, none)
   (finding, shortages) = @search(id, @ledger, to_match: current)
   @shortages[id] = if Status.of(finding?.route) == :protected { Set() } else { shortages }
@@ -241,14 +250,22 @@ fn Planner.is_better(self, id: CircuitId, route: Route, current: Route?) -> Bool
     < (other.shared.size, @ledger.cost(@network, other, demand))
 }
 
-// The route that a circuit would have if it were alone, if that's safer than the one it has.
-fn Planner.safer_route_alone(self, id: CircuitId) -> Route? {
+// The route that a circuit would have if it were alone with the kept paths, if that's safer than
+// the one it has.
+fn Planner.safer_route_alone(edit self, id: CircuitId) -> Route? {
   claim if result is not none {
     @routes.get(id) is some(current) and is_as_safe(result, current)
   }
 
-  if @is_protected(id) { return none }
-  Finding { route, .. } = try @search(id, Ledger.new(@network), to_match: @routes[id]).0
+  circuit = @network.circuits[id]
+  if @is_protected(id) or circuit.keeps_backup() { return none }
+
+  own = kept.route(@network, circuit)
+  if own is some(held) { @kept_only.release(@network, held, circuit.demand) }
+  (finding, _) = @search(id, @kept_only, to_match: @routes[id])
+  if own is some(held) { @kept_only.book(@network, held, circuit.demand) }
+
+  Finding { route, .. } = try finding
   if route.is_safer_than(@routes[id]) { route } else { none }
 }
 
@@ -267,7 +284,8 @@ fn Planner.make_room(edit self, id: CircuitId) -> Bool {
     invariant every i in 0..was.size { @routes.items[i] is none or @routes.items[i] == was[i] }
 
     other = @last_user(link)
-    displaced.push((other, @assign(other, none) else panic("a link's user has a route")))
+    staying = kept.route(@network, @network.circuits[other])
+    displaced.push((other, @assign(other, staying) else panic("a link's user has a route")))
   }
 
   @assign(id, ideal)
@@ -300,6 +318,7 @@ fn Planner.reroute_as_safely(edit self, displaced: [(CircuitId, Route)]) -> Bool
   }
 
   for (id, previous) in displaced {
+    @assign(id, none)  // A kept working path is still booked.
     Finding { route, .. } = @search(id, @ledger, to_match: previous).0 else return false
     if previous.is_safer_than(route) { return false }
     @assign(id, route)
@@ -308,14 +327,25 @@ fn Planner.reroute_as_safely(edit self, displaced: [(CircuitId, Route)]) -> Bool
   true
 }
 
-// Working paths go first, since moving one is sure to free units, and a backup's may be pooled.
+// The last circuit that has a path on the link and doesn't keep it. Working paths go first, since
+// moving one is sure to free units, and a backup's may be pooled.
 fn Planner.last_user(self, link: LinkId) -> CircuitId {
-  position = @routes.items.find_last_where(
-    route => route is some(used) and used.working.links.has(link)
-  )
-    else @routes.items.find_last_where(route => route is some(used) and used.backup.links.has(link))
-    else panic("the route fits an empty network, so a link that's full has a user")
-  CircuitId(position)
+  ids = @admitted()
+  ids.last_where(id => @has_planned_working(id, link))
+    else ids.last_where(id => @has_planned_spare(id, link))
+    else panic("the route fits beside the kept paths, so a link that's full has another user")
+}
+
+fn Planner.has_planned_working(self, id: CircuitId, link: LinkId) -> Bool {
+  route = @routes[id] else return false
+  @network.circuits[id].kept is none and route.working.links.has(link)
+}
+
+fn Planner.has_planned_spare(self, id: CircuitId, link: LinkId) -> Bool {
+  route = @routes[id] else return false
+  not @network.circuits[id].keeps_backup()
+    and route.backup.links.has(link)
+    and not route.working.links.has(link)
 }
 
 // The best route beside those in the ledger, which mustn't have one for this circuit, and the
@@ -328,7 +358,14 @@ fn Planner.search(
 ) -> (Finding?, Set<Shortage>) {
   circuit = @network.circuits[id]
   trip = @atlas.trip(circuit.from, circuit.to, circuit.max_delay.units)
-  var request = Request { network: @network, ledger, trip, demand: circuit.demand }
+  var request = Request {
+    network: @network,
+    ledger,
+    trip,
+    demand: circuit.demand,
+    kept_working: circuit.kept?.working,
+  }
+
   finding = request.find_route(@effort, to_match)
   (finding, request.shortages)
 }

@@ -1,4 +1,4 @@
-import ./fixtures { busy_network, link_id, network_of, random_network }
+import ./fixtures { busy_network, link_id, network_of, path_of, random_network, with_paths_kept }
 import ./model { Pair }
 import ./report
 
@@ -458,4 +458,100 @@ test "a backup that would share less but doesn't fit doesn't hide one that does 
     """)
   plan = make_plan(network, ample)
   expect shared_counts(plan) == [0, 2] and plan.obstacles.values() == [:capacity]
+}
+
+// ## Kept paths
+
+fn busy_with_kept(seed: Int) -> Network { with_paths_kept(busy_network(seed), seed) }
+
+test "at any effort, kept paths stay, and each link holds what the hazards call for" (seed: u32) {
+  network = busy_with_kept(seed)
+  plan = make_plan(network, effort: each(1, 2, ample))
+  for i, circuit in network.circuits {
+    paths = circuit.kept else continue
+    expect plan.routes[i]?.working == paths.working
+    expect paths.backup is none or plan.routes[i]?.backup == paths.backup
+  }
+
+  routed = pairs_except(network, plan, none)
+  expect model.fits(network, routed)
+  expect plan.reservations.map(held => held.working + held.spare)
+    == model.peak_loads(network, routed)
+}
+
+test "around kept paths, each circuit gets the safest that fits and that it may use" (seed: u32) {
+  for offset in 0..10 {
+    network = busy_with_kept(Int(seed) + offset)
+    plan = make_plan(network, ample)
+    for i, count in shared_counts(plan) {
+      others = pairs_except(network, plan, i)
+      expect count == model.fewest_shared(network, network.circuits[i], others)
+    }
+  }
+}
+
+test "adding a circuit with no kept path never worsens the status of one above it" (seed: u32) {
+  whole = busy_network(seed)
+  effort = each(1, ample)
+  var network = with_paths_kept(cut_short(whole, whole.circuits.size / 2), seed)
+  var before = make_plan(network, effort)
+  for circuit in whole.circuits[network.circuits.size..] {
+    network.circuits.push(circuit)
+    after = make_plan(network, effort)
+    for i, route in before.routes {
+      expect rank(Status.of(after.routes[i])) >= rank(Status.of(route))
+    }
+
+    before = after
+  }
+}
+
+// The bank's backup would take `quick`, which is the only link that's in time for the trader.
+fn trader_after_live_bank(kept_lines: Str) -> Network {
+  network_of("""
+    site a
+    site b
+    link main a b capacity 5 delay 3ms
+    link quick a b capacity 5 delay 1ms
+    link slow a b capacity 5 delay 5ms
+    circuit bank a b demand 5 max-delay 5ms
+    circuit trader a b demand 5 max-delay 1ms
+    {kept_lines}
+    """)
+}
+
+test "a planned backup moves aside for a later circuit, and a kept path doesn't" {
+  expect statuses_of(trader_after_live_bank("working bank main")) == [:protected, :exposed]
+  lines = each("working bank quick", "working bank main\nbackup bank quick")
+  expect statuses_of(trader_after_live_bank(lines)) == [:protected, :unrouted]
+}
+
+test "an earlier circuit moves aside for the backup of a kept working path" {
+  network = network_of("""
+    site a
+    site b
+    link main a b capacity 5 delay 1ms
+    link quick a b capacity 5 delay 2ms
+    link slow a b capacity 5 delay 5ms
+    link slower a b capacity 5 delay 6ms
+    circuit bank a b demand 5 max-delay 6ms
+    circuit trader a b demand 5 max-delay 2ms
+    working trader main
+    """)
+  expect statuses_of(network) == [:protected, :protected]
+}
+
+test "a kept working path comes first, but its backup waits for its circuit's turn" {
+  network = network_of("""
+    site a
+    site b
+    link main a b capacity 5 delay 1ms
+    link other a b capacity 5 delay 2ms
+    circuit order a b demand 5 max-delay 2ms
+    circuit live a b demand 5 max-delay 2ms
+    working live main
+    """)
+  plan = make_plan(network, ample)
+  expect plan.routes[0]?.working == path_of(network, "a other b")
+  expect shared_counts(plan) == [1, 1]
 }

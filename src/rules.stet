@@ -137,8 +137,29 @@ pub spec fn has_sound_reservations(network: Network, plan: Plan) -> Bool {
     })
 }
 
+// ## Kept paths
+
+// The circuit has every path that it keeps. The other rules then apply to those as to any path.
+pub spec fn has_kept_paths(circuit: Circuit, route: Route?) -> Bool {
+  if circuit.kept is some(kept) {
+    route is some(found)
+      and found.working == kept.working
+      and (if kept.backup is some(backup) { found.backup == backup })
+  }
+}
+
+pub spec fn keeps_every_path(network: Network, plan: Plan) -> Bool {
+  every i, circuit in network.circuits {
+    plan.routes.get(i) is some(route) and has_kept_paths(circuit, route)
+  }
+}
+
+// ## The whole plan
+
 pub spec fn is_sound(network: Network, plan: Plan) -> Bool {
-  has_sound_routes(network, plan) and has_sound_reservations(network, plan)
+  has_sound_routes(network, plan)
+    and has_sound_reservations(network, plan)
+    and keeps_every_path(network, plan)
 }
 
 // ## Moves

@@ -3,13 +3,14 @@ part of planner
 
 // ## Priority
 
-// Circuits that are added to the end of a file never cost one above them its route or its
-// protection, at the same effort.
+// Circuits that are added to the end of a file, with no kept path, never cost one above them its
+// route or its protection, at the same effort.
 pub proof fn later_circuits_cost_no_status(shorter: Network, longer: Network, effort: Effort) {
   require longer.hazards == shorter.hazards,
     longer.sites == shorter.sites,
     longer.links == shorter.links
   require shorter.circuits.is_prefix_of(longer.circuits)
+  require every added in longer.circuits[shorter.circuits.size..] { added.kept is none }
   claim if make_plan(shorter, effort) returns before and make_plan(longer, effort) returns after {
     every i in 0..shorter.circuits.size {
       (was, now) = (Status.of(before.routes[i]), Status.of(after.routes[i]))
