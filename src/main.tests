@@ -546,3 +546,79 @@ test "kept paths that don't fit are refused, with a line for each overfull link"
       == refusal("{north}\ncircuits: {ferry}")
   })
 }
+
+test "a kept circuit stays the long way round, and a new one pools spare with it" with scenarios {
+  input = """
+    {triangle}
+    circuit bank a b demand 4 max-delay 2ms
+    working bank ca bc  # lit the long way round
+    backup bank ab
+    circuit shop b c demand 3 max-delay 5ms
+    """
+  with_tool(() => {
+    expect run_command("-", input) == CommandResult {
+      stdout: """
+        Circuits: 2 protected, 0 exposed, 0 unrouted
+        Units reserved: 11 working, 10 spare (10 without pooling)
+
+        circuit bank: protected
+          needs    4 units from a to b within 2ms
+          working  a -[ca]- c -[bc]- b  (2ms)
+          backup   a -[ab]- b  (1ms)
+          kept     working and backup
+
+        circuit shop: protected
+          needs    3 units from b to c within 5ms
+          working  b -[bc]- c  (1ms)
+          backup   b -[ab]- a -[ca]- c  (2ms)
+
+        link  capacity  working  spare  free  spare is sized for
+        ab          10        0      7     3  link bc
+        bc          10        7      0     3
+        ca          10        4      3     3  link bc
+
+        No routed circuit's paths share a hazard.
+
+        """,
+    }
+  })
+}
+
+test "a kept circuit gets its capacity before an order that's listed above it" with scenarios {
+  input = """
+    site a
+    site b
+    link one a b capacity 5 delay 1ms
+    link two a b capacity 5 delay 2ms
+    circuit order a b demand 4 max-delay 5ms
+    circuit live a b demand 4 max-delay 5ms
+    working live two
+    backup live one
+    """
+  with_tool(() => {
+    expect run_command("-", input) == CommandResult {
+      exit_code: 1,
+      stdout: """
+        Circuits: 1 protected, 0 exposed, 1 unrouted
+        Units reserved: 4 working, 4 spare (4 without pooling)
+
+        circuit order: unrouted
+          needs    4 units from a to b within 5ms
+          because  no path within the delay limit has enough free capacity
+
+        circuit live: protected
+          needs    4 units from a to b within 5ms
+          working  a -[two]- b  (2ms)
+          backup   a -[one]- b  (1ms)
+          kept     working and backup
+
+        link  capacity  working  spare  free  spare is sized for
+        one          5        0      4     1  link two
+        two          5        4      0     1
+
+        No routed circuit's paths share a hazard.
+
+        """,
+    }
+  })
+}

@@ -1,6 +1,6 @@
 // What the report has to say of a plan, line by line. None of this is built into the program:
 // report.stet is proved against these definitions.
-import ./network { CircuitId, HazardId, Link, LinkId, Milliseconds, Network, Path, SiteId }
+import ./network { CircuitId, HazardId, Kept, Link, LinkId, Milliseconds, Network, Path, SiteId }
 import ./plan { Plan, Reservation, Route }
 import ./report
 import ./rules
@@ -67,7 +67,12 @@ pub spec fn listed_at(network: Network, from: SiteId, to: SiteId) -> [HazardId] 
   )
 }
 
-pub spec fn route_lines(network: Network, route: Route, at_ends: [HazardId]) -> [u8] {
+pub spec fn kept_line(kept: Kept?) -> [u8] {
+  paths = kept else return []
+  if paths.backup is none { "  kept     working\n" } else { "  kept     working and backup\n" }
+}
+
+pub spec fn route_lines(network: Network, route: Route, kept: Kept?, at_ends: [HazardId]) -> [u8] {
   backup = if route.backup == route.working {
     "none".bytes
   } else {
@@ -76,6 +81,7 @@ pub spec fn route_lines(network: Network, route: Route, at_ends: [HazardId]) -> 
 
   ("  working  " + path_text(network, route.working) + "\n")
     + ("  backup   " + backup + "\n")
+    + kept_line(kept)
     + (if route.shared.size > 0 {
       "  shares   " + hazard_names(network, route.shared) + "\n"
     } else {
@@ -91,7 +97,7 @@ pub spec fn entry(network: Network, plan: Plan, i: Int) -> [u8] {
   ends = site_name(network, circuit.from) + " to " + site_name(network, circuit.to)
   needs = units + " from " + ends + " within " + time_text(circuit.max_delay.units)
   paths = if route is some(found) {
-    route_lines(network, found, listed_at(network, circuit.from, circuit.to))
+    route_lines(network, found, circuit.kept, listed_at(network, circuit.from, circuit.to))
   } else {
     []
   }

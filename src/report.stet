@@ -1,7 +1,7 @@
 // Writes a plan out for the engineer.
 import unicode
 import ./kept { Load, Overload }
-import ./network { CircuitId, HazardId, Milliseconds, Network, Path, SiteId }
+import ./network { CircuitId, HazardId, Kept, Milliseconds, Network, Path, SiteId }
 import ./plan { Obstacle, Plan, Route, Status }
 import ./printout
 import ./rules
@@ -76,7 +76,9 @@ fn circuit_section(network: Network, plan: Plan, id: CircuitId) -> Text {
     )
   )
   if route is some(found) {
-    text.add(route_details(network, found, listed_at(network, circuit.from, circuit.to)))
+    text.add(
+      route_details(network, found, circuit.kept, listed_at(network, circuit.from, circuit.to))
+    )
   }
 
   if plan.obstacles.get(id) is some(obstacle) {
@@ -97,13 +99,17 @@ pub table explanation(obstacle: Obstacle, is_routed: Bool) -> Str {
   :capacity_or_effort | _     => "it would share less if links had more free capacity; the search gave up, so a higher --effort may help too"
 }
 
-fn route_details(network: Network, route: Route, at_ends: [HazardId]) -> Text {
-  claim result == printout.route_lines(network, route, at_ends)
+fn route_details(network: Network, route: Route, kept: read Kept?, at_ends: [HazardId]) -> Text {
+  claim result == printout.route_lines(network, route, kept, at_ends)
 
   var text = detail("working", path_text(network, route.working))
   text.add(
     detail("backup", if route.has_backup() { path_text(network, route.backup) } else { "none" })
   )
+  if kept is some(paths) {
+    text.add(detail("kept", if paths.backup is none { "working" } else { "working and backup" }))
+  }
+
   if not route.is_protected() {
     text.add(detail("shares", hazard_names(network, route.shared)))
   }

@@ -1,5 +1,5 @@
 // These tests read a report back from its text, as an engineer would.
-import ./fixtures { busy_network, link_id, network_of, random_network, site_id }
+import ./fixtures { busy_network, link_id, network_of, random_network, site_id, with_paths_kept }
 import ./model
 import ./network { Hazard }
 import ./plan { Reservation }
@@ -67,7 +67,8 @@ fn number(cell: Str) -> Int { cell.to_int() else panic("not a number") }
 
 // A plan, and the sections of its report.
 fn drawn_report(seed: Int) -> (Network, Plan, List<Text>) {
-  network = if seed % 2 == 0 { random_network(seed) } else { busy_network(seed) }
+  orders = if seed % 2 == 0 { random_network(seed) } else { busy_network(seed) }
+  network = each(orders, with_paths_kept(orders, seed))
   plan = planner.make_plan(network, effort: 200)
   sections = render(network, plan).split_text("\n\n").map(section => copy section)
   expect sections.size == network.circuits.size + 3
@@ -92,6 +93,11 @@ test "each circuit's entry reads back as its route, and the summary counts them"
     statuses.push(status)
     expect entry.heading == "circuit {circuit.name}: {status}"
     expect entry.details.has("because") == (status != "protected")
+    expect entry.details.get("kept") == match circuit.kept {
+      none => none
+      some(Kept { backup: none, .. }) => "working"
+      some(_) => "working and backup"
+    }
 
     (from, to) = (network.sites[circuit.from], network.sites[circuit.to])
     units = if circuit.demand == 1 { "1 unit" } else { "{circuit.demand} units" }
