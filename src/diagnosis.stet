@@ -31,6 +31,41 @@ pub fn find_obstacle(
   :layout
 }
 
+// For a circuit with a kept path, this first asks whether giving that up would help. The ledger has
+// every other circuit booked, and not this one.
+pub fn find_kept_obstacle(
+  network: Network,
+  atlas: Atlas,
+  ledger: Ledger,
+  circuit: Circuit,
+  route: Route,
+  effort: Effort,
+) -> Obstacle {
+  trip = atlas.trip(circuit.from, circuit.to, circuit.max_delay.units)
+  var request = Request {
+    network,
+    ledger,
+    trip,
+    demand: circuit.demand,
+    kept_working: route.working,
+  }
+
+  new_backup = request.find_safer_route(effort, route) else panic("its own working path fits")
+  if new_backup.route.is_safer_than(route) {
+    // A planned backup is only this easy to beat if its own search gave up.
+    return if circuit.keeps_backup() { :kept_backup } else { :effort }
+  }
+
+  request.kept_working = none
+  new_pair = request.find_safer_route(effort, route) else panic("its own working path fits")
+  if new_pair.route.is_safer_than(route) {
+    // Nobody should move live traffic while a new backup might still do.
+    return if new_backup.gave_up { :effort } else { :kept_working }
+  }
+
+  find_obstacle(network, atlas, circuit, route, new_pair.gave_up, effort)
+}
+
 fn search_ignoring_capacity(
   network: Network,
   atlas: Atlas,

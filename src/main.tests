@@ -622,3 +622,103 @@ test "a kept circuit gets its capacity before an order that's listed above it" w
     }
   })
 }
+
+test "the reason says whether a kept circuit needs only a new backup" with scenarios {
+  input = """
+    hazard bridge
+    site a
+    site b
+    link north a b capacity 20 delay 1ms through bridge
+    link south a b capacity 20 delay 2ms through bridge
+    link ferry a b capacity 20 delay 3ms
+    circuit bank a b demand 4 max-delay 5ms
+    circuit clinic a b demand 2 max-delay 2ms
+    circuit shop a b demand 3 max-delay 5ms
+    working bank north
+    backup bank south
+    working clinic north
+    backup clinic south
+    working shop south
+    """
+  with_tool(() => {
+    expect run_command("-", input) == CommandResult {
+      exit_code: 1,
+      stdout: """
+        Circuits: 1 protected, 2 exposed, 0 unrouted
+        Units reserved: 9 working, 9 spare (9 without pooling)
+
+        circuit bank: exposed
+          needs    4 units from a to b within 5ms
+          working  a -[north]- b  (1ms)
+          backup   a -[south]- b  (2ms)
+          kept     working and backup
+          shares   bridge
+          because  its backup is kept, and one that shares less would fit
+
+        circuit clinic: exposed
+          needs    2 units from a to b within 2ms
+          working  a -[north]- b  (1ms)
+          backup   a -[south]- b  (2ms)
+          kept     working and backup
+          shares   bridge
+          because  paths that share less exist, but they break the delay limit
+
+        circuit shop: protected
+          needs    3 units from a to b within 5ms
+          working  a -[south]- b  (2ms)
+          backup   a -[ferry]- b  (3ms)
+          kept     working
+
+        link   capacity  working  spare  free  spare is sized for
+        north        20        6      0    14
+        south        20        3      6    11  link north
+        ferry        20        0      3    17  bridge
+
+        hazard not avoided  shared by both paths of
+        bridge              bank, clinic
+
+        """,
+    }
+  })
+}
+
+test "the reason says when live traffic would have to move" with scenarios {
+  input = """
+    hazard bridge
+    hazard tunnel
+    site a
+    site b
+    link main a b capacity 4 delay 1ms through bridge tunnel
+    link north a b capacity 4 delay 2ms through bridge
+    link south a b capacity 4 delay 3ms through tunnel
+    circuit bank a b demand 4 max-delay 5ms
+    working bank main
+    backup bank north
+    """
+  with_tool(() => {
+    expect run_command("-", input) == CommandResult {
+      exit_code: 1,
+      stdout: """
+        Circuits: 0 protected, 1 exposed, 0 unrouted
+        Units reserved: 4 working, 4 spare (4 without pooling)
+
+        circuit bank: exposed
+          needs    4 units from a to b within 5ms
+          working  a -[main]- b  (1ms)
+          backup   a -[north]- b  (2ms)
+          kept     working and backup
+          shares   bridge
+          because  its working path is kept, and a pair that shares less would fit
+
+        link   capacity  working  spare  free  spare is sized for
+        main          4        4      0     0
+        north         4        0      4     0  tunnel
+        south         4        0      0     4
+
+        hazard not avoided  shared by both paths of
+        bridge              bank
+
+        """,
+    }
+  })
+}

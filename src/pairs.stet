@@ -51,6 +51,16 @@ fn is_more_promising(a: Branch, b: Branch) -> Bool { a.rank() < b.rank() }
 // Returns none if there isn't even a working path. No effort goes into pairs that would be less
 // safe than `to_match`, so if the result is one of those, it may not be the best of them.
 pub fn Request.find_route(edit self, effort: Effort, to_match: read Route? = none) -> Finding? {
+  @search(effort, most_shared: to_match?.shared.size)
+}
+
+// The same, but with no effort for pairs that are only as safe as `to_beat`. So it gives up only if
+// a safer one may exist.
+pub fn Request.find_safer_route(edit self, effort: Effort, to_beat: Route) -> Finding? {
+  @search(effort, most_shared: to_beat.shared.size - 1)
+}
+
+fn Request.search(edit self, effort: Effort, most_shared: Int?) -> Finding? {
   first = try @working_path(avoided: [])
   unavoidable = @unavoidable_hazards(first)
   harmless = unavoidable + hazards.at_ends(@network, first)
@@ -62,7 +72,7 @@ pub fn Request.find_route(edit self, effort: Effort, to_match: read Route? = non
 
   while branches.pop(is_more_promising) is some(branch) {
     if branch.tolerated.size >= best.shared.size { continue }
-    if to_match is some(known) and branch.tolerated.size > known.shared.size { continue }
+    if most_shared is some(most) and branch.tolerated.size > most { continue }
     if tries == effort { return Finding { route: best, gave_up: true } }
     tries += 1
 

@@ -40,6 +40,8 @@ pub type Obstacle =
   | layout              // there is none
   | effort              // a search gave up, so we can't tell
   | capacity_or_effort  // more room would give it one, and so might more effort
+  | kept_backup         // another backup would give it one
+  | kept_working        // only another working path would
 
 pub data Reservation {
   working: Units,

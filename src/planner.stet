@@ -46,10 +46,11 @@ pub fn make_plan(network: Network, effort: Effort) -> Plan {
 
   planner.save_units()
 
+  obstacles = planner.obstacles()
   plan = Plan {
     routes: planner.routes.items,
     reservations: planner.ledger.reservations(),
-    obstacles: planner.obstacles(),
+    obstacles,
   }
 
   if not audit.is_sound(network, plan) { panic("the plan failed its audit, so it wasn't printed") }
@@ -370,7 +371,7 @@ fn Planner.search(
   (finding, request.shortages)
 }
 
-fn Planner.obstacles(self) -> Map<CircuitId, Obstacle> {
+fn Planner.obstacles(edit self) -> Map<CircuitId, Obstacle> {
   claim every id: CircuitId {
     result.has(id) == (Int(id) < @network.circuits.size and Status.of(@routes[id]) != :protected)
   }
@@ -378,8 +379,15 @@ fn Planner.obstacles(self) -> Map<CircuitId, Obstacle> {
   var obstacles = Map<CircuitId, Obstacle>()
   for id: CircuitId, circuit in @network.circuits {
     if @is_protected(id) { continue }
-    obstacles[id] =
-      diagnosis.find_obstacle(@network, @atlas, circuit, @routes[id], @gave_up[id], @effort)
+    if circuit.kept is not none and @routes[id] is some(route) {
+      @ledger.release(@network, route, circuit.demand)
+      obstacles[id] =
+        diagnosis.find_kept_obstacle(@network, @atlas, @ledger, circuit, route, @effort)
+      @ledger.book(@network, route, circuit.demand)
+    } else {
+      obstacles[id] =
+        diagnosis.find_obstacle(@network, @atlas, circuit, @routes[id], @gave_up[id], @effort)
+    }
   }
 
   obstacles

@@ -1,5 +1,6 @@
 import ./fixtures { busy_network, link_id, network_of, path_of, random_network, with_paths_kept }
 import ./model { Pair }
+import ./network { Kept }
 import ./report
 
 const ample: Effort = 10_000
@@ -554,4 +555,63 @@ test "a kept working path comes first, but its backup waits for its circuit's tu
   plan = make_plan(network, ample)
   expect plan.routes[0]?.working == path_of(network, "a other b")
   expect shared_counts(plan) == [1, 1]
+}
+
+// The first reason that's true of an exposed circuit with a kept path.
+fn kept_reason(network: Network, circuit: Circuit, route: Route, others: [Pair]) -> Obstacle {
+  count = route.shared.size
+  with_any_backup = Circuit { ..circuit, kept: Kept { working: route.working } }
+  with_any_pair = Circuit { ..circuit, kept: none }
+  if circuit.keeps_backup() and model.fewest_shared(network, with_any_backup, others) != count {
+    :kept_backup
+  } else if model.fewest_shared(network, with_any_pair, others) != count {
+    :kept_working
+  } else if could_share_less(network, circuit, count) {
+    :capacity
+  } else if could_share_less(network, Circuit { ..circuit, max_delay: 1000 }, count) {
+    :delay
+  } else {
+    :layout
+  }
+}
+
+test "a kept circuit's reason is the first that's true, or says that a search gave up" (seed: u32) {
+  effort = each(1, 2, ample)
+  for offset in 0..5 {
+    network = busy_with_kept(Int(seed) + offset)
+    plan = make_plan(network, effort)
+    for id, given in plan.obstacles {
+      circuit = network.circuits[id]
+      if circuit.kept is none { continue }
+      route = plan.routes[Int(id)] else panic("a kept circuit has a route")
+      others = pairs_except(network, plan, Int(id))
+      if effort != ample and given is :effort | :capacity_or_effort {
+        expect given == :effort or could_share_less(network, circuit, route.shared.size)
+      } else {
+        expect given == kept_reason(network, circuit, route, others)
+        expect route.shared.size == model.fewest_shared(network, circuit, others)
+      }
+    }
+  }
+}
+
+// One try finds a pair that shares nothing. It takes more to learn that every backup for `main`
+// shares two hazards.
+test "a kept working path isn't blamed while a new backup might still do" {
+  network = network_of("""
+    hazard bridge
+    hazard tunnel
+    hazard duct
+    hazard flood
+    site a
+    site b
+    link north a b capacity 4 delay 1ms through bridge tunnel
+    link south a b capacity 4 delay 2ms through duct flood
+    link main a b capacity 4 delay 3ms through bridge tunnel duct flood
+    circuit bank a b demand 4 max-delay 5ms
+    working bank main
+    {each("", "backup bank north")}
+    """)
+  expect make_plan(network, effort: 1).obstacles.values() == [:effort]
+  expect make_plan(network, ample).obstacles.values() == [:kept_working]
 }

@@ -97,6 +97,8 @@ pub table explanation(obstacle: Obstacle, is_routed: Bool) -> Str {
   :layout             | true  => "no two paths in the network share less"
   :effort             | _     => "the search gave up, and a higher --effort may find paths that share less"
   :capacity_or_effort | _     => "it would share less if links had more free capacity; the search gave up, so a higher --effort may help too"
+  :kept_backup        | _     => "its backup is kept, and one that shares less would fit"
+  :kept_working       | _     => "its working path is kept, and a pair that shares less would fit"
 }
 
 fn route_details(network: Network, route: Route, kept: read Kept?, at_ends: [HazardId]) -> Text {
