@@ -1,4 +1,4 @@
-// The command: reads a network, plans its circuits and prints the report.
+// The command: reads a network, plans its circuits and prints the report or the paths.
 import cli
 import io
 import system
@@ -15,6 +15,7 @@ import ./report
 data Options {
   file: cli.FileOrDash,  // the network and its circuits, or - for standard input
   effort: Effort = 200,  // how many pairs of paths to try in one search
+  paths: Bool,           // print the lines that would keep this plan, and no report
 }
 
 Options is cli.Cli { file as "FILE" }
@@ -44,15 +45,18 @@ fn load(file: cli.FileOrDash) -> Network {
 }
 
 fn run(options: Options) -> u8 {
-  // What's printed is the report on the input's plan, and the exit code is that plan's. A claim can
-  // only call functions that always give the same result, so these depend on nothing but the input
-  // and the effort.
+  // What's printed is the report on the input's plan, or its paths, and the exit code is that
+  // plan's. A claim can only call functions that always give the same result, so these depend on
+  // nothing but the input and the options.
   claim if succeeds {
     any io.Reader.read_all(_, _) returned input {
       network = parse.read_network(input)
       plan = planner.make_plan(network, options.effort)
-      io.printed() == report.render(network, plan)
-        and result == if plan.routes.all(route => printout.is_protected(route)) { 0 } else { 1 }
+      (if options.paths {
+        io.printed() == report.render_paths(network, plan)
+      } else {
+        io.printed() == report.render(network, plan)
+      }) and result == if plan.routes.all(route => printout.is_protected(route)) { 0 } else { 1 }
     }
   }
 
@@ -61,9 +65,14 @@ fn run(options: Options) -> u8 {
 
   network = load(options.file)
   plan = planner.make_plan(network, options.effort)
-  output = report.render(network, plan)
+  (what, output) = if options.paths {
+    ("list of paths", report.render_paths(network, plan))
+  } else {
+    ("report", report.render(network, plan))
+  }
+
   io.with_stdout(print => print(output)) catch e {
-    fail Failure.write_failed("the report is incomplete: {e.text()}")
+    fail Failure.write_failed("the {what} is incomplete: {e.text()}")
   }
 
   if plan.routes.all(route => Status.of(route) == :protected) { 0 } else { 1 }

@@ -722,3 +722,65 @@ test "the reason says when live traffic would have to move" with scenarios {
     }
   })
 }
+
+// ## Recording a plan
+
+test "--paths prints the lines that the file doesn't have yet, with the report's exit code"
+    with scenarios {
+  input = """
+    {triangle}
+    site farm
+    site island
+    link lane c farm capacity 10 delay 1ms
+    circuit bank a b demand 2 max-delay 5ms
+    circuit shop b c demand 1 max-delay 5ms
+    circuit ferry a island demand 1 max-delay 5ms
+    circuit sensors farm c demand 1 max-delay 5ms
+    circuit clinic c a demand 1 max-delay 5ms
+    working clinic bc ab
+    working bank ab
+    backup bank ca bc
+    """
+  with_tool(() => {
+    expect run_command("--paths -", input) == CommandResult {
+      exit_code: 1,
+      stdout: """
+
+        working shop bc
+        backup shop ab ca
+        working sensors lane
+        backup clinic ca
+
+        """,
+    }
+  })
+}
+
+test "--paths prints nothing for wrong input" with scenarios {
+  too_slow = """
+    {triangle}
+    circuit bank a b demand 4 max-delay 1.999999ms
+    working bank ca bc
+    """
+  with_tool(() => {
+    expect run_command("--paths -", too_slow)
+      == refusal("line 8: this path is over the circuit's delay limit of 1.999999ms")
+    expect run_command("--paths -", one_ferry) == run_command("-", one_ferry)
+  })
+}
+
+test "a plan is recorded once, however the file ends and whatever its names are" with scenarios {
+  ending = each("", "\r", " # no newline", "\n#")
+  input = """
+    site a
+    site b
+    link working a b capacity 10 delay 1ms
+    link \u{feff}l#1 a b capacity 10 delay 2ms
+    circuit backup a b demand 4 max-delay 2ms{ending}
+    """
+  lines = "\nworking backup working\nbackup backup \u{feff}l#1\n"
+  with_tool(() => {
+    expect run_command("--paths -", input) == CommandResult { stdout: lines }
+    expect run_command("--paths -", input + lines) == CommandResult { stdout: "\n" }
+  })
+}

@@ -1,6 +1,8 @@
 // What the report has to say of a plan, line by line. None of this is built into the program:
 // report.stet is proved against these definitions.
-import ./network { CircuitId, HazardId, Kept, Link, LinkId, Milliseconds, Network, Path, SiteId }
+import ./network {
+  Circuit, CircuitId, HazardId, Kept, Link, LinkId, Milliseconds, Network, Path, SiteId,
+}
 import ./plan { Plan, Reservation, Route }
 import ./report
 import ./rules
@@ -177,4 +179,29 @@ pub spec fn is_hazard_row(network: Network, plan: Plan, hazard: HazardId, row: [
     and row.size == 2
     and row[0] == hazard_name(network, hazard)
     and row[1] == names.map(name => name.bytes).join(", ")
+}
+
+// ## The lines that record a plan
+
+pub spec fn path_line(network: Network, keyword: Str, circuit: Circuit, path: Path) -> [u8] {
+  links = path.links.map(id => link_name(network, id)).join(" ")
+  keyword.bytes + " " + circuit.name.bytes + " " + links + "\n"
+}
+
+// A line for each of the circuit's paths that it doesn't keep already.
+pub spec fn new_lines_for(network: Network, circuit: Circuit, route: Route) -> [u8] {
+  is_backup_kept = circuit.kept is some(kept) and kept.backup is not none
+  (if circuit.kept is none { path_line(network, "working", circuit, route.working) } else { [] })
+    + if route.backup != route.working and not is_backup_kept {
+      path_line(network, "backup", circuit, route.backup)
+    } else {
+      []
+    }
+}
+
+// Those of the first `count` circuits.
+pub spec fn new_lines(network: Network, plan: Plan, count: Int) -> [u8] {
+  circuit = network.circuits.get(count - 1) else return []
+  some(some(route)) = plan.routes.get(count - 1) else return new_lines(network, plan, count - 1)
+  new_lines(network, plan, count - 1) + new_lines_for(network, circuit, route)
 }

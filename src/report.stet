@@ -1,7 +1,7 @@
 // Writes a plan out for the engineer.
 import unicode
 import ./kept { Load, Overload }
-import ./network { CircuitId, HazardId, Kept, Milliseconds, Network, Path, SiteId }
+import ./network { Circuit, CircuitId, HazardId, Kept, Milliseconds, Network, Path, SiteId }
 import ./plan { Obstacle, Plan, Route, Status }
 import ./printout
 import ./rules
@@ -30,6 +30,35 @@ pub fn render(network: Network, plan: Plan) -> Text {
   text.add("{links_table(link_rows(network, plan))}\n")
   text.add(hazards_table(hazard_rows(network, plan)))
   text
+}
+
+// The lines that would keep this plan, and that the file doesn't have yet. They start with an empty
+// one, since the file's last line may not have been ended.
+pub fn render_paths(network: Network, plan: Plan) -> Text {
+  proved require rules.is_sound(network, plan)
+  claim result == "\n" + printout.new_lines(network, plan, network.circuits.size)
+
+  var text = "\n"
+  for i, circuit in network.circuits {
+    invariant text == "\n" + printout.new_lines(network, plan, i)
+
+    route = plan.routes[i] else continue
+    if circuit.kept is none {
+      text.add(path_line(network, "working", circuit, route.working))
+    }
+
+    if route.has_backup() and not circuit.keeps_backup() {
+      text.add(path_line(network, "backup", circuit, route.backup))
+    }
+  }
+
+  text
+}
+
+fn path_line(network: Network, keyword: Str, circuit: Circuit, path: Path) -> Text {
+  claim result == printout.path_line(network, keyword, circuit, path)
+
+  "{keyword} {circuit.name} {path.links.map(id => network.links[id].name).join(" ")}\n"
 }
 
 fn summary(network: Network, plan: Plan) -> Text {

@@ -1,5 +1,8 @@
 // These tests read a report back from its text, as an engineer would.
-import ./fixtures { busy_network, link_id, network_of, random_network, site_id, with_paths_kept }
+import random
+import ./fixtures {
+  busy_file, busy_network, link_id, network_of, random_network, site_id, with_paths_kept,
+}
 import ./model
 import ./network { Hazard }
 import ./plan { Reservation }
@@ -186,4 +189,45 @@ test reason_for {
   "a island demand 1 max-delay 9ms", 200 => "no links connect its ends"
   "b spur demand 1 max-delay 9ms", 200   => "no two paths in the network share less"
   "a b demand 1 max-delay 2ms", 1        => "the search gave up, and a higher --effort may find paths that share less"
+}
+
+// Some of a recorded plan's lines, as an engineer might leave them to replan a few circuits.
+fn some_lines(recorded: Str, seed: Int) -> Text {
+  var rng = random.new(seed), text = "", has_working = false
+  for line in recorded.lines() {
+    if line.starts_with("working") { has_working = rng.chance(0.6) }
+    if has_working and (line.starts_with("working") or rng.chance(0.5)) { text.add("{line}\n") }
+  }
+
+  text
+}
+
+// Adds the plan's paths to the file, and returns them.
+fn expect_recordable(file: Str, effort: Int) -> Text {
+  network = network_of(file)
+  plan = planner.make_plan(network, effort)
+  lines = render_paths(network, plan)
+  recorded = network_of("{file}{lines}")
+  expect kept.overloads(recorded).is_empty()
+
+  again = planner.make_plan(recorded, effort: 200)
+  for i, circuit in recorded.circuits {
+    route = plan.routes[i]
+    expect circuit.kept == route.map(found => Kept {
+      working: found.working,
+      backup: if found.has_backup() { found.backup } else { none },
+    })
+
+    if route is some(found) and found.has_backup() { expect again.routes[i] == found }
+  }
+
+  if effort == 200 { expect again.routes == plan.routes }
+  lines
+}
+
+test "the paths that are printed are accepted after the file, and keep its plan" (seed: u32) {
+  effort = each(1, 200)
+  file = busy_file(seed).trim_end()
+  lines = expect_recordable(file, effort)
+  _ = expect_recordable("{file}\n{some_lines(lines, seed)}", effort)
 }

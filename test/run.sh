@@ -35,7 +35,14 @@ expect_text err 'no such file or folder'
 if [ -w /dev/full ]; then
   expect_exit 3 sh -c '"$PROGRAM" network > /dev/full'
   expect_text err 'the report is incomplete'
+  expect_exit 3 sh -c '"$PROGRAM" --paths network > /dev/full'
+  expect_text err 'the list of paths is incomplete'
 fi
+
+# A plan is recorded by adding to the very file that's being read.
+expect_exit 0 sh -c '"$PROGRAM" --paths network >> network'
+expect_exit 0 "$PROGRAM" network
+expect_text out '  kept     working and backup'
 
 expect_exit 0 "$PROGRAM" --help
 expect_text out usage
