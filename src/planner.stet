@@ -282,7 +282,7 @@ fn Planner.make_room(edit self, id: CircuitId) -> Bool {
   spec was = (old @routes.items).with_item_at(Int(id), none)
   while @ledger.full_link(@network, ideal, @network.circuits[id].demand) is some(link) {
     invariant holds_routes_from(displaced, was) and differ_only_at(displaced, @routes.items, was)
-    invariant every i in 0..was.size { @routes.items[i] is none or @routes.items[i] == was[i] }
+    invariant every i in 0..was.size { @routes.items[i] == was[i] or not @has_planned_path(i) }
 
     other = @last_user(link)
     staying = kept.route(@network, @network.circuits[other])
@@ -331,6 +331,8 @@ fn Planner.reroute_as_safely(edit self, displaced: [(CircuitId, Route)]) -> Bool
 // The last circuit that has a path on the link and doesn't keep it. Working paths go first, since
 // moving one is sure to free units, and a backup's may be pooled.
 fn Planner.last_user(self, link: LinkId) -> CircuitId {
+  claim @has_planned_path(Int(result))
+
   ids = @admitted()
   ids.last_where(id => @has_planned_working(id, link))
     else ids.last_where(id => @has_planned_spare(id, link))

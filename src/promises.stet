@@ -136,3 +136,37 @@ pub proof fn written_hazard_is_declared(lines: [[Str]], network: Network, name: 
     or (any words in lines_for(lines, "site") { words_from(words, 2).has(name) })
   claim any words in lines_for(lines, "hazard") { words == [name] }
 }
+
+// The path runs along the links that a `working` or a `backup` line names after its circuit.
+spec fn runs_along(network: Network, path: Path, words: [Str]) -> Bool {
+  path.links.size == words.size - 1
+    and (every at, id in path.links { wording.is_link_named(network, id, words[at + 1]) })
+}
+
+// Whatever else is in the file, a circuit works on the links that its `working` line names.
+pub proof fn written_working_path_is_kept(
+  lines: [[Str]],
+  network: Network,
+  plan: Plan,
+  words: [Str],
+) {
+  require wording.describes(lines, network), rules.is_sound(network, plan)
+  require lines_for(lines, "working").has(words)
+  claim any i, circuit in network.circuits {
+    words.first() == circuit.name
+      and plan.routes[i] is some(route)
+      and runs_along(network, route.working, words)
+  }
+}
+
+// The same goes for its `backup` line, and the report never shows that as no backup.
+pub proof fn written_backup_is_kept(lines: [[Str]], network: Network, plan: Plan, words: [Str]) {
+  require wording.describes(lines, network), rules.is_sound(network, plan)
+  require lines_for(lines, "backup").has(words)
+  claim any i, circuit in network.circuits {
+    words.first() == circuit.name
+      and plan.routes[i] is some(route)
+      and runs_along(network, route.backup, words)
+      and route.backup != route.working
+  }
+}

@@ -58,6 +58,14 @@ spec fn have_same_statuses(one: [Route?], other: [Route?]) -> Bool {
 
 // ## Making room
 
+// A circuit that has been displaced has only the paths that it keeps, so it's never displaced
+// again.
+spec fn Planner.has_planned_path(self, i: Int) -> Bool {
+  @routes.items.get(i) is some(some(route))
+    and @network.circuits.get(i) is some(circuit)
+    and (if circuit.kept is some(paths) { paths.backup is none and route.backup != route.working })
+}
+
 spec fn is_displaced(displaced: [(CircuitId, Route)], i: Int) -> Bool {
   any (id, _) in displaced { Int(id) == i }
 }
