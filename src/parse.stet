@@ -88,6 +88,7 @@ pub fn read_network(input: [u8]) -> Network {
   spec lines = wording.lines_of(input)
   var reader = Reader {}, number = 0
   for line in (input.strip_prefix("\u{feff}") else input).split('\n') {
+    // `number` counts the lines that have been read, so `lines[number]` is this one.
     invariant _rest.remaining() == wording.raw_lines(input)[number..]
     invariant every i in 0..number { wording.has_no_stray_hash(lines[i]) }
     invariant reader.finds_names() and wording.describes(lines[..number], reader.network)

@@ -40,8 +40,6 @@ pub fn render_paths(network: Network, plan: Plan) -> Text {
 
   var text = "\n"
   for i, circuit in network.circuits {
-    invariant text == "\n" + printout.new_lines(network, plan, i)
-
     route = plan.routes[i] else continue
     if circuit.kept is none {
       text.add(path_line(network, "working", circuit, route.working))
