@@ -1,7 +1,7 @@
 # Notes
 
 ## Open questions about the spec
-None.
+- Should `--paths` with `--capacity` print a plan that needs the upgrade? A run with `--capacity` goes as if the file were edited, but the file itself would refuse those lines, which rule 12 forbids. So for now just those plans are refused, and the link's line has to be edited before they're recorded.
 
 ## Rules that must always hold
 1. A circuit is called protected only if its two paths share no hazard between their endpoints. Every hazard that they do share is reported.
@@ -16,6 +16,8 @@ None.
 10. A kept path is never changed, whatever else is in the file, at any effort.
 11. Kept paths meet the same rules on hazards, capacity and delay as planned ones.
 12. What `--paths` prints, added to the end of my file, is always accepted, and keeps the paths that the report would have shown.
+13. Apart from its `Trying` lines, a report with `--capacity` is exactly the one that I'd get by editing those capacities in the file.
+14. A report on tried capacities always says so, for each link that I named.
 
 ## Other rules
 - "Between their endpoints" leaves out only the two end sites themselves. A hazard that both paths meet on a link, or at a site on the way, counts as shared, even if it's also listed on an end site.
@@ -25,6 +27,9 @@ None.
 - An exposed circuit's reason blames its kept working path only once it's known that no other backup would share less. If the search for one gave up, the reason says that instead.
 - If several hazards call for the same spare on a link, the table and the message about an overfull link name the one that was declared first.
 - A circuit that `--paths` records with no backup keeps only its working path, so a later run may find it one.
+- `--paths` prints no `Trying` lines, since its output goes into the file.
+- A tried link's own line still has to be correct, and its `Trying` line gives both capacities as plain numbers, so `+07` is shown as 7.
+- If kept paths don't fit a tried capacity, the message is the one that the edited file would get, so the capacity in it is the tried one.
 - Priority matters more than totals. Once all circuits are placed, the moves that save units are dropped if they'd change any status, even for the better, since a longer file could lose it again.
 - Only a circuit's status is kept as the file grows. An exposed one may share more hazards in the longer file's plan.
 - A higher effort is a different plan, in which some circuit's status may be worse.
