@@ -313,7 +313,7 @@ fn Reader.add_exposure(edit self, take own: Hazard, listed: [Str]) -> Exposure {
 
 fn words_after(words: [Str], count: Size) -> [Str] { words[min(count, words.size)..] }
 
-fn read_units(word: Str, least: Units) -> Units {
+pub fn read_units(word: Str, least: Units) -> Units {
   if word.to_int() is some(units) and units >= least { return units }
   fail Problem.bad_units(word, least)
 }

@@ -3,7 +3,7 @@
 import unicode
 import ./names
 import ./network {
-  Circuit, Hazard, HazardId, Link, LinkId, Milliseconds, Network, Path, Site, SiteId,
+  Circuit, Hazard, HazardId, Link, LinkId, Milliseconds, Network, Path, Site, SiteId, Units,
 }
 
 // ## Lines and words
@@ -211,4 +211,33 @@ pub spec fn describes(lines: [[Str]], network: Network) -> Bool {
     and has_circuits(network, lines_for(lines, "circuit"))
     and has_working_paths(network, lines_for(lines, "working"))
     and has_backups(network, lines_for(lines, "backup"))
+}
+
+// ## Tried capacities
+
+// The option is the link's name, its last = and the units.
+pub spec fn is_capacity(option: [u8], link: Str, units: Int) -> Bool {
+  option.starts_with(link.bytes + "=")
+    and not option[link.size + 1..].has('=')
+    and parsed_int(option[link.size + 1..]) == units
+}
+
+// There's one capacity for each option, so no two name the same link.
+pub spec fn asks_for(options: [List<u8>], capacities: Map<Text, Units>) -> Bool {
+  capacities.size == options.size
+    and (every option in options {
+      any link, units in capacities { is_capacity(option, link, units) }
+    })
+    and (every link, units in capacities {
+      any option in options { is_capacity(option, link, units) }
+    })
+}
+
+// Nothing differs from the file's network but the capacities of the links that are named.
+pub spec fn has_capacities(filed: Network, capacities: Map<Text, Units>, tried: Network) -> Bool {
+  tried == Network { ..filed, links: tried.links }
+    and tried.links.size == filed.links.size
+    and (every i, link in filed.links {
+      tried.links[i] == Link { ..link, capacity: capacities.get(link.name) else link.capacity }
+    })
 }
