@@ -10,15 +10,20 @@ import ./plan { Status }
 import ./planner
 import ./printout
 import ./report
+import ./trials
 
 // Routes working and backup circuits so that they share no hazard.
 data Options {
-  file: cli.FileOrDash,  // the network and its circuits, or - for standard input
-  effort: Effort = 200,  // how many pairs of paths to try in one search
-  paths: Bool,           // print the lines that would keep this plan, and no report
+  file: cli.FileOrDash,         // the network and its circuits, or - for standard input
+  effort: Effort = 200,         // how many pairs of paths to try in one search
+  paths: Bool,                  // print the lines that would keep this plan, and no report
+  capacity: List<cli.AnyText>,  // try a link at another capacity than the file's
 }
 
-Options is cli.Cli { file as "FILE" }
+Options is cli.Cli { file as "FILE", capacity as "--capacity LINK=UNITS" }
+
+// A link's name may start with a dash, which is why these are read as AnyText.
+fn Options.capacity_texts(self) -> List<Text> { @capacity.map(option => option.text()) }
 
 // The ways that a run can fail. Each one holds the message for the user.
 type Failure = bad_input(Text) | write_failed(Text)
@@ -38,10 +43,16 @@ fn load(file: cli.FileOrDash) -> Network {
 
   // Otherwise an empty file, or a pipe whose writer died, would pass as fully protected.
   if network.circuits.is_empty() { fail Failure.bad_input("the input lists no circuits") }
+  network
+}
 
+fn refuse_overloads(network: Network) {
   overloads = kept.overloads(network).map(overload => report.overload_text(network, overload))
   if not overloads.is_empty() { fail Failure.bad_input(overloads.join("\n")) }
-  network
+}
+
+fn wrong_capacity(problem: trials.Problem) -> Failure {
+  :bad_input("--capacity: {problem.message()}")
 }
 
 fn run(options: Options) -> u8 {
@@ -50,12 +61,14 @@ fn run(options: Options) -> u8 {
   // nothing but the input and the options.
   claim if succeeds {
     any io.Reader.read_all(_, _) returned input {
-      network = parse.read_network(input)
+      filed = parse.read_network(input)
+      capacities = trials.read_capacities(options.capacity_texts())
+      network = trials.apply(filed, capacities)
       plan = planner.make_plan(network, options.effort)
       (if options.paths {
         io.printed() == report.render_paths(network, plan)
       } else {
-        io.printed() == report.render(network, plan)
+        io.printed() == report.render(network, plan, trials.list(filed, capacities))
       }) and result == if plan.routes.all(route => printout.is_protected(route)) { 0 } else { 1 }
     }
   }
@@ -63,12 +76,16 @@ fn run(options: Options) -> u8 {
   claim io.Reader.read_all.calls.size <= 1
   claim if fails :bad_input(_) { io.printed() == "" }
 
-  network = load(options.file)
+  capacities = trials.read_capacities(options.capacity_texts()) catch e { fail wrong_capacity(e) }
+  filed = load(options.file)
+  network = trials.apply(filed, capacities) catch e { fail wrong_capacity(e) }
+  refuse_overloads(network)
+
   plan = planner.make_plan(network, options.effort)
   (what, output) = if options.paths {
     ("list of paths", report.render_paths(network, plan))
   } else {
-    ("report", report.render(network, plan))
+    ("report", report.render(network, plan, trials.list(filed, capacities)))
   }
 
   io.with_stdout(print => print(output)) catch e {

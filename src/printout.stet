@@ -6,6 +6,7 @@ import ./network {
 import ./plan { Plan, Reservation, Route }
 import ./report
 import ./rules
+import ./trials { Trial }
 
 // ## Names and times
 
@@ -152,6 +153,13 @@ pub spec fn summary(network: Network, plan: Plan) -> [u8] {
   status_counts(plan)
     + ("Units reserved: " + working + " working, " + spare + " spare ")
     + ("(" + unpooled + " without pooling)\n")
+}
+
+pub spec fn trying_lines(tried: [Trial]) -> [u8] {
+  trial = tried.last() else return []
+  trying_lines(tried[..tried.size - 1])
+    + ("Trying link " + trial.link.bytes + " at capacity " + signed_decimal(trial.capacity))
+    + (", where the file has " + signed_decimal(trial.in_file) + "\n")
 }
 
 // ## The tables

@@ -5,24 +5,29 @@ import ./network { Circuit, CircuitId, HazardId, Kept, Milliseconds, Network, Pa
 import ./plan { Obstacle, Plan, Route, Status }
 import ./printout
 import ./rules
+import ./trials { Trial }
 
-pub fn render(network: Network, plan: Plan) -> Text {
+pub fn render(network: Network, plan: Plan, tried: [Trial]) -> Text {
   // No plan is ever shown unless it meets the rules.
   proved require rules.is_sound(network, plan)
 
   // The report has these parts, with one entry for each circuit in order, and nothing else.
   claim result
     == printout.summary(network, plan)
+      + printout.trying_lines(tried)
       + "\n"
       + printout.entries(network, plan, network.circuits.size)
       + links_table(link_rows(network, plan))
       + "\n"
       + hazards_table(hazard_rows(network, plan))
 
-  var text = "{summary(network, plan)}\n"
+  var text = "{summary(network, plan)}{trying_lines(tried)}\n"
   for id: CircuitId, _ in network.circuits {
     invariant text
-      == printout.summary(network, plan) + "\n" + printout.entries(network, plan, Int(id))
+      == printout.summary(network, plan)
+        + printout.trying_lines(tried)
+        + "\n"
+        + printout.entries(network, plan, Int(id))
 
     text.add("{circuit_section(network, plan, id)}\n")
   }
@@ -87,6 +92,17 @@ fn status_counts(plan: Plan) -> Text {
   exposed = plan.routes.count(route => Status.of(route) == :exposed)
   unrouted = plan.routes.count(route => Status.of(route) == :unrouted)
   "Circuits: {protected} protected, {exposed} exposed, {unrouted} unrouted\n"
+}
+
+fn trying_lines(tried: [Trial]) -> Text {
+  claim result == printout.trying_lines(tried)
+
+  var text = ""
+  for Trial { link, capacity, in_file } in tried {
+    text.add("Trying link {link} at capacity {capacity}, where the file has {in_file}\n")
+  }
+
+  text
 }
 
 fn circuit_section(network: Network, plan: Plan, id: CircuitId) -> Text {

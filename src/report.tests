@@ -73,7 +73,7 @@ fn drawn_report(seed: Int) -> (Network, Plan, List<Text>) {
   orders = if seed % 2 == 0 { random_network(seed) } else { busy_network(seed) }
   network = each(orders, with_paths_kept(orders, seed))
   plan = planner.make_plan(network, effort: 200)
-  sections = render(network, plan).split_text("\n\n").map(section => copy section)
+  sections = render(network, plan, tried: []).split_text("\n\n").map(section => copy section)
   expect sections.size == network.circuits.size + 3
   (network, plan, sections)
 }
@@ -177,7 +177,7 @@ const crossing = """
 
 fn reason_for(needs: Str, effort: Int) -> Text {
   network = network_of("{crossing}\ncircuit bank {needs}")
-  report = render(network, planner.make_plan(network, effort))
+  report = render(network, planner.make_plan(network, effort), tried: [])
   read_entry(report.split_text("\n\n").list()[1]).details["because"]
 }
 

@@ -23,7 +23,7 @@ pub fn Problem.message(self) -> Text {
   }
 }
 
-pub fn read_capacities(options: [List<u8>]) -> Capacities {
+pub fn read_capacities(options: [Text]) -> Capacities {
   // Each option is there, and nothing else is.
   claim if succeeds { wording.asks_for(options, result) }
 
@@ -37,11 +37,10 @@ pub fn read_capacities(options: [List<u8>]) -> Capacities {
   capacities
 }
 
-fn read_option(option: [u8]) -> (Text, Units) {
+fn read_option(option: Str) -> (Text, Units) {
   claim if succeeds { wording.is_capacity(option, result.0, result.1) }
 
-  text = option.utf8() else fail Problem.wrong_form(option.utf8_lossy())
-  (link, some(word)) = text.cut_last('=') else fail Problem.wrong_form(text)
+  (link, some(word)) = option.cut_last('=') else fail Problem.wrong_form(option)
   units = parse.read_units(word, least: 0) catch problem { fail Problem.bad_units(link, problem) }
   (link, units)
 }

@@ -1,7 +1,7 @@
 import ./fixtures { network_of }
 
 fn capacities_of(options: [Str]) -> Capacities {
-  read_capacities(options.map(option => copy option.bytes))
+  read_capacities(options.map(option => copy option))
 }
 
 fn ferry_at(units: Str) -> Text { "site a\nsite b\nlink ferry a b capacity {units} delay 1ms" }
@@ -38,10 +38,9 @@ test "an option's units are accepted just when a link's line would accept them" 
   expect apply(network_of(ferry_at("6")), capacities_of(["ferry={units}"])) == edited
 }
 
-test "an option needs an =, and has to be UTF-8" {
+test "an option needs an =" {
   expect capacities_of(["ferry"]) fails Problem.wrong_form("ferry")
   expect capacities_of([""]) fails Problem.wrong_form("")
-  expect read_capacities([[0xff, '=', '7']]) fails Problem.wrong_form("\u{fffd}=7")
 }
 
 test "a link can't be tried twice, even at one capacity" {

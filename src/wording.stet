@@ -223,7 +223,7 @@ pub spec fn is_capacity(option: [u8], link: Str, units: Int) -> Bool {
 }
 
 // There's one capacity for each option, so no two name the same link.
-pub spec fn asks_for(options: [List<u8>], capacities: Map<Text, Units>) -> Bool {
+pub spec fn asks_for(options: [Text], capacities: Map<Text, Units>) -> Bool {
   capacities.size == options.size
     and (every option in options {
       any link, units in capacities { is_capacity(option, link, units) }
