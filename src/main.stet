@@ -6,10 +6,11 @@ import ./kept
 import ./network { Network }
 import ./pairs { Effort }
 import ./parse
-import ./plan { Status }
+import ./plan { Plan, Status }
 import ./planner
 import ./printout
 import ./report
+import ./rules
 import ./trials
 
 // Routes working and backup circuits so that they share no hazard.
@@ -51,6 +52,24 @@ fn refuse_overloads(network: Network) {
   if not overloads.is_empty() { fail Failure.bad_input(overloads.join("\n")) }
 }
 
+// The paths go into the file as it is, which would refuse any that fit only a tried capacity.
+fn refuse_unrecordable(filed: Network, plan: Plan) {
+  claim succeeds == rules.fits_capacities(filed, plan)
+
+  var messages = List<Text>()
+  for i, link in filed.links {
+    needed = plan.reservations[i].working + plan.reservations[i].spare
+    if needed > link.capacity {
+      messages.push(
+        "--paths can't record this plan, since it needs {needed} on link {link.name}, "
+          + "where the file has {link.capacity}"
+      )
+    }
+  }
+
+  if not messages.is_empty() { fail Failure.bad_input(messages.join("\n")) }
+}
+
 fn wrong_capacity(problem: trials.Problem) -> Failure {
   :bad_input("--capacity: {problem.message()}")
 }
@@ -66,7 +85,7 @@ fn run(options: Options) -> u8 {
       network = trials.apply(filed, capacities)
       plan = planner.make_plan(network, options.effort)
       (if options.paths {
-        io.printed() == report.render_paths(network, plan)
+        io.printed() == report.render_paths(network, plan) and rules.fits_capacities(filed, plan)
       } else {
         io.printed() == report.render(network, plan, trials.list(filed, capacities))
       }) and result == if plan.routes.all(route => printout.is_protected(route)) { 0 } else { 1 }
@@ -83,6 +102,7 @@ fn run(options: Options) -> u8 {
 
   plan = planner.make_plan(network, options.effort)
   (what, output) = if options.paths {
+    refuse_unrecordable(filed, plan)
     ("list of paths", report.render_paths(network, plan))
   } else {
     ("report", report.render(network, plan, trials.list(filed, capacities)))

@@ -1022,3 +1022,39 @@ test "a run on tried capacities is the edited file's, with a line for each link"
     expect run_command("{trial.options} -", trial.file) == expected
   })
 }
+
+test "--paths prints a tried plan that fits the file, with no Trying lines" with scenarios {
+  with_tool(() => {
+    expect run_command("--paths --capacity road=0 harbor")
+      == CommandResult { exit_code: 1, stdout: "\nworking bank ferry\n" }
+    expect run_command("--paths --capacity road=40 harbor") == run_command("--paths harbor")
+  })
+}
+
+test "--paths refuses a tried plan that the file has no room for" with scenarios {
+  too_small = "--paths can't record this plan, since it needs 7 on link"
+  ferry = "{too_small} ferry, where the file has 6"
+  with_tool(() => {
+    expect run_command("--paths --capacity ferry=7 harbor") == refusal(ferry)
+    expect run_command("--paths --capacity ferry=8 -", both_in_service) == refusal(ferry)
+    expect run_command(
+      "--paths --capacity ferry=7 --capacity road=7 -",
+      input: harbor.replace("capacity 10", "capacity 0"),
+    ) == refusal("{too_small} road, where the file has 0\ncircuits: {ferry}")
+  })
+}
+
+test "--paths prints the edited file's lines just when the real file accepts them" (seed: u32)
+    with scenarios {
+  trial = draw_trial(seed)
+  with_tool(() => {
+    edited = run_command("--paths -", trial.edited)
+    tried = run_command("--paths {trial.options} -", trial.file)
+    if edited.exit_code == 2 or run_command("-", trial.file + edited.stdout).exit_code != 2 {
+      expect tried == edited
+    } else {
+      expect tried.exit_code == 2 and tried.stdout == ""
+      expect tried.stderr.starts_with("circuits: --paths can't record this plan")
+    }
+  })
+}

@@ -137,6 +137,13 @@ pub spec fn has_sound_reservations(network: Network, plan: Plan) -> Bool {
     })
 }
 
+// What the plan reserves fits these links, though it may have been made for larger ones.
+pub spec fn fits_capacities(network: Network, plan: Plan) -> Bool {
+  every i, link in network.links {
+    plan.reservations.get(i) is some(held) and held.working + held.spare <= link.capacity
+  }
+}
+
 // ## Kept paths
 
 // The circuit has every path that it keeps. The other rules then apply to those as to any path.
