@@ -153,6 +153,13 @@ for keyword, name, *used in map(str.split, shown):
         for link in used:
             assert name in re.search(r"working \((.*?)\)", messages[link])[1].split(", "), messages[link]
 
+# Trying every one of them at its old capacity gives the old file's report, and says so.
+trials = [word for name in reversed(links) for word in ("--capacity", f"{name}={capacity}")]
+expected = run(capacity, recorded.stdout).stdout.splitlines()
+expected[2:2] = [f"Trying link {name} at capacity {capacity}, where the file has 0" for name in links]
+tried = run(0, recorded.stdout, *trials)
+assert (tried.returncode, tried.stdout.splitlines()) == (1, expected)
+
 # A duct is found under some links, and all are made larger. New orders go in above the circuits
 # that are in service, and a tenth of those lose their backup lines.
 for name in rng.sample(list(links), 20):
