@@ -3,6 +3,7 @@
 import ./network { Circuit, HazardId, LinkId, Network, Path, SiteId }
 import ./plan { Plan, Route }
 import ./rules { cuts, strikes_site }
+import ./trials { Capacities, Trial }
 import ./wording { is_hazard_named, lines_for, words_from }
 
 // Unless a hazard takes out one of its ends, a protected circuit still has a path after it.
@@ -168,5 +169,17 @@ pub proof fn written_backup_is_kept(lines: [[Str]], network: Network, plan: Plan
       and plan.routes[i] is some(route)
       and runs_along(network, route.backup, words)
       and route.backup != route.working
+  }
+}
+
+// ## Tried capacities
+
+// No link is planned at another capacity than the file's, unless a `Trying` line gives both.
+pub proof fn no_capacity_changes_silently(filed: Network, capacities: Capacities, tried: Network) {
+  require wording.has_capacities(filed, capacities, tried)
+  claim every i, link in filed.links {
+    capacity = tried.links[i].capacity
+    capacity == link.capacity or trials.list(filed, capacities)
+      .has(Trial { link: link.name, capacity, in_file: link.capacity })
   }
 }

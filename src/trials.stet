@@ -63,8 +63,14 @@ pub fn apply(network: Network, capacities: Capacities) -> Network {
   tried
 }
 
-// One for each link that's named, in the file's order.
 pub fn list(network: Network, capacities: Capacities) -> List<Trial> {
+  // There's one for each link that's named, in the file's order.
+  spec named = network.links.filter(link => capacities.has(link.name))
+  claim result.size == named.size
+  claim every i, link in named {
+    result[i] == Trial { link: link.name, capacity: capacities[link.name], in_file: link.capacity }
+  }
+
   network.links.filter_map(link => {
     Trial { link: link.name, capacity: try capacities.get(link.name), in_file: link.capacity }
   })
