@@ -42,4 +42,4 @@
 - Capacity may be 0, but demand is at least 1. A link or a circuit can't join a site to itself.
 - A letter whose capital is several letters looks like those letters, so `Straße`, `STRASSE` and `Strasse` all look alike.
 - Input is UTF-8, with no control characters but tabs and line endings, and no marks that change the direction of text. Input with no circuits is refused, so that an empty file can't pass as protected.
-- The same input and effort always give the same report.
+- The same input and options always give the same report.
