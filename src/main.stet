@@ -24,7 +24,12 @@ data Options {
 Options is cli.Cli { file as "FILE", capacity as "--capacity LINK=UNITS" }
 
 // A link's name may start with a dash, which is why these are read as AnyText.
-fn Options.capacity_texts(self) -> List<Text> { @capacity.map(option => option.text()) }
+fn Options.capacity_texts(self) -> List<Text> {
+  claim result.size == @capacity.size
+    and (every i, option in @capacity { result[i] == option.text() })
+
+  @capacity.map(option => option.text())
+}
 
 // The ways that a run can fail. Each one holds the message for the user.
 type Failure = bad_input(Text) | write_failed(Text)
