@@ -86,3 +86,78 @@ These follow the documents, but could hurt a user.
 2. **A slip in a hazard can still pass as protected,** with exit code 0. `through duct # 7 bridge` drops `bridge` as a comment. One name with an ordinary hyphen and one with a non-breaking hyphen (U+2011) can be declared as two hazards, though they look the same, and so can `kapı` and `KAPI`.
 3. **A circuit added at the end can leave an exposed one above it sharing far more.** On 60 sites, going from 198 circuits to 200 took one from 9 shared hazards to 19. Only its status is promised.
 4. **`--paths` refuses a tried plan that needs the upgrade,** with exit code 2, where the ticket says that the run goes as if the file were edited. That's the open question in NOTES.md. It refused just the plans that the real file would.
+
+## 2027-01-09, at 791e17a
+A second review of the same code, looking where the first didn't. One new bug, in who gets capacity first. The two above are still open.
+
+**Tried,** with the built program:
+- Priority within one plan: whether an unprotected circuit would do better beside just the circuits above it, on the paths that the report gives them. That was 80,000 drawn files of up to 4 sites, and 40 crowded map-like ones (bug 3).
+- 12,000 drawn files of 7 to 12 sites, with hazards at sites, links with no delay or no capacity, and kept paths, against a search of all paths. Shared hazards, capacity and each `because` agreed, apart from one search that said it gave up.
+- Replanning each of 518 protected circuits in recorded plans, by deleting both its lines or just `backup`. All were protected again.
+- A named pipe, `/dev/stdin`, odd file names, a full disk, a recording cut short, a slow reader of the report or of 20,000 error lines, two files joined, and piping the program into itself. Nothing was lost without an error.
+- Times on ladders, lines and rings with two fibers to a span, grids, tight delay limits, demands up to 100,000, and hazards that run all over the network (item 5).
+
+### Bug 3: a circuit lower in the file gets room that one above it needs and could use
+
+    site a
+    site b
+    link p a b capacity 6 delay 3ms
+    link q a b capacity 8 delay 1ms
+    link r a b capacity 4 delay 4ms
+    circuit one a b demand 4 max-delay 9ms
+    circuit two a b demand 3 max-delay 9ms
+    circuit bank a b demand 4 max-delay 9ms
+    circuit guest a b demand 3 max-delay 9ms
+
+- **Right answer:** `bank` is routed before `guest` gets anything. The report puts `one` on `q` and `two` on `p`, with both backups on `r`. That leaves 4 units on `q`, which is what `bank` needs. README.md says: "List the most important circuits first, since they get capacity first". It allows a later circuit only the "room that it can't" use.
+- **What it did:** `bank` is **unrouted**, because "no path within the delay limit has enough free capacity", and `guest` is **protected**, with its working path on 3 of those 4 units. `--effort 100000` leaves `bank` unrouted too. Add `working` and `backup` lines for just `one` and `two`, on the report's own paths, and `bank` gets `q`.
+
+It can cost a circuit its protection too:
+
+    site a
+    site b
+    link p a b capacity 8 delay 1ms
+    link q a b capacity 7 delay 1ms
+    link r a b capacity 2 delay 3ms
+    circuit one a b demand 1 max-delay 9ms
+    circuit two a b demand 1 max-delay 9ms
+    circuit three a b demand 3 max-delay 9ms
+    circuit bank a b demand 3 max-delay 9ms
+    circuit guest1 a b demand 1 max-delay 9ms
+    circuit guest2 a b demand 1 max-delay 9ms
+
+- **Right answer:** `bank` is protected, as it is once the report's paths for the first three circuits are kept. NOTES.md says: "an earlier circuit's backup comes before a later one's working path".
+- **What it did:** `bank` is **exposed**, with no backup, because "it would share less if links had more free capacity". Both guests are protected, with their working paths on `q`, in the room that `bank` lacks.
+
+Of the 40 crowded networks, with 15 to 40 sites and four circuits to a site, 11 had a circuit that lost its route or its protection this way. The proved rule on added circuits still holds, since `bank` does no better with the guests deleted. That rule doesn't say who gets room that's freed later.
+
+### For the owner to decide
+These follow the documents, but could hurt a user. They're numbered on from the list above.
+
+5. **A few widespread hazards make a run take over ten minutes.** A map-like network of 500 sites, 1,053 links and 1,000 circuits, with ample capacity, took 4 seconds. I then put each link through one of 8 more hazards, at random, as if it were leased from one of 8 carriers. That took 639 seconds, and printed nothing meanwhile. `--effort 10` took 75 seconds, but protected 132 circuits and not 185. README.md warns of "many hazards", with about 24 on each link, and here no link lists more than two.
+6. **An upgrade that the report asks for may do nothing for a circuit in service.** Below, `x` "would share less if links had more free capacity". With every link tried at 99, it shares `bridge` just as before, and only then does the report say that its working path has to move. The ticket on kept paths asks for this reason. In the drawn files, no capacity would have given a safer backup to 603 of the 3,004 kept circuits that had it.
+
+       hazard bridge
+       hazard duct
+       site a
+       site b
+       link both a b capacity 9 delay 1ms through bridge duct
+       link p a b capacity 9 delay 1ms through bridge
+       link q a b capacity 1 delay 1ms through duct
+       circuit x a b demand 2 max-delay 9ms
+       working x both
+
+7. **The planner can find a circuit a route, drop it, and blame capacity.** NOTES.md says that the last moves are dropped if they'd change a status, "even for the better". Below, `four` is unrouted for lack of capacity. It fits if the backup of `one` moves from `p` to `q`, which leaves the other three protected and needs less spare. A scratch copy that kept those moves made that plan, and did better by one circuit on 3 of 100 networks of 40 sites. The report gives no hint of this.
+
+       site a
+       site b
+       link p a b capacity 8 delay 3ms
+       link q a b capacity 4 delay 3ms
+       link r a b capacity 4 delay 1ms
+       link s a b capacity 3 delay 2ms
+       circuit one a b demand 2 max-delay 9ms
+       circuit two a b demand 4 max-delay 9ms
+       circuit three a b demand 4 max-delay 9ms
+       circuit four a b demand 4 max-delay 9ms
+
+8. **Raising `--effort`, as the report suggests, often costs other circuits.** On 15 crowded networks of 60 sites and 250 circuits where a search gave up, `--effort 2000` worsened some circuit's status in 12, at times from protected to unrouted. Seven had fewer protected in all. README.md and NOTES.md allow it, but the report's advice has no warning.
