@@ -1,7 +1,7 @@
 # Notes
 
 ## Open questions about the spec
-- Should `--paths` with `--capacity` print a plan that needs the upgrade? A run with `--capacity` goes as if the file were edited, but the file itself would refuse those lines, which rule 12 forbids. So for now just those plans are refused, and the link's line has to be edited before they're recorded.
+None.
 
 ## Rules that must always hold
 1. A circuit is called protected only if its two paths share no hazard between their endpoints. Every hazard that they do share is reported.
@@ -27,6 +27,7 @@
 - An exposed circuit's reason blames its kept working path only once it's known that no other backup would share less. If the search for one gave up, the reason says that instead.
 - If several hazards call for the same spare on a link, the table and the message about an overfull link name the one that was declared first.
 - A circuit that `--paths` records with no backup keeps only its working path, so a later run may find it one.
+- Where rules 12 and 13 meet, 12 wins: `--paths` refuses a tried plan that the file has no room for.
 - `--paths` prints no `Trying` lines, since its output goes into the file.
 - A tried link's own line still has to be correct, and its `Trying` line gives both capacities as plain numbers, so `+07` is shown as 7.
 - If kept paths don't fit a tried capacity, the message is the one that the edited file would get, so the capacity in it is the tried one.
