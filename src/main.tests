@@ -731,6 +731,90 @@ test "the reason says when live traffic would have to move" with scenarios {
   })
 }
 
+// Only `q` avoids the bridge, and only `p` avoids the duct.
+const live_on_both = """
+  hazard bridge
+  hazard duct
+  site a
+  site b
+  link both a b capacity 9 delay 1ms through bridge duct
+  link p a b capacity 9 delay 1ms through bridge
+  link q a b capacity 1 delay 1ms through duct
+  circuit x a b demand 2 max-delay 9ms
+  working x both
+  """
+
+test "the reason says when an upgrade would help only if live traffic moved too" with scenarios {
+  report = """
+    Circuits: 0 protected, 1 exposed, 0 unrouted
+    Units reserved: 2 working, 2 spare (2 without pooling)
+
+    circuit x: exposed
+      needs    2 units from a to b within 9ms
+      working  a -[both]- b  (1ms)
+      backup   a -[p]- b  (1ms)
+      kept     working
+      shares   bridge
+      because  its working path is kept, and a pair that shares less would also need more free capacity
+
+    link  capacity  working  spare  free  spare is sized for
+    both         9        2      0     7
+    p            9        0      2     7  duct
+    q            1        0      0     1
+
+    hazard not avoided  shared by both paths of
+    bridge              x
+
+    """
+  with_tool(() => {
+    expect run_command("-", input: live_on_both) == CommandResult { exit_code: 1, stdout: report }
+    expect run_command("-", input: "{live_on_both}\nbackup x p") == CommandResult {
+      exit_code: 1,
+      stdout: report.replace("kept     working", "kept     working and backup"),
+    }
+  })
+}
+
+test "the reason is just capacity when an upgrade would give a safer backup" with scenarios {
+  input = """
+    hazard bridge
+    hazard duct
+    site a
+    site b
+    link both a b capacity 9 delay 1ms through bridge duct
+    link p a b capacity 9 delay 1ms through bridge
+    link q a b capacity 1 delay 1ms
+    circuit x a b demand 2 max-delay 9ms
+    working x both
+    """
+  with_tool(() => {
+    expect run_command("-", input) == CommandResult {
+      exit_code: 1,
+      stdout: """
+        Circuits: 0 protected, 1 exposed, 0 unrouted
+        Units reserved: 2 working, 2 spare (2 without pooling)
+
+        circuit x: exposed
+          needs    2 units from a to b within 9ms
+          working  a -[both]- b  (1ms)
+          backup   a -[p]- b  (1ms)
+          kept     working
+          shares   bridge
+          because  it would share less if links had more free capacity
+
+        link  capacity  working  spare  free  spare is sized for
+        both         9        2      0     7
+        p            9        0      2     7  duct
+        q            1        0      0     1
+
+        hazard not avoided  shared by both paths of
+        bridge              x
+
+        """,
+    }
+  })
+}
+
 // ## Recording a plan
 
 test "--paths prints the lines that the file doesn't have yet, with the report's exit code"
