@@ -1,6 +1,6 @@
 import ./fixtures { busy_network, link_id, network_of, path_of, random_network, with_paths_kept }
 import ./model { Pair }
-import ./network { Kept }
+import ./network { Kept, Link }
 import ./report
 
 const ample: Effort = 10_000
@@ -590,6 +590,27 @@ test "a kept circuit's reason is the first that's true, or says that a search ga
       } else {
         expect given == kept_reason(network, circuit, route, others)
         expect route.shared.size == model.fewest_shared(network, circuit, others)
+      }
+    }
+  }
+}
+
+// Whether larger links would give a kept working path a safer backup.
+fn would_upgrade_help(network: Network, circuit: Circuit, route: Route) -> Bool {
+  upgraded = Network { ..network, links: network.links.map(link => Link { ..link, capacity: 99 }) }
+  with_any_backup = Circuit { ..circuit, kept: Kept { working: route.working } }
+  model.fewest_shared(upgraded, with_any_backup, []) != route.shared.size
+}
+
+test "a reason names just capacity only if an upgrade helps the kept working path" (seed: u32) {
+  effort = each(1, ample)
+  for offset in 0..10 {
+    network = busy_with_kept(Int(seed) + offset)
+    plan = make_plan(network, effort)
+    for id, given in plan.obstacles {
+      circuit = network.circuits[id]
+      if given == :capacity and circuit.kept is not none and plan.routes[Int(id)] is some(route) {
+        expect would_upgrade_help(network, circuit, route)
       }
     }
   }
