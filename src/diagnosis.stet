@@ -63,7 +63,21 @@ pub fn find_kept_obstacle(
     return if new_backup.gave_up { :effort } else { :kept_working }
   }
 
-  find_obstacle(network, atlas, circuit, route, new_pair.gave_up, effort)
+  obstacle = find_obstacle(network, atlas, circuit, route, new_pair.gave_up, effort)
+  if obstacle != :capacity { return obstacle }
+
+  // Nobody should order an upgrade without knowing that live traffic has to move as well.
+  empty = Ledger.new(network)
+  roomy = Request {
+    network,
+    ledger: empty,
+    trip,
+    demand: 0,
+    kept_working: route.working,
+  }.find_safer_route(effort, route) else panic("its own working path fits")
+
+  if roomy.route.is_safer_than(route) { return :capacity }
+  if roomy.gave_up { :capacity_or_effort } else { :kept_working_and_capacity }
 }
 
 fn search_ignoring_capacity(

@@ -35,13 +35,14 @@ pub fn Status.of(route: Route?) -> Status {
 
 // What keeps a circuit from having a safer route than it has.
 pub type Obstacle =
-  | capacity            // it would have one if the links had more room
-  | delay               // there is one, but it's too slow
-  | layout              // there is none
-  | effort              // a search gave up, so we can't tell
-  | capacity_or_effort  // more room would give it one, and so might more effort
-  | kept_backup         // another backup would give it one
-  | kept_working        // only another working path would
+  | capacity                   // it would have one if the links had more room
+  | delay                      // there is one, but it's too slow
+  | layout                     // there is none
+  | effort                     // a search gave up, so we can't tell
+  | capacity_or_effort         // more room would give it one, and so might more effort
+  | kept_backup                // another backup would give it one
+  | kept_working               // only another working path would
+  | kept_working_and_capacity  // it would take both that and more room
 
 pub data Reservation {
   working: Units,

@@ -567,7 +567,7 @@ fn kept_reason(network: Network, circuit: Circuit, route: Route, others: [Pair])
   } else if model.fewest_shared(network, with_any_pair, others) != count {
     :kept_working
   } else if could_share_less(network, circuit, count) {
-    :capacity
+    if would_upgrade_help(network, circuit, route) { :capacity } else { :kept_working_and_capacity }
   } else if could_share_less(network, Circuit { ..circuit, max_delay: 1000 }, count) {
     :delay
   } else {
@@ -635,4 +635,25 @@ test "a kept working path isn't blamed while a new backup might still do" {
     """)
   expect make_plan(network, effort: 1).obstacles.values() == [:effort]
   expect make_plan(network, ample).obstacles.values() == [:kept_working]
+}
+
+// The one backup that fits shares two hazards. It takes more than a try to learn that the one
+// that doesn't fit shares two as well.
+test "an upgrade isn't ruled in or out for a kept working path if the search gave up" {
+  network = network_of("""
+    hazard bridge
+    hazard tunnel
+    hazard duct
+    hazard flood
+    site a
+    site b
+    link north a b capacity 4 delay 1ms through bridge tunnel
+    link south a b capacity 0 delay 2ms through duct flood
+    link main a b capacity 4 delay 3ms through bridge tunnel duct flood
+    circuit bank a b demand 4 max-delay 5ms
+    working bank main
+    backup bank north
+    """)
+  expect make_plan(network, effort: 1).obstacles.values() == [:capacity_or_effort]
+  expect make_plan(network, ample).obstacles.values() == [:kept_working_and_capacity]
 }

@@ -132,16 +132,17 @@ fn circuit_section(network: Network, plan: Plan, id: CircuitId) -> Text {
 }
 
 pub table explanation(obstacle: Obstacle, is_routed: Bool) -> Str {
-  :capacity           | false => "no path within the delay limit has enough free capacity"
-  :capacity           | true  => "it would share less if links had more free capacity"
-  :delay              | false => "every path is over the delay limit"
-  :delay              | true  => "paths that share less exist, but they break the delay limit"
-  :layout             | false => "no links connect its ends"
-  :layout             | true  => "no two paths in the network share less"
-  :effort             | _     => "the search gave up, and a higher --effort may find paths that share less"
-  :capacity_or_effort | _     => "it would share less if links had more free capacity; the search gave up, so a higher --effort may help too"
-  :kept_backup        | _     => "its backup is kept, and one that shares less would fit"
-  :kept_working       | _     => "its working path is kept, and a pair that shares less would fit"
+  :capacity                  | false => "no path within the delay limit has enough free capacity"
+  :capacity                  | true  => "it would share less if links had more free capacity"
+  :delay                     | false => "every path is over the delay limit"
+  :delay                     | true  => "paths that share less exist, but they break the delay limit"
+  :layout                    | false => "no links connect its ends"
+  :layout                    | true  => "no two paths in the network share less"
+  :effort                    | _     => "the search gave up, and a higher --effort may find paths that share less"
+  :capacity_or_effort        | _     => "it would share less if links had more free capacity; the search gave up, so a higher --effort may help too"
+  :kept_backup               | _     => "its backup is kept, and one that shares less would fit"
+  :kept_working              | _     => "its working path is kept, and a pair that shares less would fit"
+  :kept_working_and_capacity | _     => "its working path is kept, and a pair that shares less would also need more free capacity"
 }
 
 fn route_details(network: Network, route: Route, kept: read Kept?, at_ends: [HazardId]) -> Text {
