@@ -506,6 +506,79 @@ test "a full link is mentioned even though the search gave up" with scenarios {
   })
 }
 
+test "the reason says that a search gave up while it moved another circuit aside" with scenarios {
+  input = """
+    hazard bridge
+    hazard duct
+    site a
+    site b
+    site c
+    link ab a b capacity 3 delay 1ms through bridge duct
+    link thin c b capacity 1 delay 3ms
+    link cb c b capacity 5 delay 1ms
+    link ac a c capacity 2 delay 1ms
+    circuit one c a demand 1 max-delay 9ms
+    circuit two c b demand 2 max-delay 9ms
+    """
+  report = """
+    Circuits: 2 protected, 0 exposed, 0 unrouted
+    Units reserved: 4 working, 4 spare (5 without pooling)
+
+    circuit one: protected
+      needs    1 unit from c to a within 9ms
+      working  c -[thin]- b -[ab]- a  (4ms)
+      backup   c -[ac]- a  (1ms)
+
+    circuit two: protected
+      needs    2 units from c to b within 9ms
+      working  c -[cb]- b  (1ms)
+      backup   c -[ac]- a -[ab]- b  (2ms)
+
+    link  capacity  working  spare  free  spare is sized for
+    ab           3        1      2     0  link cb
+    thin         1        1      0     0
+    cb           5        2      0     3
+    ac           2        0      2     0  link cb
+
+    No routed circuit's paths share a hazard.
+
+    """
+  with_tool(() => {
+    expect run_command("-", input) == CommandResult { stdout: report }
+    expect run_command("--effort 2 -", input) == CommandResult { stdout: report }
+    expect run_command("--effort 1 -", input).stdout.contains("""
+      circuit two: exposed
+        needs    2 units from c to b within 9ms
+        working  c -[cb]- b  (1ms)
+        backup   none
+        shares   link cb
+        because  it would share less if links had more free capacity; the search gave up, so a higher --effort may help too
+      """)
+  })
+}
+
+test "an unrouted circuit's reason says that a search gave up" with scenarios {
+  input = """
+    hazard bridge
+    hazard duct
+    site a
+    site b
+    link p a b capacity 1 delay 3ms through duct
+    link q a b capacity 2 delay 1ms through bridge duct
+    link r a b capacity 2 delay 2ms through bridge
+    circuit one a b demand 1 max-delay 9ms
+    circuit two a b demand 2 max-delay 9ms
+    """
+  with_tool(() => {
+    expect run_command("--effort 2 -", input).stdout.contains("circuit two: exposed\n")
+    expect run_command("--effort 1 -", input).stdout.contains("""
+      circuit two: unrouted
+        needs    2 units from a to b within 9ms
+        because  no path within the delay limit has enough free capacity; the search gave up, so a higher --effort may help too
+      """)
+  })
+}
+
 // ## Kept paths
 
 const triangle = """
