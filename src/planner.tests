@@ -166,6 +166,27 @@ test "the reason given for each unprotected circuit is true" (seed: u32) {
   }
 }
 
+fn says_gave_up(obstacle: Obstacle) -> Bool {
+  [true, false].all(is_routed => report.explanation(obstacle, is_routed).contains("gave up"))
+}
+
+// Both planners start from one plan, so only the effort can make them differ.
+test "if more effort would have got a circuit a better status, its reason says so" (seed: u32) {
+  for offset in 0..20 {
+    drawn = busy_network(Int(seed) + offset)
+    network = if offset % 2 == 0 { drawn } else { with_paths_kept(drawn, seed) }
+    var patient = Planner.new(network, ample)
+    for id: CircuitId, circuit in network.circuits {
+      var hasty = Planner { ..patient, effort: 1 }
+      hasty.admit(circuit)
+      patient.admit(circuit)
+      if rank(hasty.statuses()[Int(id)]) < rank(patient.statuses()[Int(id)]) {
+        expect says_gave_up(hasty.obstacles()[id])
+      }
+    }
+  }
+}
+
 // Whichever path it worked on, it would have a backup that shares nothing. So with capacity set
 // aside, even one try is enough to protect it.
 fn is_easy_to_protect(network: Network, circuit: Circuit) -> Bool {
