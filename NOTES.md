@@ -18,7 +18,7 @@ None.
 12. What `--paths` prints, added to the end of my file, is always accepted, and keeps the paths that the report would have shown.
 13. Apart from its `Trying` lines, a report with `--capacity` is exactly the one that I'd get by editing those capacities in the file.
 14. A report on tried capacities always says so, for each link that I named.
-15. A reason never names capacity alone if the circuit's kept working path would have to move too.
+15. A reason never names capacity alone if an attempt for that circuit gave up, or if its kept working path would have to move too.
 
 ## Other rules
 - "Between their endpoints" leaves out only the two end sites themselves. A hazard that both paths meet on a link, or at a site on the way, counts as shared, even if it's also listed on an end site.
@@ -26,6 +26,7 @@ None.
 - Kept paths, and the spare that kept backups need, get their capacity first. Apart from those, an earlier circuit's backup comes before a later one's working path.
 - A circuit that keeps only its working path gets its backup in its turn, by the place of its `circuit` line. That backup may be moved like any other.
 - An exposed circuit's reason blames its kept working path only once it's known that no other backup would share less. If the search for one gave up, the reason says that instead.
+- An attempt for a circuit includes the searches for those that it moves out of its way, and counts even if it was undone or a later one finished. But once it's known that no capacity would give any safer pair, the reason names the delay limit or the layout, since no effort could help.
 - If the effort can't settle whether an upgrade would help a kept working path, the reason names capacity and says that the search gave up.
 - If several hazards call for the same spare on a link, the table and the message about an overfull link name the one that was declared first.
 - A circuit that `--paths` records with no backup keeps only its working path, so a later run may find it one.

@@ -5,7 +5,7 @@ import ./pairs { Effort, Finding, Request }
 import ./pathfinder { Atlas }
 import ./plan { Obstacle, Route }
 
-// `gave_up` says whether the circuit's own search ran out of effort.
+// `gave_up` says whether the effort cut short any of the planner's attempts for the circuit.
 pub fn find_obstacle(
   network: Network,
   atlas: Atlas,
@@ -39,6 +39,7 @@ pub fn find_kept_obstacle(
   ledger: Ledger,
   circuit: Circuit,
   route: Route,
+  gave_up: Bool,
   effort: Effort,
 ) -> Obstacle {
   trip = atlas.trip(circuit.from, circuit.to, circuit.max_delay.units)
@@ -60,10 +61,10 @@ pub fn find_kept_obstacle(
   new_pair = request.find_safer_route(effort, route) else panic("its own working path fits")
   if new_pair.route.is_safer_than(route) {
     // Nobody should move live traffic while a new backup might still do.
-    return if new_backup.gave_up { :effort } else { :kept_working }
+    return if gave_up or new_backup.gave_up { :effort } else { :kept_working }
   }
 
-  obstacle = find_obstacle(network, atlas, circuit, route, new_pair.gave_up, effort)
+  obstacle = find_obstacle(network, atlas, circuit, route, gave_up or new_pair.gave_up, effort)
   if obstacle != :capacity { return obstacle }
 
   // Nobody should order an upgrade without knowing that live traffic has to move as well.

@@ -63,11 +63,13 @@ type Planner {
   atlas: Atlas,
   effort: Effort,
   routes: SideTable<CircuitId, Route?>,
-  ledger: Ledger,  // always has these routes booked, and the kept paths of circuits yet to come
+  ledger: Ledger,     // always has these routes booked, and the kept paths of circuits yet to come
   kept_only: Ledger,  // has every kept path booked, and nothing else
-  gave_up: SideTable<CircuitId, Bool>,  // whether each circuit's last search ran out of effort
-  shortages: SideTable<CircuitId, Set<Shortage>>,  // and what kept it from finding protection
-  next_repack: Size = 0,  // how many have to be admitted before the next repack
+  // what kept each one's last search from protection
+  shortages: SideTable<CircuitId, Set<Shortage>>,
+  gave_up: SideTable<CircuitId, Bool>,  // whether the effort ever cut short an attempt for each one
+  give_ups: Int = 0,                    // how many searches have given up
+  next_repack: Size = 0,                // how many have to be admitted before the next repack
 }
 
 // Starts with the network's sites, links and kept paths, and none of its circuits.
@@ -121,8 +123,15 @@ fn Planner.admit(edit self, circuit: Circuit) {
   claim are_as_safe(@routes.items, old @routes.items)
 
   id = @enroll(circuit)
+  give_ups = @give_ups
   _ = @reconsider(id)
   if @make_room(id) or @repack_for(id) { @settle() }
+  @note_give_ups(id, since: give_ups)
+}
+
+// An attempt for one circuit is also cut short when a search gives up on moving another.
+fn Planner.note_give_ups(edit self, id: CircuitId, since: Int) {
+  if @give_ups > since { @gave_up[id] = true }
 }
 
 // If a new circuit lacks capacity, goes over all of them again, since an early one couldn't pool
@@ -184,10 +193,10 @@ fn Planner.save_units(edit self) {
   claim @statuses() == (old self).statuses()
 
   // The ledger takes most of the memory, so it's rebuilt if need be, and not copied.
-  (routes, gave_up, shortages) = (copy @routes, copy @gave_up, copy @shortages)
+  (routes, shortages) = (copy @routes, copy @shortages)
   if @try_final_sweeps() { return }
 
-  self = Planner { ..self, routes, gave_up, shortages, ledger: Ledger.new(@network) }
+  self = Planner { ..self, routes, shortages, ledger: Ledger.new(@network) }
   for id: CircuitId, circuit in @network.circuits {
     if @routes[id] is some(route) { @ledger.book(@network, route, circuit.demand) }
   }
@@ -231,9 +240,8 @@ fn Planner.reconsider(edit self, id: CircuitId) -> Bool {
   if @network.circuits[id].keeps_backup() { return false }
 
   current = @assign(id, none)
-  (finding, shortages) = @search(id, @ledger, to_match: current)
+  (finding, shortages) = @search(id, :all_others, to_match: current)
   @shortages[id] = if Status.of(finding?.route) == :protected { Set() } else { shortages }
-  @gave_up[id] = finding is some(found) and found.gave_up
   if finding is some(found) and @is_better(id, found.route, current) {
     @assign(id, found.route)
     return true
@@ -262,12 +270,13 @@ fn Planner.safer_route_alone(edit self, id: CircuitId) -> Route? {
   if @is_protected(id) or circuit.keeps_backup() { return none }
 
   own = kept.route(@network, circuit)
+  current = copy @routes[id]
   if own is some(held) { @kept_only.release(@network, held, circuit.demand) }
-  (finding, _) = @search(id, @kept_only, to_match: @routes[id])
+  (finding, _) = @search(id, :kept_paths, to_match: current)
   if own is some(held) { @kept_only.book(@network, held, circuit.demand) }
 
   Finding { route, .. } = try finding
-  if route.is_safer_than(@routes[id]) { route } else { none }
+  if route.is_safer_than(current) { route } else { none }
 }
 
 // Gives a circuit the route that it would have if it were alone, by moving the circuits that are
@@ -291,8 +300,10 @@ fn Planner.make_room(edit self, id: CircuitId) -> Bool {
 
   @assign(id, ideal)
   displaced.sort_by(((other, _)) => other)
+  give_ups = @give_ups
   if @reroute_as_safely(displaced) { return true }
 
+  @note_give_ups(id, since: give_ups)
   @assign(id, none)
   for (other, _) in displaced { @assign(other, none) }
 
@@ -320,7 +331,7 @@ fn Planner.reroute_as_safely(edit self, displaced: [(CircuitId, Route)]) -> Bool
 
   for (id, previous) in displaced {
     @assign(id, none)  // A kept working path is still booked.
-    Finding { route, .. } = @search(id, @ledger, to_match: previous).0 else return false
+    Finding { route, .. } = @search(id, :all_others, to_match: previous).0 else return false
     if previous.is_safer_than(route) { return false }
     @assign(id, route)
   }
@@ -351,14 +362,22 @@ fn Planner.has_planned_spare(self, id: CircuitId, link: LinkId) -> Bool {
     and not route.working.links.has(link)
 }
 
-// The best route beside those in the ledger, which mustn't have one for this circuit, and the
-// shortages that the search met.
+// What a route has to fit beside.
+type Company = all_others | kept_paths
+
+// The best route beside that company, whose ledger mustn't have one for this circuit, and the
+// shortages that the search met. Every search goes through here, so none gives up unnoticed.
 fn Planner.search(
-  self,
+  edit self,
   id: CircuitId,
-  ledger: Ledger,
+  company: Company,
   to_match: read Route?,
 ) -> (Finding?, Set<Shortage>) {
+  ledger = match company {
+    :all_others => @ledger
+    :kept_paths => @kept_only
+  }
+
   circuit = @network.circuits[id]
   trip = @atlas.trip(circuit.from, circuit.to, circuit.max_delay.units)
   var request = Request {
@@ -370,7 +389,13 @@ fn Planner.search(
   }
 
   finding = request.find_route(@effort, to_match)
-  (finding, request.shortages)
+  shortages = take request.shortages
+  if finding is some(found) and found.gave_up {
+    @gave_up[id] = true
+    @give_ups += 1
+  }
+
+  (finding, shortages)
 }
 
 fn Planner.obstacles(edit self) -> Map<CircuitId, Obstacle> {
@@ -383,8 +408,15 @@ fn Planner.obstacles(edit self) -> Map<CircuitId, Obstacle> {
     if @is_protected(id) { continue }
     if circuit.kept is not none and @routes[id] is some(route) {
       @ledger.release(@network, route, circuit.demand)
-      obstacles[id] =
-        diagnosis.find_kept_obstacle(@network, @atlas, @ledger, circuit, route, @effort)
+      obstacles[id] = diagnosis.find_kept_obstacle(
+        @network,
+        @atlas,
+        @ledger,
+        circuit,
+        route,
+        @gave_up[id],
+        @effort,
+      )
       @ledger.book(@network, route, circuit.demand)
     } else {
       obstacles[id] =

@@ -139,7 +139,8 @@ pub table explanation(obstacle: Obstacle, is_routed: Bool) -> Str {
   :layout                    | false => "no links connect its ends"
   :layout                    | true  => "no two paths in the network share less"
   :effort                    | _     => "the search gave up, and a higher --effort may find paths that share less"
-  :capacity_or_effort        | _     => "it would share less if links had more free capacity; the search gave up, so a higher --effort may help too"
+  :capacity_or_effort        | false => "no path within the delay limit has enough free capacity; the search gave up, so a higher --effort may help too"
+  :capacity_or_effort        | true  => "it would share less if links had more free capacity; the search gave up, so a higher --effort may help too"
   :kept_backup               | _     => "its backup is kept, and one that shares less would fit"
   :kept_working              | _     => "its working path is kept, and a pair that shares less would fit"
   :kept_working_and_capacity | _     => "its working path is kept, and a pair that shares less would also need more free capacity"
