@@ -49,6 +49,11 @@ pub fn random_network(seed: Int) -> Network { network_of(random_file(seed)) }
 
 pub fn busy_network(seed: Int) -> Network { network_of(busy_file(seed)) }
 
+// Each hazard runs through half of the links, so most circuits have to choose which ones to share.
+pub fn tangled_network(seed: Int) -> Network {
+  network_of(draw_file(seed, max_capacity: 16, max_circuits: 15, spread: 0.5))
+}
+
 // Gives about half of the circuits a kept working path, and half of those a backup. They may be
 // any paths that are in time, whether or not they fit.
 pub fn with_any_paths_kept(take network: Network, seed: Int) -> Network {
@@ -78,7 +83,7 @@ pub fn with_paths_kept(network: Network, seed: Int) -> Network {
   fitting
 }
 
-fn draw_file(seed: Int, max_capacity: Int, max_circuits: Int) -> Text {
+fn draw_file(seed: Int, max_capacity: Int, max_circuits: Int, spread: F64 = 0.2) -> Text {
   var rng = random.new(seed), text = ""
   site_count = rng.between(2, 6)
   hazard_count = rng.between(0, 5)
@@ -90,7 +95,7 @@ fn draw_file(seed: Int, max_capacity: Int, max_circuits: Int) -> Text {
   for i in 0..rng.between(site_count, 2 * site_count + 1) {
     text.add("link l{i} {two_sites(edit rng, site_count)} capacity {rng.between(0, max_capacity)}")
     text.add(
-      " delay {rng.between(0, 4)}ms {some_hazards(edit rng, "through", hazard_count, 0.2)}\n"
+      " delay {rng.between(0, 4)}ms {some_hazards(edit rng, "through", hazard_count, spread)}\n"
     )
   }
 

@@ -1,4 +1,7 @@
-import ./fixtures { busy_network, hazard_id, network_of, path_of, random_network }
+import ./fixtures {
+  busy_network, hazard_id, network_of, path_of, random_network, tangled_network,
+  with_any_paths_kept,
+}
 import ./model { Pair }
 import ./network { Circuit, Kept }
 import ./pathfinder { Atlas }
@@ -145,6 +148,47 @@ test "on an empty network, a protected circuit's paths are as short as they can 
           expect not would_protect(network, circuit, route.working, path)
         }
       }
+    }
+  }
+}
+
+fn units_reserved(network: Network, pairs: [Pair]) -> Int { model.peak_loads(network, pairs).sum() }
+
+// No pair that fits and is as safe has a working path with fewer links. None with the same working
+// path needs less spare, or as much and has a quicker backup.
+fn expect_no_detour(network: Network, circuit: Circuit, route: Route, booked: [Pair]) {
+  chosen = Pair { demand: circuit.demand, working: route.working, backup: route.backup }
+  price = (units_reserved(network, booked + [chosen]), model.delay_of(network, route.backup))
+  paths = model.all_paths(network, circuit)
+  for working in paths {
+    has_fewer_links = circuit.kept is none and working.links.size < route.working.links.size
+    if not has_fewer_links and working != route.working { continue }
+    for backup in paths {
+      if model.shared_count(network, working, backup) > route.shared.size { continue }
+      pairs = booked + [Pair { demand: circuit.demand, working, backup }]
+      if not model.fits(network, pairs) { continue }
+      expect not has_fewer_links
+      expect price <= (units_reserved(network, pairs), model.delay_of(network, backup))
+    }
+  }
+}
+
+test "of the safest pairs that fit, it takes the fewest links, then the least spare" (seed: u32) {
+  for offset in 0..20 {
+    draw = Int(seed) + offset
+    drawn = if offset % 2 == 0 { busy_network(draw) } else { tangled_network(draw) }
+    network = with_any_paths_kept(drawn, draw)
+    var ledger = Ledger.new(network), booked = List<Pair>()
+    for circuit in network.circuits {
+      if circuit.kept is some(kept)
+          and kept.working.links.any(link => ledger.free(link) < circuit.demand) {
+        continue
+      }
+
+      route = find(network, ledger, circuit)?.route else continue
+      expect_no_detour(network, circuit, route, booked)
+      ledger.book(network, route, circuit.demand)
+      booked.push(Pair { demand: circuit.demand, working: route.working, backup: route.backup })
     }
   }
 }
