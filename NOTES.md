@@ -37,7 +37,7 @@ None.
 - Priority matters more than totals. Once all circuits are placed, the moves that save units are dropped if they'd change any status, even for the better, since a longer file could lose it again.
 - Only a circuit's status is kept as the file grows. An exposed one may share more hazards in the longer file's plan.
 - A higher effort is a different plan, in which some circuit's status may be worse.
-- Among equally safe routes, we prefer a working path with fewer links, and then a backup that needs less new spare. Delay breaks a tie between backups. It usually breaks one between working paths too, but the search stops at the first pair that's as safe as can be, so the quicker of two equally good paths needn't be the working one. A circuit keeps its route unless another is safer, or as safe and takes fewer units, or it has to make room.
+- Among equally safe routes that fit, a circuit that's being placed gets a working path with the fewest links, and then that path's backup with the least new spare. Delay breaks a tie between backups. Working paths with as many links aren't compared, so the quicker one needn't be chosen. Ties get only the effort that safety leaves over, and running out on one isn't reported. A circuit keeps its route unless another is safer, or as safe and takes fewer units, or it has to make room.
 - "Safer" means that the two paths share fewer hazards. Every hazard counts as one, including a site's and a link's own.
 - A circuit may be moved to make room for another, but never to a route that's less safe.
 - Demand is never split over several paths.

@@ -7,6 +7,8 @@
 //
 // A backup needs no room for a hazard that it shares, but we can't steer it through one. If it
 // misses one, and so doesn't fit, the search also branches on which of its links to do without.
+//
+// Once no pair can be safer, the effort that's left goes into those that are as safe.
 import bitset { BitSet }
 import ./hazards
 import ./ledger { Ledger, Shortage }
@@ -41,6 +43,7 @@ type Branch {
   tolerated: List<HazardId>,  // both paths meet these
   barred: List<HazardId> = [],  // the backup stays off the links whose own hazards these are
   working: Path,
+  has_one_working: Bool,  // whether all of the family's pairs have this very working path
 }
 
 // Branches that bar links multiply quickly, so they get only the effort that's left over.
@@ -60,31 +63,97 @@ pub fn Request.find_safer_route(edit self, effort: Effort, to_beat: Route) -> Fi
   @search(effort, most_shared: to_beat.shared.size - 1)
 }
 
+// What a search is after. It takes these in order, and never gives up one for a later one.
+type Goal = safety | short_working | cheap_backup
+
+// How far a search has come.
+type Search {
+  harmless: List<HazardId>,  // these are sure to cut both paths
+  most_shared: Int?,
+  tries_left: Int,
+  best: Route,
+  passed_over: List<Branch> = [],  // these may serve the next goal
+}
+
+fn Search.is_wanted(self, shared: Int) -> Bool {
+  if @most_shared is some(most) { shared <= most } else { true }
+}
+
+// Whether the branch may have a pair that's nearer to the goal than the best so far.
+fn Search.may_gain_from(self, branch: Branch, goal: Goal) -> Bool {
+  (least, shared) = (branch.tolerated.size, @best.shared.size)
+  @is_wanted(least) and match goal {
+    :safety => least < shared
+    :short_working => (least, branch.working.links.size) < (shared, @best.working.links.size)
+    :cheap_backup => least <= shared
+  }
+}
+
 fn Request.search(edit self, effort: Effort, most_shared: Int?) -> Finding? {
-  first = try @working_path(avoided: [])
+  first = if @kept_working is some(kept) { kept } else { try @working_path(avoided: []) }
   unavoidable = @unavoidable_hazards(first)
-  harmless = unavoidable + hazards.at_ends(@network, first)
-  var best = hazards.route_along(@network, first, first), branches = Heap<Branch>(), tries = 0
-  branches.push(
-    Branch { avoided: [], met: [], tolerated: unavoidable, working: first },
-    is_more_promising,
-  )
+  all_pairs = Branch {
+    avoided: [],
+    met: [],
+    tolerated: unavoidable,
+    working: first,
+    has_one_working: @kept_working is not none,
+  }
 
+  var search = Search {
+    harmless: unavoidable + hazards.at_ends(@network, first),
+    most_shared,
+    tries_left: effort,
+    best: hazards.route_along(@network, first, first),
+  }
+
+  gave_up = not @pursue(edit search, :safety, [all_pairs])
+
+  // Of the pairs that share only what's unavoidable, the best is the first to be found.
+  shared = search.best.shared.size
+  if not gave_up and shared > unavoidable.size and search.is_wanted(shared) {
+    ties = replace(edit search.passed_over, [])
+    _ = @pursue(edit search, :short_working, ties)
+    its_backups = Branch { ..all_pairs, working: search.best.working, has_one_working: true }
+    _ = @pursue(edit search, :cheap_backup, [its_backups])
+  }
+
+  Finding { route: search.best, gave_up }
+}
+
+// Returns false if the effort ran out before these branches did.
+fn Request.pursue(edit self, edit search: Search, goal: Goal, take start: List<Branch>) -> Bool {
+  var branches = Heap.of(start, is_more_promising)
   while branches.pop(is_more_promising) is some(branch) {
-    if branch.tolerated.size >= best.shared.size { continue }
-    if most_shared is some(most) and branch.tolerated.size > most { continue }
-    if tries == effort { return Finding { route: best, gave_up: true } }
-    tries += 1
+    if not search.may_gain_from(branch, goal) {
+      search.passed_over.push(branch)
+      continue
+    }
 
-    (route, children) = @explore(branch, harmless)
-    if route.shared.size < best.shared.size { best = route }
+    if search.tries_left == 0 { return false }
+    search.tries_left -= 1
+
+    (route, children) = @explore(branch, search.harmless)
+    if @is_better(route, search.best) { search.best = route }
     for child in take children { branches.push(child, is_more_promising) }
   }
 
-  Finding { route: best, gave_up: false }
+  true
 }
 
-// Returns a route that fits, and smaller branches that hold all of this one's safer pairs.
+// Backups are compared only for one working path. Both routes have to fit.
+fn Request.is_better(self, route: Route, other: Route) -> Bool {
+  if route.shared.size != other.shared.size { return route.is_safer_than(other) }
+  if route.working != other.working { return route.working.links.size < other.working.links.size }
+  @price(route) < @price(other)
+}
+
+fn Request.price(self, route: Route) -> (i128, i128) {
+  delay = route.backup.links.sum(link => i128(@network.links[link].delay.units))
+  (@ledger.cost(@network, route, @demand), delay)
+}
+
+// Returns a route that fits, and smaller branches that hold all of this one's better pairs.
 fn Request.explore(edit self, branch: Branch, harmless: [HazardId]) -> (Route, List<Branch>) {
   on_working = hazards.between(@network, branch.working).keys()
   tolerated = on_working.filter(hazard => branch.tolerated.has(hazard))
@@ -99,7 +168,8 @@ fn Request.explore(edit self, branch: Branch, harmless: [HazardId]) -> (Route, L
     @route_on(branch.working, branch.needs(suspects, covered: tolerated, harmless))
   }
 
-  if route.shared.size <= branch.tolerated.size { return (route, []) }
+  is_safest = route.shared.size <= branch.tolerated.size
+  if fits and is_safest { return (route, []) }
   if fits or not @has_backup(branch.needs(branch.met + suspects, covered: [], harmless)) {
     return (route, @split(branch, @conflict(branch, suspects, covered: [], harmless)))
   }
@@ -108,7 +178,7 @@ fn Request.explore(edit self, branch: Branch, harmless: [HazardId]) -> (Route, L
   var children = @bar_each_link(branch, hopeful.backup)
 
   // Those branches may never get a turn, so go on with the backups that have room for everything.
-  if branch.barred.is_empty() {
+  if branch.barred.is_empty() and not is_safest {
     children += @split(branch, @conflict(branch, suspects, covered: tolerated, harmless))
   }
 
@@ -143,7 +213,7 @@ fn Request.split(edit self, branch: Branch, conflict: [HazardId]) -> List<Branch
   for i, hazard in conflict {
     met = branch.met + conflict[..i]
     avoided = branch.avoided + [hazard]
-    if @working_path(avoided) is some(working) {
+    if not branch.has_one_working and @working_path(avoided) is some(working) {
       children.push(Branch { ..branch, avoided, met, working })
     }
 
@@ -199,11 +269,6 @@ fn set_of(ids: [HazardId]) -> BitSet { BitSet.of(ids.map(id => Size(Int(id)))) }
 
 // A working path takes its demand on every link, so the cheapest has the fewest links.
 fn Request.working_path(edit self, avoided: [HazardId]) -> Path? {
-  // A branch only ever avoids a hazard that its parent's working path meets.
-  if @kept_working is some(kept) {
-    return if avoided.is_empty() { kept } else { none }
-  }
-
   shunned = set_of(avoided)
   @trip.cheapest(exit => {
     if @risks(exit, shunned) > 0 { return none }
