@@ -34,3 +34,17 @@ pub fn rerouting(network: Network, route: Route) -> List<HazardId> {
   fatal = route.shared + at_ends(network, route.working)
   between(network, route.working).keys().filter(hazard => not fatal.has(hazard))
 }
+
+// How many links and sites each hazard strikes.
+pub fn spread(network: Network) -> SideTable<HazardId, Int> {
+  var counts = SideTable<HazardId, Int>.filled(network.hazards, 0)
+  for link in network.links {
+    for hazard in link.hazards { counts[hazard] += 1 }
+  }
+
+  for site in network.sites {
+    for hazard in site.hazards { counts[hazard] += 1 }
+  }
+
+  counts
+}

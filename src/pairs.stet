@@ -12,12 +12,17 @@
 import bitset { BitSet }
 import ./hazards
 import ./ledger { Ledger, Shortage }
+import ./lessons { Lessons }
 import ./network { HazardId, LinkId, Network, Path, Units }
 import ./pathfinder { Exit, Price, Trip }
 import ./plan { Route }
 
 // How many pairs of paths one search may try. The problem is NP-hard, so there has to be a limit.
 pub type Effort = Int where it >= 1
+
+// A branch that an earlier try has already settled costs no try, but there may be too many of those
+// as well.
+const recalls_per_try = 50
 
 // A request for `demand` units along a trip, beside all that's booked in the ledger.
 pub data Request {
@@ -29,11 +34,21 @@ pub data Request {
   kept_working: read Path? = none,
   // All that has turned its searches away. While these last, what they ruled out stays ruled out.
   shortages: Set<Shortage> = Set(),
+  lessons: Lessons = Lessons.new(),
+  working_paths: Map<List<HazardId>, Frozen<Candidate>?> = Map(),  // by the hazards that they avoid
 }
 
 pub data Finding {
   route: Route,
   gave_up: Bool,  // whether the effort ran out, so that a pair that shares less may exist
+}
+
+// A working path and the hazards between its ends, which many branches may share.
+pub type Candidate { path: Path, hazards: List<HazardId>, meets: BitSet }
+
+fn Request.candidate(self, take path: Path) -> Frozen<Candidate> {
+  met = @trip.widest_first(hazards.between(@network, path).keys())
+  Frozen.of(Candidate { path, hazards: met, meets: set_of(met) })
 }
 
 // A family of pairs, and the working path that we'd like best from it.
@@ -42,12 +57,14 @@ type Branch {
   met: List<HazardId>,  // the working path meets these, so the backup has to stay clear of them
   tolerated: List<HazardId>,  // both paths meet these
   barred: List<HazardId> = [],  // the backup stays off the links whose own hazards these are
-  working: Path,
+  working: Frozen<Candidate>,
   has_one_working: Bool,  // whether all of the family's pairs have this very working path
 }
 
 // Branches that bar links multiply quickly, so they get only the effort that's left over.
-fn Branch.rank(self) -> (Size, Size, Size) { (@barred.size, @tolerated.size, @working.links.size) }
+fn Branch.rank(self) -> (Size, Size, Size) {
+  (@barred.size, @tolerated.size, @working.path.links.size)
+}
 
 fn is_more_promising(a: Branch, b: Branch) -> Bool { a.rank() < b.rank() }
 
@@ -71,6 +88,7 @@ type Search {
   harmless: List<HazardId>,  // these are sure to cut both paths
   most_shared: Int?,
   tries_left: Int,
+  recalls_left: i128,
   best: Route,
   passed_over: List<Branch> = [],  // these may serve the next goal
 }
@@ -84,14 +102,19 @@ fn Search.may_gain_from(self, branch: Branch, goal: Goal) -> Bool {
   (least, shared) = (branch.tolerated.size, @best.shared.size)
   @is_wanted(least) and match goal {
     :safety => least < shared
-    :short_working => (least, branch.working.links.size) < (shared, @best.working.links.size)
+    :short_working => (least, branch.working.path.links.size) < (shared, @best.working.links.size)
     :cheap_backup => least <= shared
   }
 }
 
 fn Request.search(edit self, effort: Effort, most_shared: Int?) -> Finding? {
-  first = if @kept_working is some(kept) { kept } else { try @working_path(avoided: []) }
-  unavoidable = @unavoidable_hazards(first)
+  first = if @kept_working is some(kept) {
+    @candidate(kept)
+  } else {
+    try @working_path(avoided: [])
+  }
+
+  unavoidable = @unavoidable_hazards(first.path)
   all_pairs = Branch {
     avoided: [],
     met: [],
@@ -101,10 +124,11 @@ fn Request.search(edit self, effort: Effort, most_shared: Int?) -> Finding? {
   }
 
   var search = Search {
-    harmless: unavoidable + hazards.at_ends(@network, first),
+    harmless: unavoidable + hazards.at_ends(@network, first.path),
     most_shared,
     tries_left: effort,
-    best: hazards.route_along(@network, first, first),
+    recalls_left: i128(effort) * recalls_per_try,
+    best: hazards.route_along(@network, first.path, first.path),
   }
 
   gave_up = not @pursue(edit search, :safety, [all_pairs])
@@ -114,7 +138,12 @@ fn Request.search(edit self, effort: Effort, most_shared: Int?) -> Finding? {
   if not gave_up and shared > unavoidable.size and search.is_wanted(shared) {
     ties = replace(edit search.passed_over, [])
     _ = @pursue(edit search, :short_working, ties)
-    its_backups = Branch { ..all_pairs, working: search.best.working, has_one_working: true }
+    its_backups = Branch {
+      ..all_pairs,
+      working: @candidate(search.best.working),
+      has_one_working: true,
+    }
+
     _ = @pursue(edit search, :cheap_backup, [its_backups])
   }
 
@@ -127,6 +156,12 @@ fn Request.pursue(edit self, edit search: Search, goal: Goal, take start: List<B
   while branches.pop(is_more_promising) is some(branch) {
     if not search.may_gain_from(branch, goal) {
       search.passed_over.push(branch)
+      continue
+    }
+
+    if search.recalls_left > 0 and @known_conflict(branch) is some(conflict) {
+      search.recalls_left -= 1
+      for child in take @split(branch, conflict) { branches.push(child, is_more_promising) }
       continue
     }
 
@@ -155,17 +190,17 @@ fn Request.price(self, route: Route) -> (i128, i128) {
 
 // Returns a route that fits, and smaller branches that hold all of this one's better pairs.
 fn Request.explore(edit self, branch: Branch, harmless: [HazardId]) -> (Route, List<Branch>) {
-  on_working = hazards.between(@network, branch.working).keys()
+  on_working = branch.working.hazards
   tolerated = on_working.filter(hazard => branch.tolerated.has(hazard))
   suspects = on_working.filter(hazard => not branch.tolerated.has(hazard))
 
   // This counts on the backup to share the tolerated hazards, and so to need no room for them.
-  hopeful = @route_on(branch.working, branch.needs(suspects, covered: [], harmless))
+  hopeful = @route_on(branch.working.path, branch.needs(suspects, covered: [], harmless))
   fits = @ledger.full_link(@network, hopeful, @demand) is none
   route = if fits {
     hopeful
   } else {
-    @route_on(branch.working, branch.needs(suspects, covered: tolerated, harmless))
+    @route_on(branch.working.path, branch.needs(suspects, covered: tolerated, harmless))
   }
 
   is_safest = route.shared.size <= branch.tolerated.size
@@ -201,9 +236,21 @@ fn Request.conflict(
   covered: [HazardId],
   harmless: [HazardId],
 ) -> List<HazardId> {
-  smallest_blocking_set(
-    suspects.filter(hazard => not branch.met.has(hazard)),
-    chosen => not @has_backup(branch.needs(branch.met + chosen, covered, harmless)),
+  blocker = smallest_blocking_set(
+    @trip.widest_first(branch.met + suspects.filter(hazard => not branch.met.has(hazard))),
+    chosen => not @has_backup(branch.needs(chosen, covered, harmless)),
+  )
+
+  // Otherwise it blocks only the backups of this branch.
+  if branch.barred.is_empty() and covered.is_empty() { @lessons.add_blocker(blocker) }
+  blocker.filter(hazard => not branch.met.has(hazard))
+}
+
+fn Request.known_conflict(self, branch: Branch) -> List<HazardId>? {
+  @lessons.conflict(
+    given: branch.met,
+    is_suspect: hazard => branch.working.meets.has(Int(hazard))
+      and not branch.tolerated.has(hazard),
   )
 }
 
@@ -239,7 +286,7 @@ fn smallest_blocking_set(suspects: [HazardId], blocks: fn([HazardId]) -> Bool) -
 fn Request.unavoidable_hazards(edit self, any_path: Path) -> List<HazardId> {
   var unavoidable = List<HazardId>(), suspects = hazards.between(@network, any_path).keys()
   while suspects.pop() is some(hazard) {
-    if @quickest_backup(Needs { shunned: set_of([hazard]), triggers: [] }) is some(detour) {
+    if @quickest_backup(Needs { shunned: [hazard], triggers: [] }) is some(detour) {
       on_detour = hazards.between(@network, detour)
       suspects.retain(suspect => on_detour.has(suspect))
     } else {
@@ -254,7 +301,7 @@ fn Request.unavoidable_hazards(edit self, any_path: Path) -> List<HazardId> {
 
 // What a working path asks of its backup.
 type Needs {
-  shunned: BitSet,           // it should stay clear of these
+  shunned: List<HazardId>,   // it should stay clear of these
   triggers: List<HazardId>,  // and have room when any of these strikes
 }
 
@@ -262,14 +309,25 @@ type Needs {
 // cut both paths, so it never calls on the backup.
 fn Branch.needs(self, shunned: [HazardId], covered: [HazardId], harmless: [HazardId]) -> Needs {
   triggers = (shunned + covered).filter(hazard => not harmless.has(hazard))
-  Needs { shunned: set_of(shunned + @barred), triggers }
+  Needs { shunned: shunned + @barred, triggers }
 }
 
 fn set_of(ids: [HazardId]) -> BitSet { BitSet.of(ids.map(id => Size(Int(id)))) }
 
 // A working path takes its demand on every link, so the cheapest has the fewest links.
-fn Request.working_path(edit self, avoided: [HazardId]) -> Path? {
+fn Request.working_path(edit self, avoided: [HazardId]) -> Frozen<Candidate>? {
+  key = avoided.sorted()
+  if @working_paths.get(key) is some(known) { return known }
+
   shunned = set_of(avoided)
+  path = if @lessons.is_blocked(shunned) { none } else { @shortest_path(shunned) }
+  found = path.map(shortest => @candidate(shortest))
+  if found is some(working) { @lessons.add_detour(working.meets) }
+  @working_paths[key] = found
+  found
+}
+
+fn Request.shortest_path(edit self, shunned: BitSet) -> Path? {
   @trip.cheapest(exit => {
     if @risks(exit, shunned) > 0 { return none }
     if @ledger.free(exit.link) < @demand {
@@ -287,10 +345,11 @@ fn Request.route_on(edit self, working: Path, needs: Needs) -> Route {
   var extra_spare = SideTable<LinkId, Units??>.filled(@network.links, none)
   for link in working.links { extra_spare[link] = some(some(0)) }
 
+  shunned = set_of(needs.shunned)
   backup = @trip.cheapest(exit => {
     units = extra_spare[exit.link] else @ledger.extra_spare(exit.link, @demand, needs.triggers)
     extra_spare[exit.link] = some(units)
-    Price { risks: @risks(exit, needs.shunned), units: try units }
+    Price { risks: @risks(exit, shunned), units: try units }
   }) else panic("the working path itself is open to the backup")
 
   for link: LinkId, _ in @network.links {
@@ -302,11 +361,21 @@ fn Request.route_on(edit self, working: Path, needs: Needs) -> Route {
   hazards.route_along(@network, working, backup)
 }
 
-fn Request.has_backup(edit self, needs: Needs) -> Bool { @quickest_backup(needs) is not none }
+fn Request.has_backup(edit self, needs: Needs) -> Bool {
+  if @lessons.has_detour(needs.shunned) { return true }
+
+  backup = @quickest_backup(needs) else return false
+  if backup.links.all(link => @ledger.free(link) >= @demand) {
+    @lessons.add_detour(set_of(hazards.between(@network, backup).keys()))
+  }
+
+  true
+}
 
 fn Request.quickest_backup(edit self, needs: Needs) -> Path? {
+  shunned = set_of(needs.shunned)
   @trip.quickest(exit => {
-    if @risks(exit, needs.shunned) > 0 { return false }
+    if @risks(exit, shunned) > 0 { return false }
     has_room = @ledger.free(exit.link) >= @demand
       or @ledger.extra_spare(exit.link, @demand, needs.triggers) is not none
     if not has_room {

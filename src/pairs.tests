@@ -82,6 +82,33 @@ test "no pair of paths that fits beside the circuits before it shares less" (see
   for offset in 0..50 { expect_safest_pairs(random_network(Int(seed) + offset)) }
 }
 
+test "nor does one where the hazards are widespread" (seed: u32) {
+  for offset in 0..20 { expect_safest_pairs(tangled_network(Int(seed) + offset)) }
+}
+
+// There's a link for each way of missing two of the eight carriers, so any two share at least four.
+fn leased_lines() -> Network {
+  var text = "site a\nsite b\n"
+  for i in 0..8 { text.add("hazard c{i}\n") }
+  for one in 0..8 {
+    for other in 0..one {
+      text.add("link l{one}{other} a b capacity 1 delay 1ms through")
+      for i in 0..8 {
+        if i != one and i != other { text.add(" c{i}") }
+      }
+
+      text.add("\n")
+    }
+  }
+
+  network_of("{text}circuit bank a b demand 1 max-delay 1ms")
+}
+
+test "what one try has shown about widespread hazards costs no second try" {
+  finding = find_first(leased_lines(), effort: 200)
+  expect finding.route.shared.size == 4 and not finding.gave_up
+}
+
 test "a kept working path stays, even if it leaves no backup that shares nothing" {
   network = network_of("{trap}\nworking bank quick")
   finding = find_first(network)

@@ -1,11 +1,12 @@
 // Finds the cheapest path between two sites that meets a delay limit.
-import ./network { LinkId, Network, Path, SiteId }
+import ./hazards
+import ./network { HazardId, LinkId, Network, Path, SiteId }
 
 // One way out of a site. Delays here are in millionths of a millisecond, and are added up in an
 // i128, where no path can overflow.
 pub data Exit { link: LinkId, to: SiteId, delay: Int }
 
-pub type Atlas { exits: SideTable<SiteId, List<Exit>> }
+pub type Atlas { exits: SideTable<SiteId, List<Exit>>, spread: SideTable<HazardId, Int> }
 
 pub fn Atlas.new(network: Network) -> Atlas {
   var exits = SideTable<SiteId, List<Exit>>.filled(network.sites, [])
@@ -14,7 +15,7 @@ pub fn Atlas.new(network: Network) -> Atlas {
     exits[link.to].push(Exit { link: id, to: link.from, delay: link.delay.units })
   }
 
-  Atlas { exits }
+  Atlas { exits, spread: hazards.spread(network) }
 }
 
 // The least delay from each site to `goal`, or none where no links lead there.
@@ -47,6 +48,10 @@ pub type Trip {
 
 pub fn Atlas.trip(self, from: SiteId, to: SiteId, max_delay: i128?) -> Trip {
   Trip { atlas: self, from, to, max_delay, delays_left: @delays_to(to) }
+}
+
+pub fn Trip.widest_first(self, ids: [HazardId]) -> List<HazardId> {
+  ids.sorted_by(hazard => -@atlas.spread[hazard])
 }
 
 // The start of a path. `step` leads back through the trail to the trip's first site.
