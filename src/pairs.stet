@@ -61,6 +61,15 @@ type Branch {
   has_one_working: Bool,  // whether all of the family's pairs have this very working path
 }
 
+// The hazards on the working path that its backup should stay clear of.
+fn Branch.suspects(self) -> List<HazardId> {
+  @working.hazards.filter(hazard => not @tolerated.has(hazard))
+}
+
+fn Branch.tolerated_on_working(self) -> List<HazardId> {
+  @working.hazards.filter(hazard => @tolerated.has(hazard))
+}
+
 // Branches that bar links multiply quickly, so they get only the effort that's left over.
 fn Branch.rank(self) -> (Size, Size, Size) {
   (@barred.size, @tolerated.size, @working.path.links.size)
@@ -90,6 +99,7 @@ type Search {
   tries_left: Int,
   recalls_left: i128,
   best: Route,
+  unpaired: List<Branch> = [],     // these were tried, but haven't been given their best backup
   passed_over: List<Branch> = [],  // these may serve the next goal
 }
 
@@ -152,25 +162,30 @@ fn Request.search(edit self, effort: Effort, most_shared: Int?) -> Finding? {
 
 // Returns false if the effort ran out before these branches did.
 fn Request.pursue(edit self, edit search: Search, goal: Goal, take start: List<Branch>) -> Bool {
-  var branches = Heap.of(start, is_more_promising)
+  var branches = Heap.of(start, is_more_promising), has_barred = false
   while branches.pop(is_more_promising) is some(branch) {
+    // The best pair so far matters when it's all that there will be, or when it can save effort for
+    // the branches that bar links.
+    if goal == :safety and (search.tries_left == 0 or has_barred) { @pair_up(edit search) }
     if not search.may_gain_from(branch, goal) {
       search.passed_over.push(branch)
       continue
     }
 
-    if search.recalls_left > 0 and @known_conflict(branch) is some(conflict) {
+    children = if search.recalls_left > 0 and @known_conflict(branch) is some(conflict) {
       search.recalls_left -= 1
-      for child in take @split(branch, conflict) { branches.push(child, is_more_promising) }
-      continue
+      @split(branch, conflict)
+    } else if search.tries_left > 0 {
+      search.tries_left -= 1
+      @explore(edit search, branch)
+    } else {
+      return false
     }
 
-    if search.tries_left == 0 { return false }
-    search.tries_left -= 1
-
-    (route, children) = @explore(branch, search.harmless)
-    if @is_better(route, search.best) { search.best = route }
-    for child in take children { branches.push(child, is_more_promising) }
+    for child in take children {
+      if not child.barred.is_empty() { has_barred = true }
+      branches.push(child, is_more_promising)
+    }
   }
 
   true
@@ -188,36 +203,54 @@ fn Request.price(self, route: Route) -> (i128, i128) {
   (@ledger.cost(@network, route, @demand), delay)
 }
 
-// Returns a route that fits, and smaller branches that hold all of this one's better pairs.
-fn Request.explore(edit self, branch: Branch, harmless: [HazardId]) -> (Route, List<Branch>) {
-  on_working = branch.working.hazards
-  tolerated = on_working.filter(hazard => branch.tolerated.has(hazard))
-  suspects = on_working.filter(hazard => not branch.tolerated.has(hazard))
+// Returns smaller branches that hold all of this one's pairs that are better than the best so far.
+fn Request.explore(edit self, edit search: Search, branch: Branch) -> List<Branch> {
+  (suspects, tolerated) = (branch.suspects(), branch.tolerated_on_working())
+  harmless = copy search.harmless
+
+  // Finding the least bad backup is slow, and needless if the search gets to a good one.
+  if not @has_backup(branch.needs(suspects, covered: [], harmless)) {
+    search.unpaired.push(branch)
+    return @split(branch, @conflict(branch, suspects, covered: [], harmless))
+  }
+
+  misfit = @pair(edit search, branch) else return []
+  if not @has_backup(branch.needs(branch.met + suspects, covered: [], harmless)) {
+    return @split(branch, @conflict(branch, suspects, covered: [], harmless))
+  }
+
+  // The hopeful backup avoided every suspect, but missed a hazard that it had no room for.
+  var children = @bar_each_link(branch, misfit)
+
+  // Those branches may never get a turn, so go on with the backups that have room for everything.
+  if branch.barred.is_empty()
+      and not @has_backup(branch.needs(suspects, covered: tolerated, harmless)) {
+    children += @split(branch, @conflict(branch, suspects, covered: tolerated, harmless))
+  }
+
+  children
+}
+
+// Gives the branch's working path its best backup, and keeps that route if it's the best so far.
+// Returns the backup that it hoped for, if that didn't fit.
+fn Request.pair(edit self, edit search: Search, branch: Branch) -> Path? {
+  (working, suspects) = (branch.working.path, branch.suspects())
 
   // This counts on the backup to share the tolerated hazards, and so to need no room for them.
-  hopeful = @route_on(branch.working.path, branch.needs(suspects, covered: [], harmless))
+  hopeful = @route_on(working, branch.needs(suspects, covered: [], search.harmless))
   fits = @ledger.full_link(@network, hopeful, @demand) is none
   route = if fits {
     hopeful
   } else {
-    @route_on(branch.working.path, branch.needs(suspects, covered: tolerated, harmless))
+    @route_on(working, branch.needs(suspects, branch.tolerated_on_working(), search.harmless))
   }
 
-  is_safest = route.shared.size <= branch.tolerated.size
-  if fits and is_safest { return (route, []) }
-  if fits or not @has_backup(branch.needs(branch.met + suspects, covered: [], harmless)) {
-    return (route, @split(branch, @conflict(branch, suspects, covered: [], harmless)))
-  }
+  if @is_better(route, search.best) { search.best = route }
+  if fits { none } else { hopeful.backup }
+}
 
-  // The hopeful backup avoided every suspect, but missed a hazard that it had no room for.
-  var children = @bar_each_link(branch, hopeful.backup)
-
-  // Those branches may never get a turn, so go on with the backups that have room for everything.
-  if branch.barred.is_empty() and not is_safest {
-    children += @split(branch, @conflict(branch, suspects, covered: tolerated, harmless))
-  }
-
-  (route, children)
+fn Request.pair_up(edit self, edit search: Search) {
+  for branch in replace(edit search.unpaired, []) { _ = @pair(edit search, branch) }
 }
 
 // The branches for every backup but this one. Any other stays off one of its links.
