@@ -80,20 +80,46 @@ fn is_more_promising(a: Branch, b: Branch) -> Bool { a.rank() < b.rank() }
 // Returns none if there isn't even a working path. No effort goes into pairs that would be less
 // safe than `to_match`, so if the result is one of those, it may not be the best of them.
 pub fn Request.find_route(edit self, effort: Effort, to_match: read Route? = none) -> Finding? {
-  @search(effort, most_shared: to_match?.shared.size)
+  var search = try @start(effort, most_shared: to_match?.shared.size)
+  gave_up = not @pursue(edit search, :safety, [search.all_pairs])
+
+  // Of the pairs that share only what's unavoidable, the best is the first to be found.
+  shared = search.best.shared.size
+  if not gave_up and shared > search.all_pairs.tolerated.size and search.is_wanted(shared) {
+    ties = replace(edit search.passed_over, [])
+    _ = @pursue(edit search, :short_working, ties)
+    working = @candidate(search.best.working)
+    its_backups = Branch { ..search.all_pairs, working, has_one_working: true }
+    _ = @pursue(edit search, :cheap_backup, [its_backups])
+  }
+
+  Finding { route: search.best, gave_up }
 }
 
-// The same, but with no effort for pairs that are only as safe as `to_beat`. So it gives up only if
-// a safer one may exist.
-pub fn Request.find_safer_route(edit self, effort: Effort, to_beat: Route) -> Finding? {
-  @search(effort, most_shared: to_beat.shared.size - 1)
+pub type Answer = yes | no | unsettled
+
+// Whether some route that fits is safer than this one. It stops at the first that it finds.
+pub fn Request.has_safer_route(edit self, effort: Effort, than: read Route?) -> Answer {
+  var search = @start(effort, most_shared: than.map(route => route.shared.size - 1)) else return :no
+  if search.is_wanted(search.best.shared.size) { return :yes }
+
+  is_settled = @pursue(edit search, :any_wanted, [search.all_pairs])
+  if search.is_wanted(search.best.shared.size) {
+    :yes
+  } else if is_settled {
+    :no
+  } else {
+    :unsettled
+  }
 }
 
-// What a search is after. It takes these in order, and never gives up one for a later one.
-type Goal = safety | short_working | cheap_backup
+// What a search is after. `find_route` takes the last three in order, and never gives up one for a
+// later one.
+type Goal = any_wanted | safety | short_working | cheap_backup
 
 // How far a search has come.
 type Search {
+  all_pairs: Branch,
   harmless: List<HazardId>,  // these are sure to cut both paths
   most_shared: Int?,
   tries_left: Int,
@@ -111,13 +137,14 @@ fn Search.is_wanted(self, shared: Int) -> Bool {
 fn Search.may_gain_from(self, branch: Branch, goal: Goal) -> Bool {
   (least, shared) = (branch.tolerated.size, @best.shared.size)
   @is_wanted(least) and match goal {
+    :any_wanted => not @is_wanted(shared)
     :safety => least < shared
     :short_working => (least, branch.working.path.links.size) < (shared, @best.working.links.size)
     :cheap_backup => least <= shared
   }
 }
 
-fn Request.search(edit self, effort: Effort, most_shared: Int?) -> Finding? {
+fn Request.start(edit self, effort: Effort, most_shared: Int?) -> Search? {
   first = if @kept_working is some(kept) {
     @candidate(kept)
   } else {
@@ -133,31 +160,14 @@ fn Request.search(edit self, effort: Effort, most_shared: Int?) -> Finding? {
     has_one_working: @kept_working is not none,
   }
 
-  var search = Search {
+  Search {
+    all_pairs,
     harmless: unavoidable + hazards.at_ends(@network, first.path),
     most_shared,
     tries_left: effort,
     recalls_left: i128(effort) * recalls_per_try,
     best: hazards.route_along(@network, first.path, first.path),
   }
-
-  gave_up = not @pursue(edit search, :safety, [all_pairs])
-
-  // Of the pairs that share only what's unavoidable, the best is the first to be found.
-  shared = search.best.shared.size
-  if not gave_up and shared > unavoidable.size and search.is_wanted(shared) {
-    ties = replace(edit search.passed_over, [])
-    _ = @pursue(edit search, :short_working, ties)
-    its_backups = Branch {
-      ..all_pairs,
-      working: @candidate(search.best.working),
-      has_one_working: true,
-    }
-
-    _ = @pursue(edit search, :cheap_backup, [its_backups])
-  }
-
-  Finding { route: search.best, gave_up }
 }
 
 // Returns false if the effort ran out before these branches did.
@@ -166,7 +176,10 @@ fn Request.pursue(edit self, edit search: Search, goal: Goal, take start: List<B
   while branches.pop(is_more_promising) is some(branch) {
     // The best pair so far matters when it's all that there will be, or when it can save effort for
     // the branches that bar links.
-    if goal == :safety and (search.tries_left == 0 or has_barred) { @pair_up(edit search) }
+    if goal is :any_wanted | :safety and (search.tries_left == 0 or has_barred) {
+      @pair_up(edit search)
+    }
+
     if not search.may_gain_from(branch, goal) {
       search.passed_over.push(branch)
       continue

@@ -68,8 +68,9 @@ type Planner {
   // what kept each one's last search from protection
   shortages: SideTable<CircuitId, Set<Shortage>>,
   gave_up: SideTable<CircuitId, Bool>,  // whether the effort ever cut short an attempt for each one
-  give_ups: Int = 0,                    // how many searches have given up
-  next_repack: Size = 0,                // how many have to be admitted before the next repack
+  ideals: Map<CircuitId, Route?> = Map(),  // what `ideal` has found, which no move can change
+  give_ups: Int = 0,  // how many searches have given up
+  next_repack: Size = 0,  // how many have to be admitted before the next repack
 }
 
 // Starts with the network's sites, links and kept paths, and none of its circuits.
@@ -240,7 +241,14 @@ fn Planner.reconsider(edit self, id: CircuitId) -> Bool {
   if @network.circuits[id].keeps_backup() { return false }
 
   current = @assign(id, none)
-  (finding, shortages) = @search(id, :all_others, to_match: current)
+  is_on_ideal = current is some(route)
+    and @ideals.get(id) is some(some(ideal))
+    and route.working == ideal.working
+    and not ideal.is_safer_than(route)
+  (finding, shortages) = @search(id, :all_others, to_match: current, keeps_working: is_on_ideal)
+
+  // If no link turned the search away, the other circuits made no difference.
+  if shortages.is_empty() and not @ideals.has(id) { @ideals[id] = finding?.route }
   @shortages[id] = if Status.of(finding?.route) == :protected { Set() } else { shortages }
   if finding is some(found) and @is_better(id, found.route, current) {
     @assign(id, found.route)
@@ -266,17 +274,25 @@ fn Planner.safer_route_alone(edit self, id: CircuitId) -> Route? {
     @routes.get(id) is some(current) and is_as_safe(result, current)
   }
 
-  circuit = @network.circuits[id]
-  if @is_protected(id) or circuit.keeps_backup() { return none }
+  if @is_protected(id) or @network.circuits[id].keeps_backup() { return none }
 
+  route = try @ideal(id)
+  if route.is_safer_than(@routes[id]) { route } else { none }
+}
+
+// A route that's as safe and as short as any that the circuit could have, if it were alone with the
+// kept paths.
+fn Planner.ideal(edit self, id: CircuitId) -> Route? {
+  if @ideals.get(id) is some(known) { return known }
+
+  circuit = @network.circuits[id]
   own = kept.route(@network, circuit)
-  current = copy @routes[id]
   if own is some(held) { @kept_only.release(@network, held, circuit.demand) }
-  (finding, _) = @search(id, :kept_paths, to_match: current)
+  (finding, _) = @search(id, :kept_paths, to_match: none)
   if own is some(held) { @kept_only.book(@network, held, circuit.demand) }
 
-  Finding { route, .. } = try finding
-  if route.is_safer_than(current) { route } else { none }
+  @ideals[id] = finding?.route
+  finding?.route
 }
 
 // Gives a circuit the route that it would have if it were alone, by moving the circuits that are
@@ -372,6 +388,7 @@ fn Planner.search(
   id: CircuitId,
   company: Company,
   to_match: read Route?,
+  keeps_working: Bool = false,
 ) -> (Finding?, Set<Shortage>) {
   ledger = match company {
     :all_others => @ledger
@@ -385,7 +402,7 @@ fn Planner.search(
     ledger,
     trip,
     demand: circuit.demand,
-    kept_working: circuit.kept?.working,
+    kept_working: if keeps_working { to_match?.working } else { circuit.kept?.working },
   }
 
   finding = request.find_route(@effort, to_match)
