@@ -29,7 +29,11 @@ pub fn Ledger.free(self, link: LinkId) -> Int {
 pub fn Ledger.extra_spare(self, link: LinkId, demand: Units, triggers: [HazardId]) -> Units? {
   account = @accounts[link]
   var busiest = 0
-  for hazard in triggers { busiest = max(busiest, account.moved.get(hazard) else 0) }
+  for hazard in triggers {
+    if busiest == account.spare { break }  // No hazard moves more.
+    busiest = max(busiest, account.moved.get(hazard) else 0)
+  }
+
   if demand > account.capacity - account.working - busiest { return none }
   max(busiest + demand - account.spare, 0)
 }

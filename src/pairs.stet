@@ -374,14 +374,11 @@ fn Request.working_path(edit self, avoided: [HazardId]) -> Frozen<Candidate>? {
 }
 
 fn Request.shortest_path(edit self, shunned: BitSet) -> Path? {
-  @trip.cheapest(exit => {
-    if @risks(exit, shunned) > 0 { return none }
-    if @ledger.free(exit.link) < @demand {
-      @shortages.add(:working(exit.link))
-      return none
-    }
-
-    Price { units: 1 }
+  @trip.shortest(exit => {
+    if @risks(exit, shunned) > 0 { return false }
+    has_room = @ledger.free(exit.link) >= @demand
+    if not has_room { @shortages.add(:working(exit.link)) }
+    has_room
   })
 }
 

@@ -2,8 +2,8 @@
 import ./hazards
 import ./network { HazardId, LinkId, Network, Path, SiteId }
 
-// One way out of a site. Delays here are in millionths of a millisecond, and are added up in an
-// i128, where no path can overflow.
+// One way out of a site. Delays here are in millionths of a millisecond. They're only ever taken
+// from the time that's left, so no path can overflow.
 pub data Exit { link: LinkId, to: SiteId, delay: Int }
 
 pub type Atlas { exits: SideTable<SiteId, List<Exit>>, spread: SideTable<HazardId, Int> }
@@ -18,20 +18,28 @@ pub fn Atlas.new(network: Network) -> Atlas {
   Atlas { exits, spread: hazards.spread(network) }
 }
 
-// The least delay from each site to `goal`, or none where no links lead there.
-fn Atlas.delays_to(self, goal: SiteId) -> SideTable<SiteId, i128?> {
-  var delays = SideTable<SiteId, i128?>.filled(@exits.items, none)
-  var queue = Heap<(i128, SiteId)>()
-  queue.push((0, goal), (a, b) => a < b)
-  while queue.pop((a, b) => a < b) is some((delay, site)) {
-    if delays[site] is not none { continue }
-    delays[site] = delay
+// How much of the limit a path may have used by each site, and still be at `goal` in time. That's
+// negative where none can.
+fn Atlas.deadlines(self, goal: SiteId, limit: Int, is_timed: Bool) -> SideTable<SiteId, Int> {
+  var deadlines = SideTable<SiteId, Int>.filled(@exits.items, -1), queue = Heap<(Int, SiteId)>()
+  deadlines[goal] = limit
+  queue.push((limit, goal), (a, b) => a.0 > b.0)
+  while queue.pop((a, b) => a.0 > b.0) is some((deadline, site)) {
+    if deadline < deadlines[site] { continue }
     for exit in @exits[site] {
-      if delays[exit.to] is none { queue.push((delay + exit.delay, exit.to), (a, b) => a < b) }
+      earlier = deadline - exit.time(is_timed)
+      if earlier <= deadlines[exit.to] { continue }
+      deadlines[exit.to] = earlier
+      queue.push((earlier, exit.to), (a, b) => a.0 > b.0)
     }
   }
 
-  delays
+  deadlines
+}
+
+// With no delay limit, each link counts as 1, which still steers a search toward its goal.
+fn Exit.time(self, is_timed: Bool) -> Int {
+  if is_timed { @delay } else { 1 }
 }
 
 // What it costs to take an exit. Any number of units is better than one more risk.
@@ -42,62 +50,67 @@ pub type Trip {
   atlas: read Atlas,
   pub readonly from: SiteId,
   pub readonly to: SiteId,
-  max_delay: i128?,
-  delays_left: SideTable<SiteId, i128?>,
+  is_timed: Bool,
+  deadlines: SideTable<SiteId, Int>,
 }
 
-pub fn Atlas.trip(self, from: SiteId, to: SiteId, max_delay: i128?) -> Trip {
-  Trip { atlas: self, from, to, max_delay, delays_left: @delays_to(to) }
+pub fn Atlas.trip(self, from: SiteId, to: SiteId, max_delay: Int?) -> Trip {
+  is_timed = max_delay is not none
+  deadlines = @deadlines(to, limit: max_delay else Int.max_value(), is_timed)
+  Trip { atlas: self, from, to, is_timed, deadlines }
 }
 
 pub fn Trip.widest_first(self, ids: [HazardId]) -> List<HazardId> {
   ids.sorted_by(hazard => -@atlas.spread[hazard])
 }
 
-// The start of a path. `step` leads back through the trail to the trip's first site.
-type Label { risks: Int, units: i128, earliest_arrival: i128, delay: i128, step: Step }
-type Step { site: SiteId, came_by: (LinkId, Size)? }
+// The last link of a path, and where the step before it is in the trail. The first is at 0.
+type Step { site: SiteId, came_by: (LinkId, Size)?, delay: Int }
 
-fn is_cheaper(a: Label, b: Label) -> Bool {
-  (a.risks, a.units, a.earliest_arrival) < (b.risks, b.units, b.earliest_arrival)
+// The start of a path. `slack` is the time that it has to spare, if it goes on the quickest way.
+type Label<Cost> { cost: Cost, slack: Int, step: Size }
+
+fn is_cheaper<Cost: Ordered + Plain>(a: Label<Cost>, b: Label<Cost>) -> Bool {
+  if a.cost == b.cost { a.slack > b.slack } else { a.cost < b.cost }
 }
 
 // Returns the cheapest path that's in time, and the quickest if several cost the same. An exit
 // whose price is none is closed.
-//
-// Labels leave the queue cheapest first, so a site is worth another visit only by a quicker way.
-// That also keeps loops out of a path.
 pub fn Trip.cheapest(self, price_of: fn(Exit) -> Price?) -> Path? {
-  var quickest = SideTable<SiteId, i128?>.filled(@delays_left.items, none)
-  var trail = List<Step>(), queue = Heap<Label>()
-  start = Step { site: @from, came_by: none }
-  queue.push(Label { risks: 0, units: 0, earliest_arrival: 0, delay: 0, step: start }, is_cheaper)
+  free: (Int, i128) = (0, 0)
+  @search(free, (cost, exit) => {
+    price = try price_of(exit)
+    (cost.0 + price.risks, cost.1 + price.units)
+  })
+}
+
+// The same for the path with the fewest links, by the exits that are open.
+pub fn Trip.shortest(self, is_open: fn(Exit) -> Bool) -> Path? {
+  @search(0, (links, exit) => if is_open(exit) { links + 1 } else { none })
+}
+
+// Labels leave the queue cheapest first, so a site is worth another visit only by a quicker way.
+// That also keeps loops out of a path. No exit may lower the cost.
+fn Trip.search<Cost: Ordered + Plain>(self, free: Cost, add: fn(Cost, Exit) -> Cost?) -> Path? {
+  var deadlines = copy @deadlines, queue = Heap<Label<Cost>>()
+  var trail: List<Step> = [Step { site: @from, came_by: none, delay: 0 }]
+  queue.push(Label { cost: free, slack: 0, step: 0 }, is_cheaper)
 
   while queue.pop(is_cheaper) is some(label) {
-    site = label.step.site
-    if quickest[site] is some(delay) and delay <= label.delay { continue }
-    if site == @to { return trace_back(label.step, trail) }
-    quickest[site] = label.delay
-    here = trail.size
-    trail.push(label.step)
+    Step { site, delay, .. } = trail[label.step]
+    if delay > deadlines[site] { continue }
+    if site == @to { return trace_back(trail[label.step], trail) }
+    deadlines[site] = delay - 1
 
     for exit in @atlas.exits[site] {
-      delay = label.delay + exit.delay
-      if quickest[exit.to] is some(known) and known <= delay { continue }
-      earliest_arrival = delay + (@delays_left[exit.to] else continue)
-      if @max_delay is some(limit) and earliest_arrival > limit { continue }
-      price = price_of(exit) else continue
-      step = Step { site: exit.to, came_by: (exit.link, here) }
+      time = exit.time(@is_timed)
+      if time > deadlines[exit.to] - delay { continue }
+      cost = add(label.cost, exit) else continue
       queue.push(
-        Label {
-          risks: label.risks + price.risks,
-          units: label.units + price.units,
-          earliest_arrival,
-          delay,
-          step,
-        },
+        Label { cost, slack: @deadlines[exit.to] - delay - time, step: trail.size },
         is_cheaper,
       )
+      trail.push(Step { site: exit.to, came_by: (exit.link, label.step), delay: delay + time })
     }
   }
 
@@ -106,7 +119,7 @@ pub fn Trip.cheapest(self, price_of: fn(Exit) -> Price?) -> Path? {
 
 // Returns the quickest path by the exits that are open, if it's in time.
 pub fn Trip.quickest(self, is_open: fn(Exit) -> Bool) -> Path? {
-  @cheapest(exit => if is_open(exit) { Price {} } else { none })
+  @search(0, (_, exit) => if is_open(exit) { 0 } else { none })
 }
 
 fn trace_back(last: Step, trail: [Step]) -> Path {
