@@ -16,11 +16,20 @@ pub fn find_obstacle(
 ) -> Obstacle {
   trip = atlas.trip(circuit.from, circuit.to, circuit.max_delay.units)
   match has_safer_ignoring_capacity(network, trip, route, effort) {
-    :yes => return if gave_up { :capacity_or_effort } else { :capacity }
-    :unsettled => return :effort
-    :no => {}
+    :yes => if gave_up { :capacity_or_effort } else { :capacity }
+    :unsettled => :effort
+    :no => delay_or_layout(network, atlas, circuit, route, effort)
   }
+}
 
+// For a circuit that no capacity would give a safer route within its delay limit.
+pub fn delay_or_layout(
+  network: Network,
+  atlas: Atlas,
+  circuit: Circuit,
+  route: Route?,
+  effort: Effort,
+) -> Obstacle {
   unhurried = atlas.trip(circuit.from, circuit.to, none)
   match has_safer_ignoring_capacity(network, unhurried, route, effort) {
     :yes => :delay

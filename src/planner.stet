@@ -68,7 +68,7 @@ type Planner {
   // what kept each one's last search from protection
   shortages: SideTable<CircuitId, Set<Shortage>>,
   gave_up: SideTable<CircuitId, Bool>,  // whether the effort ever cut short an attempt for each one
-  ideals: Map<CircuitId, Route?> = Map(),  // what `ideal` has found, which no move can change
+  ideals: Map<CircuitId, Ideal> = Map(),  // those that are known, which no move can change
   give_ups: Int = 0,  // how many searches have given up
   next_repack: Size = 0,  // how many have to be admitted before the next repack
 }
@@ -241,14 +241,11 @@ fn Planner.reconsider(edit self, id: CircuitId) -> Bool {
   if @network.circuits[id].keeps_backup() { return false }
 
   current = @assign(id, none)
-  is_on_ideal = current is some(route)
-    and @ideals.get(id) is some(some(ideal))
-    and route.working == ideal.working
-    and not ideal.is_safer_than(route)
-  (finding, shortages) = @search(id, :all_others, to_match: current, keeps_working: is_on_ideal)
+  keeps_working = current is some(route) and @is_on_ideal_path(id, route)
+  (finding, shortages) = @search(id, :all_others, to_match: current, keeps_working)
 
   // If no link turned the search away, the other circuits made no difference.
-  if shortages.is_empty() and not @ideals.has(id) { @ideals[id] = finding?.route }
+  if shortages.is_empty() and not @ideals.has(id) { @ideals[id] = Ideal.of(finding, shortages) }
   @shortages[id] = if Status.of(finding?.route) == :protected { Set() } else { shortages }
   if finding is some(found) and @is_better(id, found.route, current) {
     @assign(id, found.route)
@@ -276,23 +273,46 @@ fn Planner.safer_route_alone(edit self, id: CircuitId) -> Route? {
 
   if @is_protected(id) or @network.circuits[id].keeps_backup() { return none }
 
-  route = try @ideal(id)
+  route = try @ideal_route(id)
   if route.is_safer_than(@routes[id]) { route } else { none }
 }
 
-// A route that's as safe and as short as any that the circuit could have, if it were alone with the
-// kept paths.
-fn Planner.ideal(edit self, id: CircuitId) -> Route? {
-  if @ideals.get(id) is some(known) { return known }
+// What a circuit could have if it were alone with the kept paths.
+type Ideal {
+  // none is safer, or as safe with a shorter working path, unless its search gave up
+  route: Route?,
+  is_safest_at_any_capacity: Bool,
+}
 
-  circuit = @network.circuits[id]
-  own = kept.route(@network, circuit)
-  if own is some(held) { @kept_only.release(@network, held, circuit.demand) }
-  (finding, _) = @search(id, :kept_paths, to_match: none)
-  if own is some(held) { @kept_only.book(@network, held, circuit.demand) }
+fn Ideal.of(finding: Finding?, shortages: Set<Shortage>) -> Ideal {
+  gave_up = finding is some(found) and found.gave_up
+  Ideal { route: finding?.route, is_safest_at_any_capacity: shortages.is_empty() and not gave_up }
+}
 
-  @ideals[id] = finding?.route
-  finding?.route
+fn Planner.ideal_route(edit self, id: CircuitId) -> Route? {
+  if not @ideals.has(id) {
+    circuit = @network.circuits[id]
+    own = kept.route(@network, circuit)
+    if own is some(held) { @kept_only.release(@network, held, circuit.demand) }
+    (finding, shortages) = @search(id, :kept_paths, to_match: none)
+    if own is some(held) { @kept_only.book(@network, held, circuit.demand) }
+    @ideals[id] = Ideal.of(finding, shortages)
+  }
+
+  @ideals[id].route
+}
+
+// If so, all that a search could still find for the circuit is a cheaper backup.
+fn Planner.is_on_ideal_path(self, id: CircuitId, route: Route) -> Bool {
+  ideal = @ideals.get(id)?.route else return false
+  route.working == ideal.working and not ideal.is_safer_than(route)
+}
+
+// Whether it's known that no capacity would give a circuit a safer route than it has.
+fn Planner.is_safest_at_any_capacity(self, id: CircuitId) -> Bool {
+  @ideals.get(id) is some(ideal)
+    and ideal.is_safest_at_any_capacity
+    and not (ideal.route is some(route) and route.is_safer_than(@routes[id]))
 }
 
 // Gives a circuit the route that it would have if it were alone, by moving the circuits that are
@@ -435,6 +455,8 @@ fn Planner.obstacles(edit self) -> Map<CircuitId, Obstacle> {
         @effort,
       )
       @ledger.book(@network, route, circuit.demand)
+    } else if @is_safest_at_any_capacity(id) {
+      obstacles[id] = diagnosis.delay_or_layout(@network, @atlas, circuit, @routes[id], @effort)
     } else {
       obstacles[id] =
         diagnosis.find_obstacle(@network, @atlas, circuit, @routes[id], @gave_up[id], @effort)
