@@ -321,6 +321,113 @@ test "an earlier circuit's backup comes before a later one's working path" with 
   })
 }
 
+test "the room that kept paths leave goes to the higher of two circuits" with scenarios {
+  input = """
+    site a
+    site b
+    link p a b capacity 6 delay 3ms
+    link q a b capacity 8 delay 1ms
+    link r a b capacity 4 delay 4ms
+    circuit one a b demand 4 max-delay 9ms
+    circuit two a b demand 3 max-delay 9ms
+    circuit bank a b demand 4 max-delay 9ms
+    circuit guest a b demand 3 max-delay 9ms
+    working one q
+    backup one r
+    working two p
+    backup two r
+    """
+  with_tool(() => {
+    expect run_command("-", input) == CommandResult {
+      exit_code: 1,
+      stdout: """
+        Circuits: 2 protected, 2 exposed, 0 unrouted
+        Units reserved: 14 working, 4 spare (7 without pooling)
+
+        circuit one: protected
+          needs    4 units from a to b within 9ms
+          working  a -[q]- b  (1ms)
+          backup   a -[r]- b  (4ms)
+          kept     working and backup
+
+        circuit two: protected
+          needs    3 units from a to b within 9ms
+          working  a -[p]- b  (3ms)
+          backup   a -[r]- b  (4ms)
+          kept     working and backup
+
+        circuit bank: exposed
+          needs    4 units from a to b within 9ms
+          working  a -[q]- b  (1ms)
+          backup   none
+          shares   link q
+          because  it would share less if links had more free capacity
+
+        circuit guest: exposed
+          needs    3 units from a to b within 9ms
+          working  a -[p]- b  (3ms)
+          backup   none
+          shares   link p
+          because  it would share less if links had more free capacity
+
+        link  capacity  working  spare  free  spare is sized for
+        p            6        6      0     0
+        q            8        8      0     0
+        r            4        0      4     0  link q
+
+        hazard not avoided  shared by both paths of
+        link p              guest
+        link q              bank
+
+        """,
+    }
+  })
+}
+
+// The report's entry for one circuit, as far as its status.
+fn status_in(report: Str, name: Str) -> Text {
+  copy (report.cut_text("circuit {name}: ").1 else panic("no such circuit")).cut('\n').0
+}
+
+const bank_loses_its_route = """
+  site a
+  site b
+  link p a b capacity 6 delay 3ms
+  link q a b capacity 8 delay 1ms
+  link r a b capacity 4 delay 4ms
+  circuit one a b demand 4 max-delay 9ms
+  circuit two a b demand 3 max-delay 9ms
+  circuit bank a b demand 4 max-delay 9ms
+  circuit guest a b demand 3 max-delay 9ms
+  """
+
+const bank_loses_its_protection = """
+  site a
+  site b
+  link p a b capacity 8 delay 1ms
+  link q a b capacity 7 delay 1ms
+  link r a b capacity 2 delay 3ms
+  circuit one a b demand 1 max-delay 9ms
+  circuit two a b demand 1 max-delay 9ms
+  circuit three a b demand 3 max-delay 9ms
+  circuit bank a b demand 3 max-delay 9ms
+  circuit guest1 a b demand 1 max-delay 9ms
+  circuit guest2 a b demand 1 max-delay 9ms
+  """
+
+test "a circuit does no better once the ones below it are deleted" with scenarios {
+  input = each(bank_loses_its_route, bank_loses_its_protection)
+  with_tool(() => {
+    var shorter = copy input.cut_text("circuit guest").0
+    for line in run_command("--paths -", input).stdout.lines() {
+      if not line.contains(" bank ") and not line.contains(" guest") { shorter.add("{line}\n") }
+    }
+
+    expect status_in(run_command("-", input).stdout, "bank")
+      == status_in(run_command("-", input: shorter).stdout, "bank")
+  })
+}
+
 // ## Slips that could pass as protected
 
 test "a duct's number doesn't swallow the bridge that follows it" with scenarios {
