@@ -54,6 +54,20 @@ pub fn tangled_network(seed: Int) -> Network {
   network_of(draw_file(seed, max_capacity: 16, max_circuits: 15, spread: 0.5))
 }
 
+// A few links between the same two sites, so that every move frees room that others want.
+pub fn bundle_network(seed: Int) -> Network {
+  var rng = random.new(seed), text = "site a\nsite b\n"
+  for i in 0..rng.between(3, 5) {
+    text.add("link l{i} a b capacity {rng.between(2, 12)} delay {rng.between(1, 4)}ms\n")
+  }
+
+  for i in 0..rng.between(4, 12) {
+    text.add("circuit c{i} a b demand {rng.between(1, 5)} max-delay {rng.between(2, 9)}ms\n")
+  }
+
+  network_of(text)
+}
+
 // Gives about half of the circuits a kept working path, and half of those a backup. They may be
 // any paths that are in time, whether or not they fit.
 pub fn with_any_paths_kept(take network: Network, seed: Int) -> Network {

@@ -1,4 +1,6 @@
-import ./fixtures { busy_network, link_id, network_of, path_of, random_network, with_paths_kept }
+import ./fixtures {
+  bundle_network, busy_network, link_id, network_of, path_of, random_network, with_paths_kept,
+}
 import ./model { Pair }
 import ./network { Kept, Link }
 import ./report
@@ -525,6 +527,36 @@ test "adding a circuit with no kept path never worsens the status of one above i
     }
 
     before = after
+  }
+}
+
+// The plan's paths for the circuits above this one, and the kept paths of those below it.
+fn pairs_before(network: Network, plan: Plan, at: Size) -> List<Pair> {
+  below = Network { ..network, circuits: copy network.circuits[at + 1..] }
+  pairs_except(cut_short(network, at), plan, none) + model.kept_pairs(below)
+}
+
+fn status_sharing(count: Int?) -> Status {
+  if count is none { :unrouted } else if count == 0 { :protected } else { :exposed }
+}
+
+fn expect_priority(network: Network, effort: Effort) {
+  plan = make_plan(network, effort)
+  for id, obstacle in plan.obstacles {
+    if effort != ample and says_gave_up(obstacle) { continue }
+    fewest =
+      model.fewest_shared(network, network.circuits[id], pairs_before(network, plan, Int(id)))
+    expect rank(status_sharing(fewest)) <= rank(Status.of(plan.routes[Int(id)]))
+  }
+}
+
+test "no circuit could have a better status beside the kept paths and those above it" (seed: u32) {
+  effort = each(1, ample)
+  expect_priority(busy_network(seed), effort)
+  expect_priority(busy_with_kept(seed), effort)
+  for offset in 0..40 {
+    network = bundle_network(Int(seed) + offset)
+    expect_priority(if offset % 4 == 0 { with_paths_kept(network, seed) } else { network }, effort)
   }
 }
 
