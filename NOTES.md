@@ -19,6 +19,7 @@ None.
 13. Apart from its `Trying` lines, a report with `--capacity` is exactly the one that I'd get by editing those capacities in the file.
 14. A report on tried capacities always says so, for each link that I named.
 15. A reason never names capacity alone if an attempt for that circuit gave up, or if its kept working path would have to move too.
+16. Unless its reason says that the search gave up, no circuit could have a better status beside just the kept paths and the circuits above it, on their reported paths.
 
 ## Other rules
 - "Between their endpoints" leaves out only the two end sites themselves. A hazard that both paths meet on a link, or at a site on the way, counts as shared, even if it's also listed on an end site.
@@ -35,6 +36,7 @@ None.
 - A tried link's own line still has to be correct, and its `Trying` line gives both capacities as plain numbers, so `+07` is shown as 7.
 - If kept paths don't fit a tried capacity, the message is the one that the edited file would get, so the capacity in it is the tried one.
 - Priority matters more than totals. Once all circuits are placed, the moves that save units are dropped if they'd change any status, even for the better, since a longer file could lose it again.
+- Moves that would break rule 16 are undone, even if they'd have routed or protected the circuit that they were for. Its reason then names capacity.
 - Only a circuit's status is kept as the file grows. An exposed one may share more hazards in the longer file's plan.
 - A higher effort is a different plan, in which some circuit's status may be worse.
 - Among equally safe routes that fit, a circuit that's being placed gets a working path with the fewest links, and then that path's backup with the least new spare. Delay breaks a tie between backups. Working paths with as many links aren't compared, so the quicker one needn't be chosen. Ties get only the effort that safety leaves over, and running out on one isn't reported. A circuit keeps its route unless another is safer, or as safe and takes fewer units, or it has to make room.

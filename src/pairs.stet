@@ -77,10 +77,10 @@ fn Branch.rank(self) -> (Size, Size, Size) {
 
 fn is_more_promising(a: Branch, b: Branch) -> Bool { a.rank() < b.rank() }
 
-// Returns none if there isn't even a working path. No effort goes into pairs that would be less
-// safe than `to_match`, so if the result is one of those, it may not be the best of them.
-pub fn Request.find_route(edit self, effort: Effort, to_match: read Route? = none) -> Finding? {
-  var search = try @start(effort, most_shared: to_match?.shared.size)
+// Returns none if there isn't even a working path. No effort goes into pairs that would share more
+// than `most_shared`, so if the result is one of those, it may not be the best of them.
+pub fn Request.find_route(edit self, effort: Effort, most_shared: Int? = none) -> Finding? {
+  var search = try @start(effort, most_shared)
   gave_up = not @pursue(edit search, :safety, [search.all_pairs])
 
   // Of the pairs that share only what's unavoidable, the best is the first to be found.

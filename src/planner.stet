@@ -2,13 +2,16 @@
 // listed. Nothing that's done for one depends on those below it, apart from their kept paths, and
 // no move leaves a circuit less safe. So a file with more circuits to plan passes through the plan
 // for a shorter one, and from there each circuit's status can only get better.
+//
+// A move may free room that a circuit could use if those below it weren't there. Unless it then
+// gets that room, the move is undone.
 part proofs/planner
 
 import ./audit
 import ./diagnosis
 import ./kept
 import ./ledger { Ledger, Shortage }
-import ./network { Circuit, CircuitId, LinkId, Network }
+import ./network { Circuit, CircuitId, LinkId, Network, Path }
 import ./pairs { Effort, Finding, Request }
 import ./pathfinder { Atlas }
 import ./plan { Obstacle, Plan, Route, Status }
@@ -67,6 +70,8 @@ type Planner {
   kept_only: Ledger,  // has every kept path booked, and nothing else
   // what kept each one's last search from protection
   shortages: SideTable<CircuitId, Set<Shortage>>,
+  // and what kept it from a better status beside just the kept paths and the circuits above it
+  shortages_above: SideTable<CircuitId, Set<Shortage>>,
   gave_up: SideTable<CircuitId, Bool>,  // whether the effort ever cut short an attempt for each one
   ideals: Map<CircuitId, Ideal> = Map(),  // those that are known, which no move can change
   give_ups: Int = 0,  // how many searches have given up
@@ -86,6 +91,7 @@ fn Planner.new(network: Network, effort: Effort) -> Planner {
     kept_only: ledger,
     gave_up: SideTable.new(),
     shortages: SideTable.new(),
+    shortages_above: SideTable.new(),
   }
 }
 
@@ -95,6 +101,7 @@ fn Planner.enroll(edit self, circuit: Circuit) -> CircuitId {
   @routes.push(kept.route(@network, circuit))
   @gave_up.push(false)
   @shortages.push(Set())
+  @shortages_above.push(Set())
   CircuitId(@network.circuits.size - 1)
 }
 
@@ -126,8 +133,38 @@ fn Planner.admit(edit self, circuit: Circuit) {
   id = @enroll(circuit)
   give_ups = @give_ups
   _ = @reconsider(id)
-  if @make_room(id) or @repack_for(id) { @settle() }
+  @shortages_above[id] = @shortages[id]
+  if @safer_route_alone(id) is not none {
+    before = @checkpoint()
+    if @make_room(id) or @repack_for(id) {
+      @settle()
+      if @is_any_passed_over() { @restore(before) }
+    }
+  }
+
   @note_give_ups(id, since: give_ups)
+}
+
+// All that moves change, apart from the ledger, which takes most of the memory.
+type Checkpoint {
+  routes: SideTable<CircuitId, Route?>,
+  shortages: SideTable<CircuitId, Set<Shortage>>,
+  shortages_above: SideTable<CircuitId, Set<Shortage>>,
+}
+
+fn Planner.checkpoint(self) -> Checkpoint {
+  Checkpoint { routes: @routes, shortages: @shortages, shortages_above: @shortages_above }
+}
+
+// Undoes every move since the checkpoint. A search that gave up meanwhile still counts.
+fn Planner.restore(edit self, take checkpoint: Checkpoint) {
+  claim @routes == old checkpoint.routes
+
+  Checkpoint { routes, shortages, shortages_above } = take checkpoint
+  moved = @admitted().filter(id => @routes[id] != routes[id])
+  for id in moved { @assign(id, none) }
+  for id in moved { @assign(id, routes[id]) }
+  self = Planner { ..self, routes, shortages, shortages_above }
 }
 
 // An attempt for one circuit is also cut short when a search gives up on moving another.
@@ -151,6 +188,37 @@ fn Planner.repack_for(edit self, newest: CircuitId) -> Bool {
   }
 
   has_moved
+}
+
+// Whether some circuit could have a better status beside just the kept paths and those above it.
+fn Planner.is_any_passed_over(edit self) -> Bool {
+  var above = copy @kept_only
+  for id in @admitted() {
+    if @network.circuits[id].keeps_backup() { continue }
+    demand = @network.circuits[id].demand
+    if kept.route(@network, @network.circuits[id]) is some(held) {
+      above.release(@network, held, demand)
+    }
+
+    if @would_do_better_beside(id, above) { return true }
+    if @routes[id] is some(route) { above.book(@network, route, demand) }
+  }
+
+  false
+}
+
+fn Planner.would_do_better_beside(edit self, id: CircuitId, above: Ledger) -> Bool {
+  // Most circuits need no search, since they'd do no better alone, or still lack the same room.
+  status = Status.of(@routes[id])
+  ideal = @safer_route_alone(id) else return false
+  if Status.of(ideal) == status { return false }
+  demand = @network.circuits[id].demand
+  if @shortages_above[id].all(shortage => above.still_has(shortage, demand)) { return false }
+
+  most_shared: Int? = if status == :exposed { 0 } else { none }
+  (finding, shortages) = @search(id, :those_above(above), most_shared)
+  @shortages_above[id] = shortages
+  finding is some(found) and (status == :unrouted or found.route.is_protected())
 }
 
 // A move may leave room for a circuit that had its turn before it.
@@ -188,19 +256,14 @@ fn Planner.has_new_room(edit self, id: CircuitId) -> Bool {
 }
 
 // Moves circuits to cheaper routes, once all are admitted. A longer file wouldn't make these moves,
-// and so could lose any status that they won. If they'd change one, the plan stays as it is.
+// and so could lose any status that they won. If they'd change one, or pass a circuit over, the
+// plan stays as it is.
 fn Planner.save_units(edit self) {
   claim are_as_safe(@routes.items, old @routes.items)
   claim @statuses() == (old self).statuses()
 
-  // The ledger takes most of the memory, so it's rebuilt if need be, and not copied.
-  (routes, shortages) = (copy @routes, copy @shortages)
-  if @try_final_sweeps() { return }
-
-  self = Planner { ..self, routes, shortages, ledger: Ledger.new(@network) }
-  for id: CircuitId, circuit in @network.circuits {
-    if @routes[id] is some(route) { @ledger.book(@network, route, circuit.demand) }
-  }
+  before = @checkpoint()
+  if not @try_final_sweeps() or @is_any_passed_over() { @restore(before) }
 }
 
 // Sweeps until little more would be saved, or stops and returns false once a status has changed.
@@ -241,8 +304,13 @@ fn Planner.reconsider(edit self, id: CircuitId) -> Bool {
   if @network.circuits[id].keeps_backup() { return false }
 
   current = @assign(id, none)
-  keeps_working = current is some(route) and @is_on_ideal_path(id, route)
-  (finding, shortages) = @search(id, :all_others, to_match: current, keeps_working)
+  working = if current is some(route) and @is_on_ideal_path(id, route) {
+    route.working
+  } else {
+    none
+  }
+
+  (finding, shortages) = @search(id, :all_others, most_shared: current?.shared.size, working)
 
   // If no link turned the search away, the other circuits made no difference.
   if shortages.is_empty() and not @ideals.has(id) { @ideals[id] = Ideal.of(finding, shortages) }
@@ -294,7 +362,7 @@ fn Planner.ideal_route(edit self, id: CircuitId) -> Route? {
     circuit = @network.circuits[id]
     own = kept.route(@network, circuit)
     if own is some(held) { @kept_only.release(@network, held, circuit.demand) }
-    (finding, shortages) = @search(id, :kept_paths, to_match: none)
+    (finding, shortages) = @search(id, :kept_paths, most_shared: none)
     if own is some(held) { @kept_only.book(@network, held, circuit.demand) }
     @ideals[id] = Ideal.of(finding, shortages)
   }
@@ -367,7 +435,8 @@ fn Planner.reroute_as_safely(edit self, displaced: [(CircuitId, Route)]) -> Bool
 
   for (id, previous) in displaced {
     @assign(id, none)  // A kept working path is still booked.
-    Finding { route, .. } = @search(id, :all_others, to_match: previous).0 else return false
+    Finding { route, .. } =
+      @search(id, :all_others, most_shared: previous.shared.size).0 else return false
     if previous.is_safer_than(route) { return false }
     @assign(id, route)
   }
@@ -399,7 +468,7 @@ fn Planner.has_planned_spare(self, id: CircuitId, link: LinkId) -> Bool {
 }
 
 // What a route has to fit beside.
-type Company = all_others | kept_paths
+type Company = all_others | kept_paths | those_above(read Ledger)
 
 // The best route beside that company, whose ledger mustn't have one for this circuit, and the
 // shortages that the search met. Every search goes through here, so none gives up unnoticed.
@@ -407,12 +476,13 @@ fn Planner.search(
   edit self,
   id: CircuitId,
   company: Company,
-  to_match: read Route?,
-  keeps_working: Bool = false,
+  most_shared: Int?,
+  working: read Path? = none,
 ) -> (Finding?, Set<Shortage>) {
   ledger = match company {
     :all_others => @ledger
     :kept_paths => @kept_only
+    :those_above(above) => above
   }
 
   circuit = @network.circuits[id]
@@ -422,10 +492,10 @@ fn Planner.search(
     ledger,
     trip,
     demand: circuit.demand,
-    kept_working: if keeps_working { to_match?.working } else { circuit.kept?.working },
+    kept_working: working else circuit.kept?.working,
   }
 
-  finding = request.find_route(@effort, to_match)
+  finding = request.find_route(@effort, most_shared)
   shortages = take request.shortages
   if finding is some(found) and found.gave_up {
     @gave_up[id] = true
