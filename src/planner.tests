@@ -263,6 +263,30 @@ test "no move leaves a circuit less safe, and a failed one changes nothing" (see
   }
 }
 
+test "a circuit that others make room for gets the backup with the least new spare" (seed: u32) {
+  for offset in 0..40 {
+    network = bundle_network(Int(seed) + offset)
+    var planner = Planner.new(network, ample)
+    for circuit in network.circuits {
+      id = planner.enroll(circuit)
+      _ = planner.reconsider(id)
+      if not planner.make_room(id) { continue }
+
+      route = planner.routes[id] else panic("it has just been given a route")
+      plan = Plan { routes: planner.routes.items, reservations: [] }
+      others = pairs_except(planner.network, plan, Int(id))
+      for backup in model.all_paths(network, circuit) {
+        pairs = others + [Pair { demand: circuit.demand, working: route.working, backup }]
+        if model.shared_count(network, route.working, backup) <= route.shared.size
+            and model.fits(network, pairs) {
+          expect model.peak_loads(network, pairs).sum()
+            >= planner.ledger.reservations().sum(held => held.working + held.spare)
+        }
+      }
+    }
+  }
+}
+
 table rank(status: Status) -> Int {
   :protected => 2
   :exposed   => 1
