@@ -405,7 +405,10 @@ fn Planner.make_room(edit self, id: CircuitId) -> Bool {
   @assign(id, ideal)
   displaced.sort_by(((other, _)) => other)
   give_ups = @give_ups
-  if @reroute_as_safely(displaced) { return true }
+  if @reroute_as_safely(displaced) {
+    _ = @reconsider(id)  // Another backup may need less spare, now that it isn't alone.
+    return true
+  }
 
   @note_give_ups(id, since: give_ups)
   @assign(id, none)
