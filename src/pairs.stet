@@ -22,7 +22,7 @@ pub type Effort = Int where it >= 1
 
 // A branch that an earlier try has already settled costs no try, but there may be too many of those
 // as well.
-const recalls_per_try = 50
+const recalls_per_try = 25
 
 // A request for `demand` units along a trip, beside all that's booked in the ledger.
 pub data Request {
@@ -223,15 +223,12 @@ fn Request.explore(edit self, edit search: Search, branch: Branch) -> List<Branc
   harmless = copy search.harmless
 
   // Finding the least bad backup is slow, and needless if the search gets to a good one.
-  if not @has_backup(branch.needs(suspects, covered: [], harmless)) {
+  if not @has_backup(branch.needs(branch.met + suspects, covered: [], harmless)) {
     search.unpaired.push(branch)
     return @split(branch, @conflict(branch, suspects, covered: [], harmless))
   }
 
   misfit = @pair(edit search, branch) else return []
-  if not @has_backup(branch.needs(branch.met + suspects, covered: [], harmless)) {
-    return @split(branch, @conflict(branch, suspects, covered: [], harmless))
-  }
 
   // The hopeful backup avoided every suspect, but missed a hazard that it had no room for.
   var children = @bar_each_link(branch, misfit)
@@ -252,15 +249,19 @@ fn Request.pair(edit self, edit search: Search, branch: Branch) -> Path? {
 
   // This counts on the backup to share the tolerated hazards, and so to need no room for them.
   hopeful = @route_on(working, branch.needs(suspects, covered: [], search.harmless))
-  fits = @ledger.full_link(@network, hopeful, @demand) is none
-  route = if fits {
-    hopeful
-  } else {
-    @route_on(working, branch.needs(suspects, branch.tolerated_on_working(), search.harmless))
+  if @ledger.full_link(@network, hopeful, @demand) is none {
+    if @is_better(hopeful, search.best) { search.best = hopeful }
+    return none
   }
 
-  if @is_better(route, search.best) { search.best = route }
-  if fits { none } else { hopeful.backup }
+  // Barring links can't improve on the backup that was found before any were barred.
+  if branch.barred.is_empty() {
+    sure =
+      @route_on(working, branch.needs(suspects, branch.tolerated_on_working(), search.harmless))
+    if @is_better(sure, search.best) { search.best = sure }
+  }
+
+  hopeful.backup
 }
 
 fn Request.pair_up(edit self, edit search: Search) {
