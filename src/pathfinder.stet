@@ -91,7 +91,12 @@ pub fn Trip.shortest(self, is_open: fn(Exit) -> Bool) -> Path? {
 
 // Labels leave the queue cheapest first, so a site is worth another visit only by a quicker way.
 // That also keeps loops out of a path. No exit may lower the cost.
-fn Trip.search<Cost: Ordered + Plain>(self, free: Cost, add: fn(Cost, Exit) -> Cost?) -> Path? {
+fn Trip.search<Cost: Ordered + Plain>(
+  self,
+  free: Cost,
+  add: fn(Cost, Exit) -> Cost?,
+  is_all_free: Bool = false,
+) -> Path? {
   var deadlines = copy @deadlines, queue = Heap<Label<Cost>>()
   var trail: List<Step> = [Step { site: @from, came_by: none, delay: 0 }]
   queue.push(Label { cost: free, slack: 0, step: 0 }, is_cheaper)
@@ -106,6 +111,7 @@ fn Trip.search<Cost: Ordered + Plain>(self, free: Cost, add: fn(Cost, Exit) -> C
       time = exit.time(@is_timed)
       if time > deadlines[exit.to] - delay { continue }
       cost = add(label.cost, exit) else continue
+      if is_all_free { deadlines[exit.to] = delay + time }  // No slower way there can be cheaper.
       queue.push(
         Label { cost, slack: @deadlines[exit.to] - delay - time, step: trail.size },
         is_cheaper,
@@ -119,7 +125,7 @@ fn Trip.search<Cost: Ordered + Plain>(self, free: Cost, add: fn(Cost, Exit) -> C
 
 // Returns the quickest path by the exits that are open, if it's in time.
 pub fn Trip.quickest(self, is_open: fn(Exit) -> Bool) -> Path? {
-  @search(0, (_, exit) => if is_open(exit) { 0 } else { none })
+  @search(0, (_, exit) => if is_open(exit) { 0 } else { none }, is_all_free: true)
 }
 
 fn trace_back(last: Step, trail: [Step]) -> Path {
