@@ -1,5 +1,4 @@
 // Keeps account of each link's capacity as routes are booked and released.
-import bitset { BitSet }
 import ./hazards
 import ./network { HazardId, LinkId, Network, Units }
 import ./plan { Reservation, Route }
@@ -39,40 +38,12 @@ pub fn Ledger.extra_spare(self, link: LinkId, demand: Units, triggers: [HazardId
   max(busiest + demand - account.spare, 0)
 }
 
-// Why a link turned a path away. A backup's names the trigger that leaves the least room, if any
-// takes some.
+// Why a link turned a path away. A backup's names the trigger that leaves the least room, if it has
+// any triggers.
 pub type Shortage = working(LinkId) | backup(LinkId, HazardId?)
 
-// A link's terms for backups of one demand. It answers as `extra_spare` does, but more quickly,
-// since it lists only the few hazards that leave less than that demand of the spare unused.
-pub type Offer {
-  link: LinkId,
-  most_moved: Int,  // a backup has room if none of its triggers moves more than this already
-  free_up_to: Int,  // and it needs no new spare if none moves more than this
-  peaks: List<(HazardId, Units)>,
-}
-
-pub fn Ledger.offer(self, link: LinkId, demand: Units) -> Offer {
-  account = @accounts[link]
-  free_up_to = account.spare - demand
-  var peaks = List<(HazardId, Units)>()
-  for hazard, moved in account.moved {
-    if moved > free_up_to { peaks.push((hazard, moved)) }
-  }
-
-  Offer { link, most_moved: account.capacity - account.working - demand, free_up_to, peaks }
-}
-
-pub type Quote = extra_spare(Units) | refused(Shortage)
-
-pub fn Offer.quote(self, triggers: BitSet) -> Quote {
-  var busiest = 0, worst: HazardId? = none
-  for (hazard, moved) in @peaks {
-    if moved > busiest and triggers.has(Int(hazard)) { (busiest, worst) = (moved, hazard) }
-  }
-
-  if busiest > @most_moved { return :refused(:backup(@link, worst)) }
-  :extra_spare(max(busiest - @free_up_to, 0))
+pub fn Ledger.backup_shortage(self, link: LinkId, triggers: [HazardId]) -> Shortage {
+  :backup(link, triggers.max_by(hazard => @accounts[link].moved.get(hazard) else 0))
 }
 
 // Whether the link would still turn that path away for the same reason.

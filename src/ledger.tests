@@ -51,23 +51,6 @@ test "a backup pays only for the spare that isn't there already" {
   expect ledger.extra_spare(reserve, 6, [third, bridge]) is none
 }
 
-test "an offer quotes the spare that the ledger would ask, or a shortage that it has" {
-  network = network_of(river)
-  var ledger = Ledger.new(network)
-  ledger.book(network, over(network, "first"), 4)
-  ledger.book(network, over(network, "second"), 2)
-  ledger.book(network, over(network, "third"), 1)
-  (reserve, demand) = (link_id(network, "reserve"), each(1..=10))
-  triggers = [each("flood", "third", "first"), each("flood", "second", "bridge")].map(
-    name => hazard_id(network, name)
-  )
-  units = ledger.extra_spare(reserve, demand, triggers)
-  match ledger.offer(reserve, demand).quote(BitSet.of(triggers.map(id => Size(Int(id))))) {
-    :extra_spare(quoted) => expect units == quoted
-    :refused(shortage) => expect units is none and ledger.still_has(shortage, demand)
-  }
-}
-
 test "a link that both paths cross holds no spare for that circuit" {
   network = network_of(river)
   var ledger = Ledger.new(network)

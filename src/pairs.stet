@@ -11,7 +11,7 @@
 // Once no pair can be safer, the effort that's left goes into those that are as safe.
 import bitset { BitSet }
 import ./hazards
-import ./ledger { Ledger, Offer, Shortage }
+import ./ledger { Ledger, Shortage }
 import ./lessons { Lessons }
 import ./network { HazardId, LinkId, Network, Path, Units }
 import ./pathfinder { Exit, Price, Trip }
@@ -34,7 +34,6 @@ pub data Request {
   kept_working: read Path? = none,
   // All that has turned its searches away. While these last, what they ruled out stays ruled out.
   shortages: Set<Shortage> = Set(),
-  offers: Map<LinkId, Offer> = Map(),
   lessons: Lessons = Lessons.new(),
   working_paths: Map<List<HazardId>, Frozen<Candidate>?> = Map(),  // by the hazards that they avoid
 }
@@ -386,25 +385,24 @@ fn Request.shortest_path(edit self, shunned: BitSet) -> Path? {
 
 // Adds the backup that meets no shunned hazard if it can, and then needs the least new spare.
 fn Request.route_on(edit self, working: Path, needs: Needs) -> Route {
-  (shunned, triggers) = (set_of(needs.shunned), set_of(needs.triggers))
-  on_working = BitSet.of(working.links.map(link => Size(Int(link))))
+  // The search comes back to a link many times, so each one's spare is worked out only once.
+  var extra_spare = SideTable<LinkId, Units??>.filled(@network.links, none)
+  for link in working.links { extra_spare[link] = some(some(0)) }
+
+  shunned = set_of(needs.shunned)
   backup = @trip.cheapest(exit => {
-    units = if on_working.has(Int(exit.link)) { 0 } else { try @extra_spare(exit.link, triggers) }
-    Price { risks: @risks(exit, shunned), units }
+    units = extra_spare[exit.link] else @ledger.extra_spare(exit.link, @demand, needs.triggers)
+    extra_spare[exit.link] = some(units)
+    Price { risks: @risks(exit, shunned), units: try units }
   }) else panic("the working path itself is open to the backup")
 
-  hazards.route_along(@network, working, backup)
-}
-
-// The new spare that a link would hold for the backup, or none if it has no room.
-fn Request.extra_spare(edit self, link: LinkId, triggers: BitSet) -> Units? {
-  match @offers.get_or_insert_by(link, () => @ledger.offer(link, @demand)).quote(triggers) {
-    :extra_spare(units) => units
-    :refused(shortage) => {
-      @shortages.add(shortage)
-      none
+  for link: LinkId, _ in @network.links {
+    if extra_spare[link] is some(none) {
+      @shortages.add(@ledger.backup_shortage(link, needs.triggers))
     }
   }
+
+  hazards.route_along(@network, working, backup)
 }
 
 fn Request.has_backup(edit self, needs: Needs) -> Bool {
@@ -419,10 +417,16 @@ fn Request.has_backup(edit self, needs: Needs) -> Bool {
 }
 
 fn Request.quickest_backup(edit self, needs: Needs) -> Path? {
-  (shunned, triggers) = (set_of(needs.shunned), set_of(needs.triggers))
+  shunned = set_of(needs.shunned)
   @trip.quickest(exit => {
-    @risks(exit, shunned) == 0
-      and (@ledger.free(exit.link) >= @demand or @extra_spare(exit.link, triggers) is not none)
+    if @risks(exit, shunned) > 0 { return false }
+    has_room = @ledger.free(exit.link) >= @demand
+      or @ledger.extra_spare(exit.link, @demand, needs.triggers) is not none
+    if not has_room {
+      @shortages.add(@ledger.backup_shortage(exit.link, needs.triggers))
+    }
+
+    has_room
   })
 }
 
