@@ -367,20 +367,27 @@ fn Request.working_path(edit self, avoided: [HazardId]) -> Frozen<Candidate>? {
   if @working_paths.get(key) is some(known) { return known }
 
   shunned = set_of(avoided)
-  path = if @lessons.is_blocked(shunned) { none } else { @shortest_path(shunned) }
+  path = if avoided.is_empty() {
+    // This is slower, but it settles exact ties as it always has, so most circuits keep their
+    // paths.
+    @trip.cheapest(exit => if @can_work_on(exit, shunned) { Price { units: 1 } } else { none })
+  } else if @lessons.is_blocked(shunned) {
+    none
+  } else {
+    @trip.shortest(exit => @can_work_on(exit, shunned))
+  }
+
   found = path.map(shortest => @candidate(shortest))
   if found is some(working) { @lessons.add_detour(working.meets) }
   @working_paths[key] = found
   found
 }
 
-fn Request.shortest_path(edit self, shunned: BitSet) -> Path? {
-  @trip.shortest(exit => {
-    if @risks(exit, shunned) > 0 { return false }
-    has_room = @ledger.free(exit.link) >= @demand
-    if not has_room { @shortages.add(:working(exit.link)) }
-    has_room
-  })
+fn Request.can_work_on(edit self, exit: Exit, shunned: BitSet) -> Bool {
+  if @risks(exit, shunned) > 0 { return false }
+  has_room = @ledger.free(exit.link) >= @demand
+  if not has_room { @shortages.add(:working(exit.link)) }
+  has_room
 }
 
 // Adds the backup that meets no shunned hazard if it can, and then needs the least new spare.

@@ -42,6 +42,22 @@ fn Exit.time(self, is_timed: Bool) -> Int {
   if is_timed { @delay } else { 1 }
 }
 
+// The fewest links from each site to `goal`, or none where no links lead there.
+fn Atlas.links_to(self, goal: SiteId) -> SideTable<SiteId, Int?> {
+  var counts = SideTable<SiteId, Int?>.filled(@exits.items, none), queue = Deque<(SiteId, Int)>()
+  counts[goal] = 0
+  queue.push_back((goal, 0))
+  while queue.pop_front() is some((site, count)) {
+    for exit in @exits[site] {
+      if counts[exit.to] is not none { continue }
+      counts[exit.to] = count + 1
+      queue.push_back((exit.to, count + 1))
+    }
+  }
+
+  counts
+}
+
 // What it costs to take an exit. Any number of units is better than one more risk.
 pub data Price { risks: Size = 0, units: Int = 0 } where units >= 0
 
@@ -52,12 +68,13 @@ pub type Trip {
   pub readonly to: SiteId,
   is_timed: Bool,
   deadlines: SideTable<SiteId, Int>,
+  links_left: SideTable<SiteId, Int?>,
 }
 
 pub fn Atlas.trip(self, from: SiteId, to: SiteId, max_delay: Int?) -> Trip {
   is_timed = max_delay is not none
   deadlines = @deadlines(to, limit: max_delay else Int.max_value(), is_timed)
-  Trip { atlas: self, from, to, is_timed, deadlines }
+  Trip { atlas: self, from, to, is_timed, deadlines, links_left: @links_to(to) }
 }
 
 pub fn Trip.widest_first(self, ids: [HazardId]) -> List<HazardId> {
@@ -78,15 +95,19 @@ fn is_cheaper<Cost: Ordered + Plain>(a: Label<Cost>, b: Label<Cost>) -> Bool {
 // whose price is none is closed.
 pub fn Trip.cheapest(self, price_of: fn(Exit) -> Price?) -> Path? {
   free: (Int, i128) = (0, 0)
-  @search(free, (cost, exit) => {
+  @search(free, (cost, _, exit) => {
     price = try price_of(exit)
     (cost.0 + price.risks, cost.1 + price.units)
   })
 }
 
-// The same for the path with the fewest links, by the exits that are open.
+// The same for the path with the fewest links, by the exits that are open. A label costs only the
+// links that it has wasted, so the search heads for the goal.
 pub fn Trip.shortest(self, is_open: fn(Exit) -> Bool) -> Path? {
-  @search(0, (links, exit) => if is_open(exit) { links + 1 } else { none })
+  @search(0, (wasted, site, exit) => {
+    if not is_open(exit) { return none }
+    wasted + 1 + (try @links_left[exit.to]) - (try @links_left[site])
+  })
 }
 
 // Labels leave the queue cheapest first, so a site is worth another visit only by a quicker way.
@@ -94,7 +115,7 @@ pub fn Trip.shortest(self, is_open: fn(Exit) -> Bool) -> Path? {
 fn Trip.search<Cost: Ordered + Plain>(
   self,
   free: Cost,
-  add: fn(Cost, Exit) -> Cost?,
+  add: fn(Cost, SiteId, Exit) -> Cost?,
   is_all_free: Bool = false,
 ) -> Path? {
   var deadlines = copy @deadlines, queue = Heap<Label<Cost>>()
@@ -110,7 +131,7 @@ fn Trip.search<Cost: Ordered + Plain>(
     for exit in @atlas.exits[site] {
       time = exit.time(@is_timed)
       if time > deadlines[exit.to] - delay { continue }
-      cost = add(label.cost, exit) else continue
+      cost = add(label.cost, site, exit) else continue
       if is_all_free { deadlines[exit.to] = delay + time }  // No slower way there can be cheaper.
       queue.push(
         Label { cost, slack: @deadlines[exit.to] - delay - time, step: trail.size },
@@ -125,7 +146,7 @@ fn Trip.search<Cost: Ordered + Plain>(
 
 // Returns the quickest path by the exits that are open, if it's in time.
 pub fn Trip.quickest(self, is_open: fn(Exit) -> Bool) -> Path? {
-  @search(0, (_, exit) => if is_open(exit) { 0 } else { none }, is_all_free: true)
+  @search(0, (_, _, exit) => if is_open(exit) { 0 } else { none }, is_all_free: true)
 }
 
 fn trace_back(last: Step, trail: [Step]) -> Path {

@@ -1,6 +1,7 @@
 import random
 import ./fixtures { network_of, path_of, random_network, site_id }
 import ./model
+import ./network { Circuit }
 
 test "a dearer start is kept if only it leaves time for the cheap end" {
   network = network_of("""
@@ -46,5 +47,27 @@ test "finds the best of all paths" (seed: u32) {
     } else {
       expect best is none
     }
+  }
+}
+
+test "finds the shortest and the quickest of all open paths, with a limit or none" (seed: u32) {
+  network = random_network(seed)
+  var rng = random.new(seed)
+  is_open = SideTable<LinkId, Bool>.filled_by(network.links, _ => rng.chance(0.8))
+  atlas = Atlas.new(network)
+  for circuit in network.circuits {
+    paths = model.all_paths(network, circuit).filter(path => path.links.all(link => is_open[link]))
+    trip = atlas.trip(circuit.from, circuit.to, circuit.max_delay.units)
+    expect trip
+        .shortest(exit => is_open[exit.link])
+        .map(path => (path.links.size, model.delay_of(network, path)))
+      == paths.map(path => (path.links.size, model.delay_of(network, path))).min()
+    expect trip.quickest(exit => is_open[exit.link]).map(path => model.delay_of(network, path))
+      == paths.map(path => model.delay_of(network, path)).min()
+
+    slow_paths = model.all_paths(network, Circuit { ..circuit, max_delay: 1000 })
+    expect (atlas.trip(circuit.from, circuit.to, none).quickest(exit => is_open[exit.link])
+        is not none)
+      == slow_paths.any(path => path.links.all(link => is_open[link]))
   }
 }
