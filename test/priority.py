@@ -1,8 +1,9 @@
 #!/usr/bin/env python3
 """Plans crowded networks of 40 sites with the built program, adding 120 circuits one at a time.
 
-No circuit's printed status may ever get worse. To try more networks: priority.py COUNT, with the
-program's path in $PROGRAM.
+No circuit's printed status may ever get worse, and in the end none may do better beside just the
+paths of those above it. To try more networks: priority.py COUNT, with the program's path in
+$PROGRAM.
 """
 import os
 import random
@@ -31,12 +32,30 @@ def draw_circuit(rng, name):
     return f"circuit {name} s{a} s{b} demand {rng.randint(1, 10)} max-delay {rng.randint(10, 30)}ms"
 
 
-def statuses_for(lines):
+def output_for(lines, *options):
     run = subprocess.run(
-        [os.environ["PROGRAM"], "-"], input="\n".join(lines), capture_output=True, text=True, timeout=60
+        [os.environ["PROGRAM"], "-", *options], input="\n".join(lines), capture_output=True, text=True, timeout=60
     )
     assert run.returncode in (0, 1) and not run.stderr, (run.returncode, run.stderr)
-    return dict(re.findall(r"^circuit (\S+): (\w+)$", run.stdout, re.MULTILINE))
+    return run.stdout
+
+
+def statuses_for(lines):
+    return dict(re.findall(r"^circuit (\S+): (\w+)$", output_for(lines), re.MULTILINE))
+
+
+def check_none_passed_over(lines):
+    """Ends the file at each unprotected circuit, and keeps the paths of those above it."""
+    layout, circuits = lines[:-CIRCUITS], lines[-CIRCUITS:]
+    paths = output_for(lines, "--paths").splitlines()[1:]
+    entries = [entry for entry in output_for(lines).split("\n\n") if entry.startswith("circuit ")]
+    above = []
+    for i, (circuit, entry) in enumerate(zip(circuits, entries)):
+        status = entry.split()[2]
+        if status != "protected" and "gave up" not in entry:
+            assert statuses_for(layout + above + [circuit])[f"c{i}"] in WORST_FIRST[: WORST_FIRST.index(status) + 1], entry
+        if status != "unrouted":
+            above += [circuit] + [line for line in paths if line.split()[1] == f"c{i}"]
 
 
 for seed in range(int(sys.argv[1]) if sys.argv[1:] else 3):
@@ -51,6 +70,8 @@ for seed in range(int(sys.argv[1]) if sys.argv[1:] else 3):
                 f"network {seed}: adding c{i} took {name} from {status} to {after[name]}"
             )
         before = after
+
+    check_none_passed_over(lines)
 
     # A network with room for all, or a plan that protected none, would pass the above.
     protected = list(before.values()).count("protected")

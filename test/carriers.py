@@ -1,0 +1,37 @@
+#!/usr/bin/env python3
+"""Plans 1,000 circuits on 484 sites with the built program, where each link is leased from one of 8
+carriers, and there's ample capacity.
+
+It has to finish well within the four minutes that it once took, and share no more than it did then.
+"""
+import os
+import random
+import re
+import subprocess
+
+SIDE, CARRIERS, CIRCUITS = 22, 8, 1000
+rng = random.Random(1)
+
+# A grid of streets, with some diagonals and shared ducts.
+places = [(x, y) for x in range(SIDE) for y in range(SIDE)]
+sites = [f"s{x}.{y}" for x, y in places]
+lines = [f"hazard k{i}" for i in range(CARRIERS)] + [f"hazard d{x}.{y}" for x, y in places]
+lines += [f"site {name}" for name in sites]
+for x, y in places:
+    for x2, y2 in (x + 1, y), (x, y + 1), (x + 1, y + 1):
+        if max(x2, y2) == SIDE or (x2 > x and y2 > y and rng.random() > 0.3):
+            continue
+        hazards = f"k{rng.randrange(CARRIERS)}" + (f" d{x}.{y}" if rng.random() < 0.3 else "")
+        delay = rng.randint(100, 500) / 1000
+        lines.append(f"link l{len(lines)} s{x}.{y} s{x2}.{y2} capacity 1000000 delay {delay}ms through {hazards}")
+for i in range(CIRCUITS):
+    a, b = rng.sample(sites, 2)
+    demand, max_delay = rng.choice([1, 1, 4, 10]), SIDE * rng.choice([5, 8, 20]) / 10
+    lines.append(f"circuit c{i} {a} {b} demand {demand} max-delay {max_delay}ms")
+
+run = subprocess.run([os.environ["PROGRAM"], "-"], input="\n".join(lines), capture_output=True, text=True, timeout=100)
+assert (run.returncode, run.stderr) == (1, ""), (run.returncode, run.stderr)
+protected, _, unrouted = map(int, re.findall(r"\d+", run.stdout.splitlines()[0]))
+shared = sum(len(names.split(", ")) for names in re.findall(r"^  shares   (.*)$", run.stdout, re.MULTILINE))
+print(protected, "protected, with", shared, "hazards shared")
+assert unrouted == 0 and protected >= 916 and shared <= 87
