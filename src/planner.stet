@@ -164,7 +164,7 @@ fn Planner.restore(edit self, take checkpoint: Checkpoint) {
   moved = @admitted().filter(id => @routes[id] != routes[id])
   for id in moved { @assign(id, none) }
   for id in moved { @assign(id, routes[id]) }
-  self = Planner { ..self, routes, shortages, shortages_above }
+  (@routes, @shortages, @shortages_above) = (routes, shortages, shortages_above)
 }
 
 // An attempt for one circuit is also cut short when a search gives up on moving another.
