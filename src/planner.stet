@@ -182,7 +182,7 @@ fn Planner.repack_for(edit self, newest: CircuitId) -> Bool {
   if count < @next_repack or @safer_route_alone(newest) is none { return false }
   @next_repack = count + count / 2
 
-  var has_moved = @sweep(only_unprotected: false)
+  var has_moved = @sweep()
   for id in @admitted() {
     if @make_room(id) { has_moved = true }
   }
@@ -269,27 +269,25 @@ fn Planner.save_units(edit self) {
 // Sweeps until little more would be saved, or stops and returns false once a status has changed.
 fn Planner.try_final_sweeps(edit self) -> Bool {
   // These moves may leave room too, so it ends only once no unprotected circuit takes any.
-  claim if result { last Planner.sweep returned false }
+  claim if result { last Planner.offer_room returned false }
   claim are_as_safe(@routes.items, old @routes.items)
 
   statuses = @statuses()
   for _ in 0..max_final_sweeps {
-    if not @sweep(only_unprotected: false) { break }
+    if not @sweep() { break }
     if @statuses() != statuses { return false }
   }
 
-  while @sweep(only_unprotected: true) {}
-
+  @settle()
   @statuses() == statuses
 }
 
-// Reconsiders the chosen circuits in order, and returns whether any of them moved.
-fn Planner.sweep(edit self, only_unprotected: Bool) -> Bool {
+// Reconsiders every circuit in order, and returns whether any of them moved.
+fn Planner.sweep(edit self) -> Bool {
   claim are_as_safe(@routes.items, old @routes.items)
 
   var has_moved = false
   for id in @admitted() {
-    if only_unprotected and @is_protected(id) { continue }
     if @reconsider(id) { has_moved = true }
   }
 
