@@ -86,11 +86,14 @@ pub fn Request.find_route(edit self, effort: Effort, most_shared: Int? = none) -
   // Of the pairs that share only what's unavoidable, the best is the first to be found.
   shared = search.best.shared.size
   if not gave_up and shared > search.all_pairs.tolerated.size and search.is_wanted(shared) {
-    ties = replace(edit search.passed_over, [])
-    _ = @pursue(edit search, :short_working, ties)
-    working = @candidate(search.best.working)
-    its_backups = Branch { ..search.all_pairs, working, has_one_working: true }
-    _ = @pursue(edit search, :cheap_backup, [its_backups])
+    var ties = replace(edit search.passed_over, [])
+    if not search.all_pairs.has_one_working {
+      _ = @pursue(edit search, :short_working, ties)
+      working = @candidate(search.best.working)
+      ties = [Branch { ..search.all_pairs, working, has_one_working: true }]
+    }
+
+    _ = @pursue(edit search, :cheap_backup, ties)
   }
 
   Finding { route: search.best, gave_up }
