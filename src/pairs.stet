@@ -8,6 +8,8 @@
 // A backup needs no room for a hazard that it shares, but we can't steer it through one. If it
 // misses one, and so doesn't fit, the search also branches on which of its links to do without.
 //
+// Many branches meet the same conflict, so only the first of them pays a try for it.
+//
 // Once no pair can be safer, the effort that's left goes into those that are as safe.
 import bitset { BitSet }
 import ./hazards
@@ -34,6 +36,7 @@ pub data Request {
   kept_working: read Path? = none,
   // All that has turned its searches away. While these last, what they ruled out stays ruled out.
   shortages: Set<Shortage> = Set(),
+  // The rest is what its searches have worked out so far.
   lessons: Lessons = Lessons.new(),
   working_paths: Map<List<HazardId>, Frozen<Candidate>?> = Map(),  // by the hazards that they avoid
 }
@@ -214,6 +217,7 @@ fn Request.is_better(self, route: Route, other: Route) -> Bool {
   @price(route) < @price(other)
 }
 
+// The units that a route would add, and then its backup's delay.
 fn Request.price(self, route: Route) -> (i128, i128) {
   delay = route.backup.links.sum(link => i128(@network.links[link].delay.units))
   (@ledger.cost(@network, route, @demand), delay)
@@ -286,6 +290,7 @@ fn Request.conflict(
   covered: [HazardId],
   harmless: [HazardId],
 ) -> List<HazardId> {
+  // A conflict among the most widespread hazards is the likeliest to come up again.
   blocker = smallest_blocking_set(
     @trip.widest_first(branch.met + suspects.filter(hazard => not branch.met.has(hazard))),
     chosen => not @has_backup(branch.needs(chosen, covered, harmless)),
@@ -296,6 +301,7 @@ fn Request.conflict(
   blocker.filter(hazard => not branch.met.has(hazard))
 }
 
+// The same, if an earlier try has found some.
 fn Request.known_conflict(self, branch: Branch) -> List<HazardId>? {
   @lessons.conflict(
     given: branch.met,

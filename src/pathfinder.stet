@@ -77,6 +77,7 @@ pub fn Atlas.trip(self, from: SiteId, to: SiteId, max_delay: Int?) -> Trip {
   Trip { atlas: self, from, to, is_timed, deadlines, links_left: @links_to(to) }
 }
 
+// Sorts hazards by how many links and sites they strike.
 pub fn Trip.widest_first(self, ids: [HazardId]) -> List<HazardId> {
   ids.sorted_by(hazard => -@atlas.spread[hazard])
 }

@@ -472,7 +472,8 @@ fn Planner.has_planned_spare(self, id: CircuitId, link: LinkId) -> Bool {
 type Company = all_others | kept_paths | those_above(read Ledger)
 
 // The best route beside that company, whose ledger mustn't have one for this circuit, and the
-// shortages that the search met. Every search goes through here, so none gives up unnoticed.
+// shortages that the search met. If `working` is given, only its backup is sought. Every search
+// goes through here, so none gives up unnoticed.
 fn Planner.search(
   edit self,
   id: CircuitId,

@@ -1,5 +1,6 @@
 import ./fixtures {
-  bundle_network, busy_network, link_id, network_of, path_of, random_network, with_paths_kept,
+  bundle_network, busy_network, link_id, network_of, path_of, random_network, tangled_network,
+  with_paths_kept,
 }
 import ./model { Pair }
 import ./network { Kept, Link }
@@ -174,8 +175,9 @@ fn says_gave_up(obstacle: Obstacle) -> Bool {
 
 // Both planners start from one plan, so only the effort can make them differ.
 test "if more effort would have got a circuit a better status, its reason says so" (seed: u32) {
-  for offset in 0..20 {
-    drawn = busy_network(Int(seed) + offset)
+  for offset in 0..30 {
+    draw = Int(seed) + offset
+    drawn = if offset < 20 { busy_network(draw) } else { tangled_network(draw) }
     network = if offset % 2 == 0 { drawn } else { with_paths_kept(drawn, seed) }
     var patient = Planner.new(network, ample)
     for id: CircuitId, circuit in network.circuits {
