@@ -62,6 +62,47 @@ test "the example prints its report, and exits with 1" with scenarios {
   })
 }
 
+test "a hazard on one path's link and the other's site is shared, and one at an end isn't"
+    with scenarios {
+  input = """
+    hazard tower
+    hazard hotel
+    site a in tower
+    site b
+    site m in hotel
+    link ab a b capacity 2000 delay 0.25ms through hotel
+    link am a m capacity 2000 delay 1ms
+    link mb m b capacity 1200 delay 1.5ms
+    circuit bank a b demand 1200 max-delay 2.5ms
+    """
+  with_tool(() => {
+    expect run_command("-", input) == CommandResult {
+      exit_code: 1,
+      stdout: """
+        Circuits: 0 protected, 1 exposed, 0 unrouted
+        Units reserved: 1200 working, 2400 spare (2400 without pooling)
+
+        circuit bank: exposed
+          needs    1,200 units from a to b within 2.5ms
+          working  a -[ab]- b  (0.25ms)
+          backup   a -[am]- m -[mb]- b  (2.5ms)
+          shares   hotel
+          ends in  tower
+          because  no two paths in the network share less
+
+        link  capacity  working  spare  free  spare is sized for
+        ab        2000     1200      0   800
+        am        2000        0   1200   800  link ab
+        mb        1200        0   1200     0  link ab
+
+        hazard not avoided  shared by both paths of
+        hotel               bank
+
+        """,
+    }
+  })
+}
+
 test "a circuit with one path or none is reported, and exits with 1" with scenarios {
   with_tool(() => {
     one_path = run_command("-", input: two_links.replace("max-delay 2ms", "max-delay 1.999999ms"))
@@ -99,6 +140,15 @@ test "wrong input is refused with 2" with scenarios {
     expect run_command("-", input: "link ab a b") == refusal(
       "line 1: expected: link NAME SITE SITE capacity UNITS delay TIME [through HAZARD...]"
     )
+  })
+}
+
+test "a whole file is refused for one misspelled hazard, or for having no circuits" with scenarios {
+  with_tool(() => {
+    expect run_command("-", input: harbor.replace("through bridge", "through brigde"))
+      == refusal("line 4: no hazard named 'brigde' is declared above this line")
+    expect run_command("-", input: harbor.cut_text("circuit").0)
+      == refusal("the input lists no circuits")
   })
 }
 
@@ -570,6 +620,108 @@ test "an accent makes another name, and so does being of another kind" with scen
 }
 
 // ## Reasons
+
+test "the reason names the layout or the delay limit when no capacity would help" with scenarios {
+  input = """
+    site a
+    site m
+    site c
+    site b
+    site island
+    link spur a m capacity 3 delay 1ms
+    link mb m b capacity 9 delay 1ms
+    link mc m c capacity 9 delay 1ms
+    link cb c b capacity 9 delay 1ms
+    circuit farm a b demand 3 max-delay 3ms
+    circuit trader m b demand 1 max-delay 0.999999ms
+    circuit light b island demand 1 max-delay 9ms
+    """
+  with_tool(() => {
+    expect run_command("-", input) == CommandResult {
+      exit_code: 1,
+      stdout: """
+        Circuits: 0 protected, 1 exposed, 2 unrouted
+        Units reserved: 6 working, 6 spare (6 without pooling)
+
+        circuit farm: exposed
+          needs    3 units from a to b within 3ms
+          working  a -[spur]- m -[mb]- b  (2ms)
+          backup   a -[spur]- m -[mc]- c -[cb]- b  (3ms)
+          shares   link spur, site m
+          because  no two paths in the network share less
+
+        circuit trader: unrouted
+          needs    1 unit from m to b within 0.999999ms
+          because  every path is over the delay limit
+
+        circuit light: unrouted
+          needs    1 unit from b to island within 9ms
+          because  no links connect its ends
+
+        link  capacity  working  spare  free  spare is sized for
+        spur         3        3      0     0
+        mb           9        3      0     6
+        mc           9        0      3     6  link mb
+        cb           9        0      3     6  link mb
+
+        hazard not avoided  shared by both paths of
+        site m              farm
+        link spur           farm
+
+        """,
+    }
+  })
+}
+
+test "the reason says that the search gave up, and more effort finds the pair" with scenarios {
+  input = """
+    hazard bridge
+    hazard tunnel
+    site a
+    site b
+    site m
+    site n
+    site o
+    link quick a b capacity 1 delay 1ms through bridge tunnel
+    link am a m capacity 1 delay 1ms through bridge
+    link mb m b capacity 1 delay 1ms
+    link an a n capacity 1 delay 1ms through tunnel
+    link no n o capacity 1 delay 1ms
+    link ob o b capacity 1 delay 1ms
+    circuit bank a b demand 1 max-delay 3ms
+    """
+  with_tool(() => {
+    expect run_command("--effort 1 -", input) == CommandResult {
+      exit_code: 1,
+      stdout: """
+        Circuits: 0 protected, 1 exposed, 0 unrouted
+        Units reserved: 1 working, 2 spare (2 without pooling)
+
+        circuit bank: exposed
+          needs    1 unit from a to b within 3ms
+          working  a -[quick]- b  (1ms)
+          backup   a -[am]- m -[mb]- b  (2ms)
+          shares   bridge
+          because  the search gave up, and a higher --effort may find paths that share less
+
+        link   capacity  working  spare  free  spare is sized for
+        quick         1        1      0     0
+        am            1        0      1     0  tunnel
+        mb            1        0      1     0  tunnel
+        an            1        0      0     1
+        no            1        0      0     1
+        ob            1        0      0     1
+
+        hazard not avoided  shared by both paths of
+        bridge              bank
+
+        """,
+    }
+
+    expect run_command("--paths -", input)
+      == CommandResult { stdout: "\nworking bank am mb\nbackup bank an no ob\n" }
+  })
+}
 
 test "a full link is mentioned even though the search gave up" with scenarios {
   input = """
