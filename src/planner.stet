@@ -11,11 +11,11 @@ import ./audit
 import ./diagnosis
 import ./kept
 import ./ledger { Ledger, Shortage }
-import ./network { Circuit, CircuitId, LinkId, Network, Path }
-import ./pairs { Effort, Finding, Request }
-import ./pathfinder { Atlas }
+import ./network { Circuit, CircuitId, LinkId, Network }
+import ./pairs { Effort }
 import ./plan { Obstacle, Plan, Route, Status }
 import ./rules { are_as_safe, is_as_safe }
+import ./searcher { Outcome, Searcher }
 
 // Each sweep takes as long as the first, and saves less than the one before.
 const max_final_sweeps = 3
@@ -63,8 +63,7 @@ pub fn make_plan(network: Network, effort: Effort) -> Plan {
 // Its network has only the circuits that it has admitted, so no move can depend on a later one.
 type Planner {
   network: Network,
-  atlas: Atlas,
-  effort: Effort,
+  searcher: Searcher,
   routes: SideTable<CircuitId, Route?>,
   ledger: Ledger,     // always has these routes booked, and the kept paths of circuits yet to come
   kept_only: Ledger,  // has every kept path booked, and nothing else
@@ -72,10 +71,8 @@ type Planner {
   shortages: SideTable<CircuitId, Set<Shortage>>,
   // and what kept it from a better status beside just the kept paths and the circuits above it
   shortages_above: SideTable<CircuitId, Set<Shortage>>,
-  gave_up: SideTable<CircuitId, Bool>,  // whether the effort ever cut short an attempt for each one
   ideals: Map<CircuitId, Ideal> = Map(),  // those that are known, which no move can change
-  give_ups: Int = 0,  // how many searches have given up
-  next_repack: Size = 0,  // how many have to be admitted before the next repack
+  next_repack: Size = 0,                  // how many have to be admitted before the next repack
 }
 
 // Starts with the network's sites, links and kept paths, and none of its circuits.
@@ -84,12 +81,10 @@ fn Planner.new(network: Network, effort: Effort) -> Planner {
   ledger = kept.booked(empty, network.circuits.filter(circuit => circuit.kept is not none))
   Planner {
     network: empty,
-    atlas: Atlas.new(empty),
-    effort,
+    searcher: Searcher.new(empty, effort),
     routes: SideTable.new(),
     ledger,
     kept_only: ledger,
-    gave_up: SideTable.new(),
     shortages: SideTable.new(),
     shortages_above: SideTable.new(),
   }
@@ -99,7 +94,6 @@ fn Planner.new(network: Network, effort: Effort) -> Planner {
 fn Planner.enroll(edit self, circuit: Circuit) -> CircuitId {
   @network.circuits.push(circuit)
   @routes.push(kept.route(@network, circuit))
-  @gave_up.push(false)
   @shortages.push(Set())
   @shortages_above.push(Set())
   CircuitId(@network.circuits.size - 1)
@@ -131,7 +125,7 @@ fn Planner.admit(edit self, circuit: Circuit) {
   claim are_as_safe(@routes.items, old @routes.items)
 
   id = @enroll(circuit)
-  give_ups = @give_ups
+  attempt = @searcher.begin_attempt(id)
   _ = @reconsider(id)
   @shortages_above[id] = @shortages[id]
   if @safer_route_alone(id) is not none {
@@ -142,7 +136,7 @@ fn Planner.admit(edit self, circuit: Circuit) {
     }
   }
 
-  @note_give_ups(id, since: give_ups)
+  @searcher.end_attempt(attempt)
 }
 
 // All that moves change, apart from the ledger, which takes most of the memory.
@@ -165,11 +159,6 @@ fn Planner.restore(edit self, take checkpoint: Checkpoint) {
   for id in moved { @assign(id, none) }
   for id in moved { @assign(id, routes[id]) }
   (@routes, @shortages, @shortages_above) = (routes, shortages, shortages_above)
-}
-
-// An attempt for one circuit is also cut short when a search gives up on moving another.
-fn Planner.note_give_ups(edit self, id: CircuitId, since: Int) {
-  if @give_ups > since { @gave_up[id] = true }
 }
 
 // If a new circuit lacks capacity, goes over all of them again, since an early one couldn't pool
@@ -216,9 +205,9 @@ fn Planner.would_do_better_beside(edit self, id: CircuitId, above: Ledger) -> Bo
   if @shortages_above[id].all(shortage => above.still_has(shortage, demand)) { return false }
 
   most_shared: Int? = if status == :exposed { 0 } else { none }
-  (finding, shortages) = @search(id, :those_above(above), most_shared)
+  Outcome { route, shortages, .. } = @searcher.search(@network, above, id, most_shared)
   @shortages_above[id] = shortages
-  finding is some(found) and (status == :unrouted or found.route.is_protected())
+  route is some(found) and (status == :unrouted or found.is_protected())
 }
 
 // A move may leave room for a circuit that had its turn before it.
@@ -308,13 +297,18 @@ fn Planner.reconsider(edit self, id: CircuitId) -> Bool {
     none
   }
 
-  (finding, shortages) = @search(id, :all_others, most_shared: current?.shared.size, working)
+  outcome = @searcher.search(@network, @ledger, id, most_shared: current?.shared.size, working)
 
   // If no link turned the search away, the other circuits made no difference.
-  if shortages.is_empty() and not @ideals.has(id) { @ideals[id] = Ideal.of(finding, shortages) }
-  @shortages[id] = if Status.of(finding?.route) == :protected { Set() } else { shortages }
-  if finding is some(found) and @is_better(id, found.route, current) {
-    @assign(id, found.route)
+  if outcome.shortages.is_empty() and not @ideals.has(id) { @ideals[id] = Ideal.of(outcome) }
+  @shortages[id] = if Status.of(outcome.route) == :protected {
+    Set()
+  } else {
+    take outcome.shortages
+  }
+
+  if outcome.route is some(found) and @is_better(id, found, current) {
+    @assign(id, found)
     return true
   }
 
@@ -350,9 +344,11 @@ type Ideal {
   is_safest_at_any_capacity: Bool,
 }
 
-fn Ideal.of(finding: Finding?, shortages: Set<Shortage>) -> Ideal {
-  gave_up = finding is some(found) and found.gave_up
-  Ideal { route: finding?.route, is_safest_at_any_capacity: shortages.is_empty() and not gave_up }
+fn Ideal.of(outcome: Outcome) -> Ideal {
+  Ideal {
+    route: outcome.route,
+    is_safest_at_any_capacity: outcome.shortages.is_empty() and not outcome.gave_up,
+  }
 }
 
 fn Planner.ideal_route(edit self, id: CircuitId) -> Route? {
@@ -360,9 +356,9 @@ fn Planner.ideal_route(edit self, id: CircuitId) -> Route? {
     circuit = @network.circuits[id]
     own = kept.route(@network, circuit)
     if own is some(held) { @kept_only.release(@network, held, circuit.demand) }
-    (finding, shortages) = @search(id, :kept_paths, most_shared: none)
+    outcome = @searcher.search(@network, @kept_only, id, most_shared: none)
     if own is some(held) { @kept_only.book(@network, held, circuit.demand) }
-    @ideals[id] = Ideal.of(finding, shortages)
+    @ideals[id] = Ideal.of(outcome)
   }
 
   @ideals[id].route
@@ -402,13 +398,13 @@ fn Planner.make_room(edit self, id: CircuitId) -> Bool {
 
   @assign(id, ideal)
   displaced.sort_by(((other, _)) => other)
-  give_ups = @give_ups
+  attempt = @searcher.begin_attempt(id)
   if @reroute_as_safely(displaced) {
     _ = @reconsider(id)  // Another backup may need less spare, now that it isn't alone.
     return true
   }
 
-  @note_give_ups(id, since: give_ups)
+  @searcher.end_attempt(attempt)
   @assign(id, none)
   for (other, _) in displaced { @assign(other, none) }
 
@@ -436,8 +432,8 @@ fn Planner.reroute_as_safely(edit self, displaced: [(CircuitId, Route)]) -> Bool
 
   for (id, previous) in displaced {
     @assign(id, none)  // A kept working path is still booked.
-    Finding { route, .. } =
-      @search(id, :all_others, most_shared: previous.shared.size).0 else return false
+    outcome = @searcher.search(@network, @ledger, id, most_shared: previous.shared.size)
+    route = take outcome.route else return false
     if previous.is_safer_than(route) { return false }
     @assign(id, route)
   }
@@ -468,50 +464,12 @@ fn Planner.has_planned_spare(self, id: CircuitId, link: LinkId) -> Bool {
     and not route.working.links.has(link)
 }
 
-// What a route has to fit beside.
-type Company = all_others | kept_paths | those_above(read Ledger)
-
-// The best route beside that company, whose ledger mustn't have one for this circuit, and the
-// shortages that the search met. If `working` is given, only its backup is sought. Every search
-// goes through here, so none gives up unnoticed.
-fn Planner.search(
-  edit self,
-  id: CircuitId,
-  company: Company,
-  most_shared: Int?,
-  working: read Path? = none,
-) -> (Finding?, Set<Shortage>) {
-  ledger = match company {
-    :all_others => @ledger
-    :kept_paths => @kept_only
-    :those_above(above) => above
-  }
-
-  circuit = @network.circuits[id]
-  trip = @atlas.trip(circuit.from, circuit.to, circuit.max_delay.units)
-  var request = Request {
-    network: @network,
-    ledger,
-    trip,
-    demand: circuit.demand,
-    kept_working: working else circuit.kept?.working,
-  }
-
-  finding = request.find_route(@effort, most_shared)
-  shortages = take request.shortages
-  if finding is some(found) and found.gave_up {
-    @gave_up[id] = true
-    @give_ups += 1
-  }
-
-  (finding, shortages)
-}
-
 fn Planner.obstacles(edit self) -> Map<CircuitId, Obstacle> {
   claim every id: CircuitId {
     result.has(id) == (Int(id) < @network.circuits.size and Status.of(@routes[id]) != :protected)
   }
 
+  cut_short = @searcher.cut_short()
   var obstacles = Map<CircuitId, Obstacle>()
   for id: CircuitId, circuit in @network.circuits {
     if @is_protected(id) { continue }
@@ -519,19 +477,26 @@ fn Planner.obstacles(edit self) -> Map<CircuitId, Obstacle> {
       @ledger.release(@network, route, circuit.demand)
       obstacles[id] = diagnosis.find_kept_obstacle(
         @network,
-        @atlas,
+        @searcher.atlas,
         @ledger,
         circuit,
         route,
-        @gave_up[id],
-        @effort,
+        cut_short.has(id),
+        @searcher.effort,
       )
       @ledger.book(@network, route, circuit.demand)
     } else if @is_safest_at_any_capacity(id) {
-      obstacles[id] = diagnosis.delay_or_layout(@network, @atlas, circuit, @routes[id], @effort)
-    } else {
       obstacles[id] =
-        diagnosis.find_obstacle(@network, @atlas, circuit, @routes[id], @gave_up[id], @effort)
+        diagnosis.delay_or_layout(@network, @searcher.atlas, circuit, @routes[id], @searcher.effort)
+    } else {
+      obstacles[id] = diagnosis.find_obstacle(
+        @network,
+        @searcher.atlas,
+        circuit,
+        @routes[id],
+        cut_short.has(id),
+        @searcher.effort,
+      )
     }
   }
 

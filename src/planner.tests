@@ -181,7 +181,8 @@ test "if more effort would have got a circuit a better status, its reason says s
     network = if offset % 2 == 0 { drawn } else { with_paths_kept(drawn, seed) }
     var patient = Planner.new(network, ample)
     for id: CircuitId, circuit in network.circuits {
-      var hasty = Planner { ..patient, effort: 1 }
+      var hasty = copy patient
+      hasty.searcher.effort = 1
       hasty.admit(circuit)
       patient.admit(circuit)
       if rank(hasty.statuses()[Int(id)]) < rank(patient.statuses()[Int(id)]) {

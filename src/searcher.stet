@@ -1,0 +1,63 @@
+// Makes the planner's searches for routes, so that none of them gives up unnoticed.
+import ./ledger { Ledger, Shortage }
+import ./network { CircuitId, Network, Path }
+import ./pairs { Effort, Request }
+import ./pathfinder { Atlas }
+import ./plan { Route }
+
+pub type Searcher {
+  pub readonly atlas: Atlas,
+  pub effort: Effort,
+  give_ups: List<CircuitId> = [],  // a circuit for each attempt that the effort cut short, in order
+}
+
+pub fn Searcher.new(network: Network, effort: Effort) -> Searcher {
+  Searcher { atlas: Atlas.new(network), effort }
+}
+
+pub data Outcome {
+  route: Route?,
+  shortages: Set<Shortage>,  // all that turned the search away
+  gave_up: Bool,
+}
+
+// The best route for a circuit beside those in the ledger, which mustn't have one of its own. If
+// `working` is given, or the circuit keeps one, only its backup is sought.
+pub fn Searcher.search(
+  edit self,
+  network: Network,
+  ledger: Ledger,
+  id: CircuitId,
+  most_shared: Int?,
+  working: read Path? = none,
+) -> Outcome {
+  circuit = network.circuits[id]
+  trip = @atlas.trip(circuit.from, circuit.to, circuit.max_delay.units)
+  var request = Request {
+    network,
+    ledger,
+    trip,
+    demand: circuit.demand,
+    kept_working: working else circuit.kept?.working,
+  }
+
+  finding = request.find_route(@effort, most_shared)
+  gave_up = finding?.gave_up else false
+  if gave_up { @give_ups.push(id) }
+  Outcome { route: finding?.route, shortages: take request.shortages, gave_up }
+}
+
+// Where an attempt for a circuit began. The attempt includes the searches for those that it moves.
+pub type Attempt { circuit: CircuitId, earlier_give_ups: Size }
+
+pub fn Searcher.begin_attempt(self, circuit: CircuitId) -> Attempt {
+  Attempt { circuit, earlier_give_ups: @give_ups.size }
+}
+
+// The attempt counts as cut short if any search has given up since it began.
+pub fn Searcher.end_attempt(edit self, attempt: Attempt) {
+  if @give_ups.size > attempt.earlier_give_ups { @give_ups.push(attempt.circuit) }
+}
+
+// The circuits for which any attempt was cut short, even one that was undone.
+pub fn Searcher.cut_short(self) -> Set<CircuitId> { Set.of(@give_ups) }
