@@ -46,13 +46,13 @@ pub fn Ledger.backup_shortage(self, link: LinkId, triggers: [HazardId]) -> Short
   :backup(link, triggers.max_by(hazard => @accounts[link].moved.get(hazard) else 0))
 }
 
-// Whether the link would still turn that path away for the same reason.
-pub fn Ledger.still_has(self, shortage: Shortage, demand: Units) -> Bool {
-  match shortage {
+// Whether each link would still turn its path away for the same reason.
+pub fn Ledger.still_has_all(self, shortages: Set<Shortage>, demand: Units) -> Bool {
+  shortages.all(shortage => match shortage {
     :working(link) => @free(link) < demand
     :backup(link, some(trigger)) => @extra_spare(link, demand, [trigger]) is none
     :backup(link, none) => @extra_spare(link, demand, []) is none
-  }
+  })
 }
 
 // A link that has no room for this route, or none if the route fits.
@@ -110,6 +110,32 @@ pub fn Ledger.release(edit self, network: Network, route: Route, demand: Units) 
     account.spare = 0
     for _, moved in account.moved { account.spare = max(account.spare, moved) }
   }
+}
+
+// Gives a circuit's units on one route to another, which has to fit once they're free.
+pub fn Ledger.rebook(
+  edit self,
+  network: Network,
+  from: read Route?,
+  to: read Route?,
+  demand: Units,
+) {
+  if from is some(route) { @release(network, route, demand) }
+  if to is some(route) { @book(network, route, demand) }
+}
+
+// Lets `look` see the ledger as it would be if this route weren't booked, and leaves it as it was.
+pub fn Ledger.without<Seen: Owned>(
+  edit self,
+  network: Network,
+  route: read Route?,
+  demand: Units,
+  look: fn(Ledger) -> Seen,
+) -> Seen {
+  @rebook(network, from: route, to: none, demand)
+  seen = look(self)
+  @rebook(network, from: none, to: route, demand)
+  seen
 }
 
 // Of several hazards that are equally bad for a link, this names the one that was declared first.

@@ -73,3 +73,15 @@ test "releasing a route leaves what the others would hold alone" {
   alone.book(network, other, 3)
   expect ledger == alone
 }
+
+test "a look without one route sees what the others would hold alone, and changes nothing" {
+  network = network_of(river)
+  var ledger = Ledger.new(network)
+  ledger.book(network, over(network, each("second", "third")), 3)
+  alone = copy ledger
+  ledger.book(network, over(network, "first"), 4)
+  both = copy ledger
+  expect ledger.without(network, over(network, "first"), 4, others => others == alone)
+  expect ledger.without(network, none, 4, others => others == both)
+  expect ledger == both
+}

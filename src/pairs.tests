@@ -232,7 +232,7 @@ test "while a search's shortages last, no circuit's leaving makes its route safe
       for (other, demand) in booked {
         var without = copy ledger
         without.release(network, other, demand)
-        if request.shortages.all(shortage => without.still_has(shortage, circuit.demand)) {
+        if without.still_has_all(request.shortages, circuit.demand) {
           expect find(network, without, circuit)?.route.shared.size == route?.shared.size
         }
       }

@@ -11,7 +11,7 @@ import ./audit
 import ./diagnosis
 import ./kept
 import ./ledger { Ledger, Shortage }
-import ./network { Circuit, CircuitId, LinkId, Network }
+import ./network { Circuit, CircuitId, LinkId, Network, Units }
 import ./pairs { Effort }
 import ./plan { Obstacle, Plan, Route, Status }
 import ./rules { are_as_safe, is_as_safe }
@@ -110,11 +110,13 @@ fn Planner.assign(edit self, id: CircuitId, take route: Route?) -> ignorable Rou
   claim Int(id) < @routes.items.size and result == (old @routes)[id]
   claim @routes.items == (old @routes.items).with_item_at(Int(id), old route)
 
-  demand = @network.circuits[id].demand
-  if @routes[id] is some(previous) { @ledger.release(@network, previous, demand) }
-  if route is some(next) { @ledger.book(@network, next, demand) }
+  @ledger.rebook(@network, from: @routes[id], to: route, @demand(id))
   replace(edit @routes[id], route)
 }
+
+fn Planner.demand(self, id: CircuitId) -> Units { @network.circuits[id].demand }
+
+fn Planner.kept_route(self, id: CircuitId) -> Route? { kept.route(@network, @network.circuits[id]) }
 
 fn Planner.is_protected(self, id: CircuitId) -> Bool { Status.of(@routes[id]) == :protected }
 
@@ -184,30 +186,29 @@ fn Planner.is_any_passed_over(edit self) -> Bool {
   var above = copy @kept_only
   for id in @admitted() {
     if @network.circuits[id].keeps_backup() { continue }
-    demand = @network.circuits[id].demand
-    if kept.route(@network, @network.circuits[id]) is some(held) {
-      above.release(@network, held, demand)
-    }
-
-    if @would_do_better_beside(id, above) { return true }
-    if @routes[id] is some(route) { above.book(@network, route, demand) }
+    if @is_passed_over(id, edit above) { return true }
+    above.rebook(@network, from: @kept_route(id), to: @routes[id], @demand(id))
   }
 
   false
 }
 
-fn Planner.would_do_better_beside(edit self, id: CircuitId, above: Ledger) -> Bool {
+// `above` has the routes of the circuits above this one, and the kept paths of all the rest.
+fn Planner.is_passed_over(edit self, id: CircuitId, edit above: Ledger) -> Bool {
   // Most circuits need no search, since they'd do no better alone, or still lack the same room.
   status = Status.of(@routes[id])
   ideal = @safer_route_alone(id) else return false
   if Status.of(ideal) == status { return false }
-  demand = @network.circuits[id].demand
-  if @shortages_above[id].all(shortage => above.still_has(shortage, demand)) { return false }
 
-  most_shared: Int? = if status == :exposed { 0 } else { none }
-  Outcome { route, shortages, .. } = @searcher.search(@network, above, id, most_shared)
-  @shortages_above[id] = shortages
-  route is some(found) and (status == :unrouted or found.is_protected())
+  demand = @demand(id)
+  above.without(@network, @kept_route(id), demand, others => {
+    if others.still_has_all(@shortages_above[id], demand) { return false }
+
+    most_shared: Int? = if status == :exposed { 0 } else { none }
+    Outcome { route, shortages, .. } = @searcher.search(@network, others, id, most_shared)
+    @shortages_above[id] = shortages
+    route is some(found) and (status == :unrouted or found.is_protected())
+  })
 }
 
 // A move may leave room for a circuit that had its turn before it.
@@ -237,11 +238,10 @@ fn Planner.offer_room(edit self) -> Bool {
 fn Planner.has_new_room(edit self, id: CircuitId) -> Bool {
   if @shortages[id].is_empty() { return false }
 
-  current = @assign(id, none)
-  demand = @network.circuits[id].demand
-  is_any_over = @shortages[id].any(shortage => not @ledger.still_has(shortage, demand))
-  @assign(id, current)
-  is_any_over
+  demand = @demand(id)
+  @ledger.without(@network, @routes[id], demand, others => {
+    not others.still_has_all(@shortages[id], demand)
+  })
 }
 
 // Moves circuits to cheaper routes, once all are admitted. A longer file wouldn't make these moves,
@@ -319,7 +319,7 @@ fn Planner.reconsider(edit self, id: CircuitId) -> Bool {
 // Neither route may be booked.
 fn Planner.is_better(self, id: CircuitId, route: Route, current: Route?) -> Bool {
   other = current else return true
-  demand = @network.circuits[id].demand
+  demand = @demand(id)
   (route.shared.size, @ledger.cost(@network, route, demand))
     < (other.shared.size, @ledger.cost(@network, other, demand))
 }
@@ -353,11 +353,10 @@ fn Ideal.of(outcome: Outcome) -> Ideal {
 
 fn Planner.ideal_route(edit self, id: CircuitId) -> Route? {
   if not @ideals.has(id) {
-    circuit = @network.circuits[id]
-    own = kept.route(@network, circuit)
-    if own is some(held) { @kept_only.release(@network, held, circuit.demand) }
-    outcome = @searcher.search(@network, @kept_only, id, most_shared: none)
-    if own is some(held) { @kept_only.book(@network, held, circuit.demand) }
+    outcome = @kept_only.without(@network, @kept_route(id), @demand(id), others => {
+      @searcher.search(@network, others, id, most_shared: none)
+    })
+
     @ideals[id] = Ideal.of(outcome)
   }
 
@@ -387,12 +386,12 @@ fn Planner.make_room(edit self, id: CircuitId) -> Bool {
   current = @assign(id, none)
   var displaced = List<(CircuitId, Route)>()
   spec was = (old @routes.items).with_item_at(Int(id), none)
-  while @ledger.full_link(@network, ideal, @network.circuits[id].demand) is some(link) {
+  while @ledger.full_link(@network, ideal, @demand(id)) is some(link) {
     invariant holds_routes_from(displaced, was) and differ_only_at(displaced, @routes.items, was)
     invariant every i in 0..was.size { @routes.items[i] == was[i] or not @has_planned_path(i) }
 
     other = @last_user(link)
-    staying = kept.route(@network, @network.circuits[other])
+    staying = @kept_route(other)
     displaced.push((other, @assign(other, staying) else panic("a link's user has a route")))
   }
 
@@ -474,17 +473,17 @@ fn Planner.obstacles(edit self) -> Map<CircuitId, Obstacle> {
   for id: CircuitId, circuit in @network.circuits {
     if @is_protected(id) { continue }
     if circuit.kept is not none and @routes[id] is some(route) {
-      @ledger.release(@network, route, circuit.demand)
-      obstacles[id] = diagnosis.find_kept_obstacle(
-        @network,
-        @searcher.atlas,
-        @ledger,
-        circuit,
-        route,
-        cut_short.has(id),
-        @searcher.effort,
-      )
-      @ledger.book(@network, route, circuit.demand)
+      obstacles[id] = @ledger.without(@network, route, circuit.demand, others => {
+        diagnosis.find_kept_obstacle(
+          @network,
+          @searcher.atlas,
+          others,
+          circuit,
+          route,
+          cut_short.has(id),
+          @searcher.effort,
+        )
+      })
     } else if @is_safest_at_any_capacity(id) {
       obstacles[id] =
         diagnosis.delay_or_layout(@network, @searcher.atlas, circuit, @routes[id], @searcher.effort)
