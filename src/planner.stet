@@ -27,7 +27,7 @@ pub fn make_plan(network: Network, effort: Effort) -> Plan {
 
   // Each circuit has the status that it had when the last one was admitted.
   claim after_admitting(new_planner(network, effort), network.circuits) is some(admitted)
-    and have_same_statuses(result.routes, admitted.routes.items)
+    and have_same_statuses(result.routes, admitted.routes())
 
   // A reason is given for each circuit that isn't protected, and for no other.
   claim every id: CircuitId {
@@ -50,11 +50,7 @@ pub fn make_plan(network: Network, effort: Effort) -> Plan {
   planner.save_units()
 
   obstacles = planner.obstacles()
-  plan = Plan {
-    routes: planner.routes.items,
-    reservations: planner.ledger.reservations(),
-    obstacles,
-  }
+  plan = Plan { routes: planner.routes(), reservations: planner.ledger.reservations(), obstacles }
 
   if not audit.is_sound(network, plan) { panic("the plan failed its audit, so it wasn't printed") }
   plan
@@ -63,17 +59,24 @@ pub fn make_plan(network: Network, effort: Effort) -> Plan {
 // Its network has only the circuits that it has admitted, so no move can depend on a later one.
 type Planner {
   network: Network,
-  searcher: Searcher,
-  routes: SideTable<CircuitId, Route?>,
-  ledger: Ledger,     // always has these routes booked, and the kept paths of circuits yet to come
+  placements: Placements,
+  ledger: Ledger,     // always has their routes booked, and the kept paths of circuits yet to come
   kept_only: Ledger,  // has every kept path booked, and nothing else
-  // what kept each one's last search from protection
-  shortages: SideTable<CircuitId, Set<Shortage>>,
-  // and what kept it from a better status beside just the kept paths and the circuits above it
-  shortages_above: SideTable<CircuitId, Set<Shortage>>,
+  searcher: Searcher,
   ideals: Map<CircuitId, Ideal> = Map(),  // those that are known, which no move can change
   next_repack: Size = 0,                  // how many have to be admitted before the next repack
 }
+
+// All that moves change for a circuit. To be able to undo them, keep a copy of the placements.
+type Placement {
+  route: Route?,
+  // what kept its last search from protection
+  shortages: Set<Shortage> = Set(),
+  // and what kept it from a better status beside just the kept paths and the circuits above it
+  shortages_above: Set<Shortage> = Set(),
+}
+
+type Placements = SideTable<CircuitId, Placement>
 
 // Starts with the network's sites, links and kept paths, and none of its circuits.
 fn Planner.new(network: Network, effort: Effort) -> Planner {
@@ -81,21 +84,17 @@ fn Planner.new(network: Network, effort: Effort) -> Planner {
   ledger = kept.booked(empty, network.circuits.filter(circuit => circuit.kept is not none))
   Planner {
     network: empty,
-    searcher: Searcher.new(empty, effort),
-    routes: SideTable.new(),
+    placements: SideTable.new(),
     ledger,
     kept_only: ledger,
-    shortages: SideTable.new(),
-    shortages_above: SideTable.new(),
+    searcher: Searcher.new(empty, effort),
   }
 }
 
 // Adds a circuit that has only the paths that it keeps, which are booked already.
 fn Planner.enroll(edit self, circuit: Circuit) -> CircuitId {
   @network.circuits.push(circuit)
-  @routes.push(kept.route(@network, circuit))
-  @shortages.push(Set())
-  @shortages_above.push(Set())
+  @placements.push(Placement { route: kept.route(@network, circuit) })
   CircuitId(@network.circuits.size - 1)
 }
 
@@ -107,31 +106,37 @@ fn Planner.admitted(self) -> List<CircuitId> {
 // Gives a circuit a route or takes it away, and returns the one that it had. That frees its kept
 // paths too, so they have to be put back before another circuit is searched for.
 fn Planner.assign(edit self, id: CircuitId, take route: Route?) -> ignorable Route? {
-  claim Int(id) < @routes.items.size and result == (old @routes)[id]
-  claim @routes.items == (old @routes.items).with_item_at(Int(id), old route)
+  claim Int(id) < @routes().size and result == (old @routes())[Int(id)]
+  claim @routes() == (old @routes()).with_item_at(Int(id), old route)
 
-  @ledger.rebook(@network, from: @routes[id], to: route, @demand(id))
-  replace(edit @routes[id], route)
+  @ledger.rebook(@network, from: @placements[id].route, to: route, @demand(id))
+  replace(edit @placements[id].route, route)
 }
+
+fn Planner.routes(self) -> List<Route?> { @placements.items.map(placed => placed.route) }
 
 fn Planner.demand(self, id: CircuitId) -> Units { @network.circuits[id].demand }
 
 fn Planner.kept_route(self, id: CircuitId) -> Route? { kept.route(@network, @network.circuits[id]) }
 
-fn Planner.is_protected(self, id: CircuitId) -> Bool { Status.of(@routes[id]) == :protected }
+fn Planner.is_protected(self, id: CircuitId) -> Bool {
+  Status.of(@placements[id].route) == :protected
+}
 
-fn Planner.statuses(self) -> List<Status> { @routes.items.map(route => Status.of(route)) }
+fn Planner.statuses(self) -> List<Status> {
+  @placements.items.map(placed => Status.of(placed.route))
+}
 
 // Adds the next circuit, and leaves a plan that would do if the file ended there.
 fn Planner.admit(edit self, circuit: Circuit) {
-  claim are_as_safe(@routes.items, old @routes.items)
+  claim are_as_safe(@routes(), old @routes())
 
   id = @enroll(circuit)
   attempt = @searcher.begin_attempt(id)
   _ = @reconsider(id)
-  @shortages_above[id] = @shortages[id]
+  @placements[id].shortages_above = @placements[id].shortages
   if @safer_route_alone(id) is not none {
-    before = @checkpoint()
+    before = copy @placements
     if @make_room(id) or @repack_for(id) {
       @settle()
       if @is_any_passed_over() { @restore(before) }
@@ -141,33 +146,21 @@ fn Planner.admit(edit self, circuit: Circuit) {
   @searcher.end_attempt(attempt)
 }
 
-// All that moves change, apart from the ledger, which takes most of the memory.
-type Checkpoint {
-  routes: SideTable<CircuitId, Route?>,
-  shortages: SideTable<CircuitId, Set<Shortage>>,
-  shortages_above: SideTable<CircuitId, Set<Shortage>>,
-}
+// Undoes every move since the copy was made. A search that gave up meanwhile still counts.
+fn Planner.restore(edit self, take before: Placements) {
+  claim @placements == old before
 
-fn Planner.checkpoint(self) -> Checkpoint {
-  Checkpoint { routes: @routes, shortages: @shortages, shortages_above: @shortages_above }
-}
-
-// Undoes every move since the checkpoint. A search that gave up meanwhile still counts.
-fn Planner.restore(edit self, take checkpoint: Checkpoint) {
-  claim @routes == old checkpoint.routes
-
-  Checkpoint { routes, shortages, shortages_above } = take checkpoint
-  moved = @admitted().filter(id => @routes[id] != routes[id])
+  moved = @admitted().filter(id => @placements[id].route != before[id].route)
   for id in moved { @assign(id, none) }
-  for id in moved { @assign(id, routes[id]) }
-  (@routes, @shortages, @shortages_above) = (routes, shortages, shortages_above)
+  for id in moved { @assign(id, before[id].route) }
+  @placements = before
 }
 
 // If a new circuit lacks capacity, goes over all of them again, since an early one couldn't pool
 // its spare with those that came later. That's slow, so it then waits until there are half as many
 // again. Returns whether any circuit moved.
 fn Planner.repack_for(edit self, newest: CircuitId) -> Bool {
-  claim are_as_safe(@routes.items, old @routes.items)
+  claim are_as_safe(@routes(), old @routes())
 
   count = @network.circuits.size
   if count < @next_repack or @safer_route_alone(newest) is none { return false }
@@ -187,7 +180,7 @@ fn Planner.is_any_passed_over(edit self) -> Bool {
   for id in @admitted() {
     if @network.circuits[id].keeps_backup() { continue }
     if @is_passed_over(id, edit above) { return true }
-    above.rebook(@network, from: @kept_route(id), to: @routes[id], @demand(id))
+    above.rebook(@network, from: @kept_route(id), to: @placements[id].route, @demand(id))
   }
 
   false
@@ -196,24 +189,24 @@ fn Planner.is_any_passed_over(edit self) -> Bool {
 // `above` has the routes of the circuits above this one, and the kept paths of all the rest.
 fn Planner.is_passed_over(edit self, id: CircuitId, edit above: Ledger) -> Bool {
   // Most circuits need no search, since they'd do no better alone, or still lack the same room.
-  status = Status.of(@routes[id])
+  status = Status.of(@placements[id].route)
   ideal = @safer_route_alone(id) else return false
   if Status.of(ideal) == status { return false }
 
   demand = @demand(id)
   above.without(@network, @kept_route(id), demand, others => {
-    if others.still_has_all(@shortages_above[id], demand) { return false }
+    if others.still_has_all(@placements[id].shortages_above, demand) { return false }
 
     most_shared: Int? = if status == :exposed { 0 } else { none }
     Outcome { route, shortages, .. } = @searcher.search(@network, others, id, most_shared)
-    @shortages_above[id] = shortages
+    @placements[id].shortages_above = shortages
     route is some(found) and (status == :unrouted or found.is_protected())
   })
 }
 
 // A move may leave room for a circuit that had its turn before it.
 fn Planner.settle(edit self) {
-  claim are_as_safe(@routes.items, old @routes.items)
+  claim are_as_safe(@routes(), old @routes())
 
   // It ends only after a round in which no circuit moved.
   claim last Planner.offer_room returned false
@@ -223,8 +216,8 @@ fn Planner.settle(edit self) {
 
 // Reconsiders each unprotected circuit that may have new room, and returns whether any moved.
 fn Planner.offer_room(edit self) -> Bool {
-  claim are_as_safe(@routes.items, old @routes.items)
-  claim result or @routes == old @routes
+  claim are_as_safe(@routes(), old @routes())
+  claim result or @routes() == old @routes()
 
   var has_moved = false
   for id in @admitted() {
@@ -236,11 +229,11 @@ fn Planner.offer_room(edit self) -> Bool {
 
 // Whether any shortage that a circuit's last search met is over. If not, it needs no other search.
 fn Planner.has_new_room(edit self, id: CircuitId) -> Bool {
-  if @shortages[id].is_empty() { return false }
+  if @placements[id].shortages.is_empty() { return false }
 
   demand = @demand(id)
-  @ledger.without(@network, @routes[id], demand, others => {
-    not others.still_has_all(@shortages[id], demand)
+  @ledger.without(@network, @placements[id].route, demand, others => {
+    not others.still_has_all(@placements[id].shortages, demand)
   })
 }
 
@@ -248,10 +241,10 @@ fn Planner.has_new_room(edit self, id: CircuitId) -> Bool {
 // and so could lose any status that they won. If they'd change one, or pass a circuit over, the
 // plan stays as it is.
 fn Planner.save_units(edit self) {
-  claim are_as_safe(@routes.items, old @routes.items)
+  claim are_as_safe(@routes(), old @routes())
   claim @statuses() == (old self).statuses()
 
-  before = @checkpoint()
+  before = copy @placements
   if not @try_final_sweeps() or @is_any_passed_over() { @restore(before) }
 }
 
@@ -259,7 +252,7 @@ fn Planner.save_units(edit self) {
 fn Planner.try_final_sweeps(edit self) -> Bool {
   // These moves may leave room too, so it ends only once no unprotected circuit takes any.
   claim if result { last Planner.offer_room returned false }
-  claim are_as_safe(@routes.items, old @routes.items)
+  claim are_as_safe(@routes(), old @routes())
 
   statuses = @statuses()
   for _ in 0..max_final_sweeps {
@@ -273,7 +266,7 @@ fn Planner.try_final_sweeps(edit self) -> Bool {
 
 // Reconsiders every circuit in order, and returns whether any of them moved.
 fn Planner.sweep(edit self) -> Bool {
-  claim are_as_safe(@routes.items, old @routes.items)
+  claim are_as_safe(@routes(), old @routes())
 
   var has_moved = false
   for id in @admitted() {
@@ -285,8 +278,8 @@ fn Planner.sweep(edit self) -> Bool {
 
 // Searches again for a circuit, and moves it only to a route that's safer, or as safe and cheaper.
 fn Planner.reconsider(edit self, id: CircuitId) -> Bool {
-  claim are_as_safe(@routes.items, old @routes.items)
-  claim result or @routes == old @routes
+  claim are_as_safe(@routes(), old @routes())
+  claim result or @routes() == old @routes()
 
   if @network.circuits[id].keeps_backup() { return false }
 
@@ -301,7 +294,7 @@ fn Planner.reconsider(edit self, id: CircuitId) -> Bool {
 
   // If no link turned the search away, the other circuits made no difference.
   if outcome.shortages.is_empty() and not @ideals.has(id) { @ideals[id] = Ideal.of(outcome) }
-  @shortages[id] = if Status.of(outcome.route) == :protected {
+  @placements[id].shortages = if Status.of(outcome.route) == :protected {
     Set()
   } else {
     take outcome.shortages
@@ -328,13 +321,13 @@ fn Planner.is_better(self, id: CircuitId, route: Route, current: Route?) -> Bool
 // the one it has.
 fn Planner.safer_route_alone(edit self, id: CircuitId) -> Route? {
   claim if result is not none {
-    @routes.get(id) is some(current) and is_as_safe(result, current)
+    @routes().get(Int(id)) is some(current) and is_as_safe(result, current)
   }
 
   if @is_protected(id) or @network.circuits[id].keeps_backup() { return none }
 
   route = try @ideal_route(id)
-  if route.is_safer_than(@routes[id]) { route } else { none }
+  if route.is_safer_than(@placements[id].route) { route } else { none }
 }
 
 // What a circuit could have if it were alone with the kept paths.
@@ -373,22 +366,22 @@ fn Planner.is_on_ideal_path(self, id: CircuitId, route: Route) -> Bool {
 fn Planner.is_safest_at_any_capacity(self, id: CircuitId) -> Bool {
   @ideals.get(id) is some(ideal)
     and ideal.is_safest_at_any_capacity
-    and not (ideal.route is some(route) and route.is_safer_than(@routes[id]))
+    and not (ideal.route is some(route) and route.is_safer_than(@placements[id].route))
 }
 
 // Gives a circuit the route that it would have if it were alone, by moving the circuits that are
 // in the way. If any of those would end up less safe, everything is put back.
 fn Planner.make_room(edit self, id: CircuitId) -> Bool {
-  claim are_as_safe(@routes.items, old @routes.items)
-  claim result or @routes == old @routes
+  claim are_as_safe(@routes(), old @routes())
+  claim result or @routes() == old @routes()
 
   ideal = @safer_route_alone(id) else return false
   current = @assign(id, none)
   var displaced = List<(CircuitId, Route)>()
-  spec was = (old @routes.items).with_item_at(Int(id), none)
+  spec was = (old @routes()).with_item_at(Int(id), none)
   while @ledger.full_link(@network, ideal, @demand(id)) is some(link) {
-    invariant holds_routes_from(displaced, was) and differ_only_at(displaced, @routes.items, was)
-    invariant every i in 0..was.size { @routes.items[i] == was[i] or not @has_planned_path(i) }
+    invariant holds_routes_from(displaced, was) and differ_only_at(displaced, @routes(), was)
+    invariant every i in 0..was.size { @routes()[i] == was[i] or not @has_planned_path(i) }
 
     other = @last_user(link)
     staying = @kept_route(other)
@@ -409,7 +402,7 @@ fn Planner.make_room(edit self, id: CircuitId) -> Bool {
 
   spec to_restore = displaced
   for at, (other, route) in take displaced {
-    invariant differ_only_at(to_restore[at..], @routes.items, was)
+    invariant differ_only_at(to_restore[at..], @routes(), was)
 
     @assign(other, route)
   }
@@ -420,11 +413,11 @@ fn Planner.make_room(edit self, id: CircuitId) -> Bool {
 
 // Stops at the first circuit that can't be made as safe as it was.
 fn Planner.reroute_as_safely(edit self, displaced: [(CircuitId, Route)]) -> Bool {
-  claim differ_only_at(displaced, @routes.items, old @routes.items)
+  claim differ_only_at(displaced, @routes(), old @routes())
   claim if result {
-    every i in 0..@routes.items.size {
+    every i in 0..@routes().size {
       if is_displaced(displaced, i) {
-        any (id, previous) in displaced { Int(id) == i and is_as_safe(@routes.items[i], previous) }
+        any (id, previous) in displaced { Int(id) == i and is_as_safe(@routes()[i], previous) }
       }
     }
   }
@@ -452,12 +445,12 @@ fn Planner.last_user(self, link: LinkId) -> CircuitId {
 }
 
 fn Planner.has_planned_working(self, id: CircuitId, link: LinkId) -> Bool {
-  route = @routes[id] else return false
+  route = @placements[id].route else return false
   @network.circuits[id].kept is none and route.working.links.has(link)
 }
 
 fn Planner.has_planned_spare(self, id: CircuitId, link: LinkId) -> Bool {
-  route = @routes[id] else return false
+  route = @placements[id].route else return false
   not @network.circuits[id].keeps_backup()
     and route.backup.links.has(link)
     and not route.working.links.has(link)
@@ -465,14 +458,15 @@ fn Planner.has_planned_spare(self, id: CircuitId, link: LinkId) -> Bool {
 
 fn Planner.obstacles(edit self) -> Map<CircuitId, Obstacle> {
   claim every id: CircuitId {
-    result.has(id) == (Int(id) < @network.circuits.size and Status.of(@routes[id]) != :protected)
+    result.has(id)
+      == (Int(id) < @network.circuits.size and Status.of(@placements[id].route) != :protected)
   }
 
   cut_short = @searcher.cut_short()
   var obstacles = Map<CircuitId, Obstacle>()
   for id: CircuitId, circuit in @network.circuits {
     if @is_protected(id) { continue }
-    if circuit.kept is not none and @routes[id] is some(route) {
+    if circuit.kept is not none and @placements[id].route is some(route) {
       obstacles[id] = @ledger.without(@network, route, circuit.demand, others => {
         diagnosis.find_kept_obstacle(
           @network,
@@ -485,14 +479,19 @@ fn Planner.obstacles(edit self) -> Map<CircuitId, Obstacle> {
         )
       })
     } else if @is_safest_at_any_capacity(id) {
-      obstacles[id] =
-        diagnosis.delay_or_layout(@network, @searcher.atlas, circuit, @routes[id], @searcher.effort)
+      obstacles[id] = diagnosis.delay_or_layout(
+        @network,
+        @searcher.atlas,
+        circuit,
+        @placements[id].route,
+        @searcher.effort,
+      )
     } else {
       obstacles[id] = diagnosis.find_obstacle(
         @network,
         @searcher.atlas,
         circuit,
-        @routes[id],
+        @placements[id].route,
         cut_short.has(id),
         @searcher.effort,
       )

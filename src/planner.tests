@@ -255,12 +255,11 @@ test "no move leaves a circuit less safe, and a failed one changes nothing" (see
   for circuit in network.circuits { _ = planner.enroll(circuit) }
   for _ in 0..2 {
     for id: CircuitId, _ in network.circuits {
-      before = (copy planner.routes.items, planner.ledger.reservations())
+      before = (planner.routes(), planner.ledger.reservations())
       has_moved = planner.reconsider(id) or planner.make_room(id)
-      expect has_moved or (planner.routes.items, planner.ledger.reservations()) == before
+      expect has_moved or (planner.routes(), planner.ledger.reservations()) == before
       for i, route in before.0 {
-        expect route is none
-          or (route is some(had) and not had.is_safer_than(planner.routes.items[i]))
+        expect route is none or (route is some(had) and not had.is_safer_than(planner.routes()[i]))
       }
     }
   }
@@ -275,8 +274,8 @@ test "a circuit that others make room for gets the backup with the least new spa
       _ = planner.reconsider(id)
       if not planner.make_room(id) { continue }
 
-      route = planner.routes[id] else panic("it has just been given a route")
-      plan = Plan { routes: planner.routes.items, reservations: [] }
+      route = planner.placements[id].route else panic("it has just been given a route")
+      plan = Plan { routes: planner.routes(), reservations: [] }
       others = pairs_except(planner.network, plan, Int(id))
       for backup in model.all_paths(network, circuit) {
         pairs = others + [Pair { demand: circuit.demand, working: route.working, backup }]

@@ -31,7 +31,7 @@ proof fn admitting_more_keeps_safety(start: Planner?, fewer: [Circuit], more: [C
   require fewer.is_prefix_of(more), after_admitting(start, more) is not none
   claim after_admitting(start, more) is some(later)
     and after_admitting(start, fewer) is some(earlier)
-    and are_as_safe(later.routes.items, earlier.routes.items)
+    and are_as_safe(later.routes(), earlier.routes())
 
   if more.size > fewer.size {
     admitting_more_keeps_safety(start, fewer, more[..more.size - 1])
@@ -61,7 +61,7 @@ spec fn have_same_statuses(one: [Route?], other: [Route?]) -> Bool {
 // A circuit that has been displaced has only the paths that it keeps, so it's never displaced
 // again.
 spec fn Planner.has_planned_path(self, i: Int) -> Bool {
-  @routes.items.get(i) is some(some(route))
+  @routes().get(i) is some(some(route))
     and @network.circuits.get(i) is some(circuit)
     and (if circuit.kept is some(paths) { paths.backup is none and route.backup != route.working })
 }
