@@ -137,36 +137,20 @@ fn Planner.obstacles(edit self) -> Map<CircuitId, Obstacle> {
   var obstacles = Map<CircuitId, Obstacle>()
   for id: CircuitId, circuit in @network.circuits {
     if @is_protected(id) { continue }
-    if circuit.kept is not none and @placements[id].route is some(route) {
-      obstacles[id] = @ledger.without(@network, route, circuit.demand, others => {
-        diagnosis.find_kept_obstacle(
-          @network,
-          @searcher.atlas,
-          others,
-          circuit,
-          route,
-          cut_short.has(id),
-          @searcher.effort,
-        )
-      })
-    } else if @is_safest_at_any_capacity(id) {
-      obstacles[id] = diagnosis.delay_or_layout(
-        @network,
-        @searcher.atlas,
+    route = @placements[id].route
+    is_safest_at_any_capacity = @is_safest_at_any_capacity(id)
+    obstacles[id] = @ledger.without(@network, route, circuit.demand, others => {
+      diagnosis.Case {
+        network: @network,
+        atlas: @searcher.atlas,
+        effort: @searcher.effort,
+        others,
         circuit,
-        @placements[id].route,
-        @searcher.effort,
-      )
-    } else {
-      obstacles[id] = diagnosis.find_obstacle(
-        @network,
-        @searcher.atlas,
-        circuit,
-        @placements[id].route,
-        cut_short.has(id),
-        @searcher.effort,
-      )
-    }
+        route,
+        was_cut_short: cut_short.has(id),
+        is_safest_at_any_capacity,
+      }.obstacle()
+    })
   }
 
   obstacles
