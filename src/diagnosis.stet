@@ -1,9 +1,10 @@
 // Finds out what keeps a circuit from being protected, by lifting one constraint at a time.
 import ./ledger { Ledger }
 import ./network { Circuit, Network, Path }
-import ./pairs { Answer, Effort, Request }
+import ./pairs { Answer, Effort }
 import ./pathfinder { Atlas, Trip }
 import ./plan { Obstacle, Route }
+import ./scout { Request, Scout }
 
 // A circuit that isn't protected in the finished plan.
 pub data Case {
@@ -34,22 +35,15 @@ pub fn Case.obstacle(self) -> Obstacle {
   trip = @atlas.trip(@circuit.from, @circuit.to, @circuit.max_delay.units)
   var gave_up = @was_cut_short
   if kept_working is not none {
-    var request = Request {
-      network: @network,
-      ledger: @others,
-      trip,
-      demand: @circuit.demand,
-      kept_working,
-    }
-
-    new_backup = request.has_safer_route(@effort, than: @route)
+    var scout = Scout(Request { network: @network, ledger: @others, trip, demand: @circuit.demand })
+    new_backup =
+      pairs.has_safer_route(edit scout, @effort, than: @route, fixed_working: kept_working)
     if new_backup == :yes {
       // A planned backup is only this easy to beat if its own search gave up.
       return if @circuit.keeps_backup() { :kept_backup } else { :effort }
     }
 
-    request.kept_working = none
-    new_pair = request.has_safer_route(@effort, than: @route)
+    new_pair = pairs.has_safer_route(edit scout, @effort, than: @route)
     if new_pair == :yes {
       // Nobody should move live traffic while a new backup might still do.
       return if gave_up or new_backup == :unsettled { :effort } else { :kept_working }
@@ -62,7 +56,7 @@ pub fn Case.obstacle(self) -> Obstacle {
     :yes if gave_up => :capacity_or_effort
     :yes if kept_working is none => :capacity
     // Nobody should order an upgrade without knowing that live traffic has to move as well.
-    :yes => match @has_safer_ignoring_capacity(trip, kept_working) {
+    :yes => match @has_safer_ignoring_capacity(trip, fixed_working: kept_working) {
       :yes => :capacity
       :unsettled => :capacity_or_effort
       :no => :kept_working_and_capacity
@@ -82,12 +76,10 @@ fn Case.delay_or_layout(self) -> Obstacle {
   }
 }
 
-fn Case.has_safer_ignoring_capacity(self, trip: Trip, kept_working: read Path? = none) -> Answer {
+fn Case.has_safer_ignoring_capacity(self, trip: Trip, fixed_working: read Path? = none) -> Answer {
   // An empty ledger isn't enough, since a link may be too small for this circuit alone. But every
   // link has room for a demand of 0.
   ledger = Ledger.new(@network)
-  Request { network: @network, ledger, trip, demand: 0, kept_working }.has_safer_route(
-    @effort,
-    than: @route,
-  )
+  var scout = Scout(Request { network: @network, ledger, trip, demand: 0 })
+  pairs.has_safer_route(edit scout, @effort, than: @route, fixed_working)
 }

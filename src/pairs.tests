@@ -2,15 +2,16 @@ import ./fixtures {
   busy_network, hazard_id, network_of, path_of, random_network, tangled_network,
   with_any_paths_kept,
 }
+import ./ledger { Ledger }
 import ./model { Pair }
-import ./network { Circuit, Kept }
+import ./network { Circuit, Kept, Network, Units }
 import ./pathfinder { Atlas }
 
 fn find(network: Network, ledger: Ledger, circuit: Circuit, effort: Effort = 10_000) -> Finding? {
   atlas = Atlas.new(network)
   trip = atlas.trip(circuit.from, circuit.to, circuit.max_delay.units)
-  kept_working = circuit.kept?.working
-  Request { network, ledger, trip, demand: circuit.demand, kept_working }.find_route(effort)
+  var scout = Scout(Request { network, ledger, trip, demand: circuit.demand })
+  find_route(edit scout, effort, fixed_working: circuit.kept?.working)
 }
 
 fn find_first(network: Network, effort: Effort = 10_000) -> Finding {
@@ -227,12 +228,12 @@ test "while a search's shortages last, no circuit's leaving makes its route safe
     var ledger = Ledger.new(network), booked = List<(Route, Units)>()
     for circuit in network.circuits {
       trip = atlas.trip(circuit.from, circuit.to, circuit.max_delay.units)
-      var request = Request { network, ledger, trip, demand: circuit.demand }
-      route = request.find_route(10_000)?.route
+      var scout = Scout(Request { network, ledger, trip, demand: circuit.demand })
+      route = find_route(edit scout, 10_000)?.route
       for (other, demand) in booked {
         var without = copy ledger
         without.release(network, other, demand)
-        if without.still_has_all(request.shortages, circuit.demand) {
+        if without.still_has_all(scout.shortages, circuit.demand) {
           expect find(network, without, circuit)?.route.shared.size == route?.shared.size
         }
       }

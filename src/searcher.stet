@@ -1,9 +1,10 @@
 // Makes the planner's searches for routes, so that none of them gives up unnoticed.
 import ./ledger { Ledger, Shortage }
 import ./network { CircuitId, Network, Path }
-import ./pairs { Effort, Request }
+import ./pairs { Effort }
 import ./pathfinder { Atlas }
 import ./plan { Route }
+import ./scout { Request, Scout }
 
 pub type Searcher {
   pub readonly atlas: Atlas,
@@ -22,29 +23,23 @@ pub data Outcome {
 }
 
 // The best route for a circuit beside those in the ledger, which mustn't have one of its own. If
-// `working` is given, or the circuit keeps one, only its backup is sought.
+// it has a `fixed_working` path, or keeps one, only its backup is sought.
 pub fn Searcher.search(
   edit self,
   network: Network,
   ledger: Ledger,
   id: CircuitId,
   most_shared: Int?,
-  working: read Path? = none,
+  fixed_working: read Path? = none,
 ) -> Outcome {
   circuit = network.circuits[id]
   trip = @atlas.trip(circuit.from, circuit.to, circuit.max_delay.units)
-  var request = Request {
-    network,
-    ledger,
-    trip,
-    demand: circuit.demand,
-    kept_working: working else circuit.kept?.working,
-  }
-
-  finding = request.find_route(@effort, most_shared)
+  var scout = Scout(Request { network, ledger, trip, demand: circuit.demand })
+  finding =
+    pairs.find_route(edit scout, @effort, most_shared, fixed_working else circuit.kept?.working)
   gave_up = finding?.gave_up else false
   if gave_up { @give_ups.push(id) }
-  Outcome { route: finding?.route, shortages: take request.shortages, gave_up }
+  Outcome { route: finding?.route, shortages: take scout.shortages, gave_up }
 }
 
 // Where an attempt for a circuit began. The attempt includes the searches for those that it moves.

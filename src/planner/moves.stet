@@ -9,13 +9,14 @@ fn Planner.reconsider(edit self, id: CircuitId) -> Bool {
   if @network.circuits[id].keeps_backup() { return false }
 
   current = @assign(id, none)
-  working = if current is some(route) and @is_on_ideal_path(id, route) {
+  fixed_working = if current is some(route) and @is_on_ideal_path(id, route) {
     route.working
   } else {
     none
   }
 
-  outcome = @searcher.search(@network, @ledger, id, most_shared: current?.shared.size, working)
+  outcome =
+    @searcher.search(@network, @ledger, id, most_shared: current?.shared.size, fixed_working)
 
   // If no link turned the search away, the other circuits made no difference.
   if outcome.shortages.is_empty() and not @ideals.has(id) { @ideals[id] = Ideal.of(outcome) }
