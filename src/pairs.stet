@@ -5,16 +5,19 @@
 // no backup between them. Any better pair has to avoid one of those on its working path, or else
 // share it, and the search branches on which.
 //
-// A backup needs no room for a hazard that it shares, but we can't steer it through one. If it
-// misses one, and so doesn't fit, the search also branches on which of its links to do without.
+// A backup may miss a hazard that it was expected to share, and so not fit. The search then also
+// branches on which of its links to do without.
 //
 // Many branches meet the same conflict, so only the first of them pays a try for it.
 //
 // Once no pair can be safer, the effort that's left goes into those that are as safe.
+//
+// branches.stet explains the words for hazards, and scout.stet finds the single paths.
+import ./branches { Agenda, Branch }
 import ./hazards
-import ./network { HazardId, Path }
+import ./network { Path }
 import ./plan { Route }
-import ./scout { Candidate, Needs, Request, Scout }
+import ./scout { Request, Scout }
 
 // How many pairs of paths one search may try. The problem is NP-hard, so there has to be a limit.
 pub type Effort = Int where it >= 1
@@ -27,32 +30,6 @@ pub data Finding {
   route: Route,
   gave_up: Bool,  // whether the effort ran out, so that a pair that shares less may exist
 }
-
-// A family of pairs, and the working path that we'd like best from it.
-type Branch {
-  avoided: List<HazardId>,  // the working path stays clear of these
-  met: List<HazardId>,  // the working path meets these, so the backup has to stay clear of them
-  tolerated: List<HazardId>,  // both paths meet these
-  barred: List<HazardId> = [],  // the backup stays off the links whose own hazards these are
-  working: Frozen<Candidate>,
-  has_one_working: Bool,  // whether all of the family's pairs have this very working path
-}
-
-// The hazards on the working path that its backup should stay clear of.
-fn Branch.suspects(self) -> List<HazardId> {
-  @working.hazards.filter(hazard => not @tolerated.has(hazard))
-}
-
-fn Branch.tolerated_on_working(self) -> List<HazardId> {
-  @working.hazards.filter(hazard => @tolerated.has(hazard))
-}
-
-// Branches that bar links multiply quickly, so they get only the effort that's left over.
-fn Branch.rank(self) -> (Size, Size, Size) {
-  (@barred.size, @tolerated.size, @working.path.links.size)
-}
-
-fn is_more_promising(a: Branch, b: Branch) -> Bool { a.rank() < b.rank() }
 
 // Returns none if there isn't even a working path. No effort goes into pairs that would share more
 // than `most_shared`, so if the result is one of those, it may not be the best of them. Given a
@@ -112,7 +89,6 @@ type Goal = any_wanted | safety | short_working | cheap_backup
 // How far a search has come.
 type Search {
   all_pairs: Branch,
-  harmless: List<HazardId>,  // these are sure to cut both paths
   most_shared: Int?,
   tries_left: Int,
   recalls_left: i128,
@@ -142,38 +118,27 @@ fn Search.start(
   most_shared: Int?,
   fixed_working: read Path?,
 ) -> Search? {
-  first = if fixed_working is some(path) {
-    scout.request.candidate(path)
-  } else {
-    try scout.working_path(avoided: [])
-  }
-
-  unavoidable = scout.unavoidable_hazards(first.path)
-  all_pairs = Branch {
-    avoided: [],
-    met: [],
-    tolerated: unavoidable,
-    working: first,
-    has_one_working: fixed_working is not none,
-  }
-
+  all_pairs = try branches.all_pairs(edit scout, fixed_working)
+  first = all_pairs.working.path
+  best = hazards.route_along(scout.request.network, first, first)
   Search {
     all_pairs,
-    harmless: unavoidable + hazards.at_ends(scout.request.network, first.path),
     most_shared,
     tries_left: effort,
     recalls_left: i128(effort) * recalls_per_try,
-    best: hazards.route_along(scout.request.network, first.path, first.path),
+    best,
   }
 }
 
 // Returns false if the effort ran out before these branches did.
 fn Search.pursue(edit self, edit scout: Scout, goal: Goal, take start: List<Branch>) -> Bool {
-  var branches = Heap.of(start, is_more_promising), has_barred = false
-  while branches.pop(is_more_promising) is some(branch) {
+  var agenda = Agenda(start)
+  while agenda.next() is some(branch) {
     // The best pair so far matters when it's all that there will be, or when it can save effort for
     // the branches that bar links.
-    if goal is :any_wanted | :safety and (@tries_left == 0 or has_barred) { @pair_up(edit scout) }
+    if goal is :any_wanted | :safety and (@tries_left == 0 or agenda.has_barred) {
+      @pair_up(edit scout)
+    }
 
     if not @may_gain_from(branch, goal) {
       @passed_over.push(branch)
@@ -190,10 +155,7 @@ fn Search.pursue(edit self, edit scout: Scout, goal: Goal, take start: List<Bran
       return false
     }
 
-    for child in take children {
-      if not child.barred.is_empty() { has_barred = true }
-      branches.push(child, is_more_promising)
-    }
+    agenda.add(children)
   }
 
   true
@@ -201,24 +163,23 @@ fn Search.pursue(edit self, edit scout: Scout, goal: Goal, take start: List<Bran
 
 // Returns smaller branches that hold all of this one's pairs that are better than the best so far.
 fn Search.explore(edit self, edit scout: Scout, branch: Branch) -> List<Branch> {
-  (suspects, tolerated) = (branch.suspects(), branch.tolerated_on_working())
+  suspects = branch.suspects()
 
   // Finding the least bad backup is slow, and needless if the search gets to a good one.
-  if not scout.has_backup(@needs(branch, branch.met + suspects, covered: [])) {
+  if not scout.has_backup(branch.needs(branch.met + suspects, :hopeful)) {
     @unpaired.push(branch)
-    conflict = @conflict(edit scout, branch, suspects, covered: [])
+    conflict = branch.find_conflict(edit scout, :hopeful)
     return branch.split(edit scout, conflict)
   }
 
   misfit = @pair(edit scout, branch) else return []
 
   // The hopeful backup avoided every suspect, but missed a hazard that it had no room for.
-  var children = branch.bar_each_link(scout.request, misfit)
+  var children = branch.bar_each_link(scout.request.network, misfit)
 
   // Those branches may never get a turn, so go on with the backups that have room for everything.
-  if branch.barred.is_empty()
-      and not scout.has_backup(@needs(branch, suspects, covered: tolerated)) {
-    conflict = @conflict(edit scout, branch, suspects, covered: tolerated)
+  if branch.barred.is_empty() and not scout.has_backup(branch.needs(suspects, :sure)) {
+    conflict = branch.find_conflict(edit scout, :sure)
     children += branch.split(edit scout, conflict)
   }
 
@@ -230,8 +191,7 @@ fn Search.explore(edit self, edit scout: Scout, branch: Branch) -> List<Branch> 
 fn Search.pair(edit self, edit scout: Scout, branch: Branch) -> Path? {
   (working, suspects) = (branch.working.path, branch.suspects())
 
-  // This counts on the backup to share the tolerated hazards, and so to need no room for them.
-  hopeful = scout.route_on(working, @needs(branch, suspects, covered: []))
+  hopeful = scout.route_on(working, branch.needs(suspects, :hopeful))
   if scout.request.fits(hopeful) {
     @consider(scout.request, hopeful)
     return none
@@ -239,7 +199,7 @@ fn Search.pair(edit self, edit scout: Scout, branch: Branch) -> Path? {
 
   // Barring links can't improve on the backup that was found before any were barred.
   if branch.barred.is_empty() {
-    sure = scout.route_on(working, @needs(branch, suspects, branch.tolerated_on_working()))
+    sure = scout.route_on(working, branch.needs(suspects, :sure))
     @consider(scout.request, sure)
   }
 
@@ -259,78 +219,6 @@ fn Search.consider(edit self, request: Request, route: Route) {
   if is_better { @best = route }
 }
 
-// The backup needs room for the shunned hazards and the covered ones. A harmless hazard is sure to
-// cut both paths, so it never calls on the backup.
-fn Search.needs(self, branch: Branch, shunned: [HazardId], covered: [HazardId]) -> Needs {
-  triggers = (shunned + covered).filter(hazard => not @harmless.has(hazard))
-  Needs { shunned: shunned + branch.barred, triggers }
-}
-
 fn Search.pair_up(edit self, edit scout: Scout) {
   for branch in replace(edit @unpaired, []) { _ = @pair(edit scout, branch) }
-}
-
-// The branches for every backup but this one. Any other stays off one of its links.
-fn Branch.bar_each_link(self, request: Request, backup: Path) -> List<Branch> {
-  backup.links
-    .map(link => hazards.own(request.network, link))
-    .filter(own => not @tolerated.has(own))
-    .map(own => Branch { ..self, barred: @barred + [own] })
-}
-
-// Some of the suspects that leave the branch no backup between them.
-fn Search.conflict(
-  self,
-  edit scout: Scout,
-  branch: Branch,
-  suspects: [HazardId],
-  covered: [HazardId],
-) -> List<HazardId> {
-  // A conflict among the most widespread hazards is the likeliest to come up again.
-  blocker = smallest_blocking_set(
-    scout.request.trip.widest_first(
-      branch.met + suspects.filter(hazard => not branch.met.has(hazard))
-    ),
-    chosen => not scout.has_backup(@needs(branch, chosen, covered)),
-  )
-
-  // Otherwise it blocks only the backups of this branch.
-  if branch.barred.is_empty() and covered.is_empty() { scout.lessons.add_blocker(blocker) }
-  blocker.filter(hazard => not branch.met.has(hazard))
-}
-
-// The same, if an earlier try has found some.
-fn Branch.known_conflict(self, scout: Scout) -> List<HazardId>? {
-  scout.lessons.conflict(
-    given: @met,
-    is_suspect: hazard => @working.meets.has(Int(hazard)) and not @tolerated.has(hazard),
-  )
-}
-
-// The branches in which each hazard is the first of the conflict to be avoided or tolerated.
-fn Branch.split(self, edit scout: Scout, conflict: [HazardId]) -> List<Branch> {
-  var children = List<Branch>()
-  for i, hazard in conflict {
-    met = @met + conflict[..i]
-    avoided = @avoided + [hazard]
-    if not @has_one_working and scout.working_path(avoided) is some(working) {
-      children.push(Branch { ..self, avoided, met, working })
-    }
-
-    children.push(Branch { ..self, met, tolerated: @tolerated + [hazard] })
-  }
-
-  children
-}
-
-// Returns some of the suspects that block between them, none of which could be left out. All of
-// them together have to block, and so does anything that includes a set that blocks.
-fn smallest_blocking_set(suspects: [HazardId], blocks: fn([HazardId]) -> Bool) -> List<HazardId> {
-  var needed = List<HazardId>(), left = suspects.size
-  loop {
-    enough = left.partition_point(count => not blocks(copy needed + suspects[..count]))
-    if enough == 0 { return needed }
-    left = enough - 1
-    needed.push(suspects[left])
-  }
 }
