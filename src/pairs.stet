@@ -22,10 +22,6 @@ import ./scout { Request, Scout }
 // How many pairs of paths one search may try. The problem is NP-hard, so there has to be a limit.
 pub type Effort = Int where it >= 1
 
-// A branch that an earlier try has already settled costs no try, but there may be too many of those
-// as well.
-const recalls_per_try = 25
-
 pub data Finding {
   route: Route,
   gave_up: Bool,  // whether the effort ran out, so that a pair that shares less may exist
@@ -41,22 +37,9 @@ pub fn find_route(
   fixed_working: read Path? = none,
 ) -> Finding? {
   var search = try Search.start(edit scout, effort, most_shared, fixed_working)
-  gave_up = not search.pursue(edit scout, :safety, [search.all_pairs])
-
-  // Of the pairs that share only what's unavoidable, the best is the first to be found.
-  shared = search.best.shared.size
-  if not gave_up and shared > search.all_pairs.tolerated.size and search.is_wanted(shared) {
-    var ties = replace(edit search.passed_over, [])
-    if not search.all_pairs.has_one_working {
-      _ = search.pursue(edit scout, :short_working, ties)
-      working = scout.request.candidate(search.best.working)
-      ties = [Branch { ..search.all_pairs, working, has_one_working: true }]
-    }
-
-    _ = search.pursue(edit scout, :cheap_backup, ties)
-  }
-
-  Finding { route: search.best, gave_up }
+  is_settled = search.seek_safety(edit scout, enough: 0)
+  if is_settled { search.break_ties(edit scout) }
+  Finding { route: search.best, gave_up: not is_settled }
 }
 
 pub type Answer = yes | no | unsettled
@@ -70,46 +53,19 @@ pub fn has_safer_route(
 ) -> Answer {
   most_shared = than.map(route => route.shared.size - 1)
   var search = Search.start(edit scout, effort, most_shared, fixed_working) else return :no
-  if search.is_wanted(search.best.shared.size) { return :yes }
-
-  is_settled = search.pursue(edit scout, :any_wanted, [search.all_pairs])
-  if search.is_wanted(search.best.shared.size) {
-    :yes
-  } else if is_settled {
-    :no
-  } else {
-    :unsettled
-  }
+  enough = most_shared else return :yes  // Any route is safer than none.
+  is_settled = search.seek_safety(edit scout, enough)
+  if search.best.shared.size <= enough { :yes } else if is_settled { :no } else { :unsettled }
 }
-
-// What a search is after. `find_route` takes the last three in order, and never gives up one for a
-// later one.
-type Goal = any_wanted | safety | short_working | cheap_backup
 
 // How far a search has come.
 type Search {
   all_pairs: Branch,
   most_shared: Int?,
-  tries_left: Int,
-  recalls_left: i128,
+  budget: Budget,
   best: Route,
-  unpaired: List<Branch> = [],     // these were tried, but haven't been given their best backup
-  passed_over: List<Branch> = [],  // these may serve the next goal
-}
-
-fn Search.is_wanted(self, shared: Int) -> Bool {
-  if @most_shared is some(most) { shared <= most } else { true }
-}
-
-// Whether the branch may have a pair that's nearer to the goal than the best so far.
-fn Search.may_gain_from(self, branch: Branch, goal: Goal) -> Bool {
-  (least, shared) = (branch.tolerated.size, @best.shared.size)
-  @is_wanted(least) and match goal {
-    :any_wanted => not @is_wanted(shared)
-    :safety => least < shared
-    :short_working => (least, branch.working.path.links.size) < (shared, @best.working.links.size)
-    :cheap_backup => least <= shared
-  }
+  unpaired: List<Branch> = [],  // these were tried, but haven't been given their best backup
+  no_safer: List<Branch> = [],  // these have no safer pair than the best, but may have one as safe
 }
 
 fn Search.start(
@@ -121,51 +77,109 @@ fn Search.start(
   all_pairs = try branches.all_pairs(edit scout, fixed_working)
   first = all_pairs.working.path
   best = hazards.route_along(scout.request.network, first, first)
-  Search {
-    all_pairs,
-    most_shared,
-    tries_left: effort,
-    recalls_left: i128(effort) * recalls_per_try,
-    best,
-  }
+  Search { all_pairs, most_shared, budget: Budget(effort), best }
 }
 
-// Returns false if the effort ran out before these branches did.
-fn Search.pursue(edit self, edit scout: Scout, goal: Goal, take start: List<Branch>) -> Bool {
-  var agenda = Agenda(start)
+fn Search.is_wanted(self, shared: Int) -> Bool {
+  if @most_shared is some(most) { shared <= most } else { true }
+}
+
+// ## Safety
+
+// Goes on until no pair can be safer than the best, or that shares no more than `enough`. Returns
+// false if the effort ran out first.
+fn Search.seek_safety(edit self, edit scout: Scout, enough: Int) -> Bool {
+  var agenda = Agenda([@all_pairs])
   while agenda.next() is some(branch) {
-    // The best pair so far matters when it's all that there will be, or when it can save effort for
-    // the branches that bar links.
-    if goal is :any_wanted | :safety and (@tries_left == 0 or agenda.has_barred) {
-      @pair_up(edit scout)
+    if @needs_best_so_far(agenda) {
+      for tried in replace(edit @unpaired, []) { _ = @pair(edit scout, tried) }
     }
 
-    if not @may_gain_from(branch, goal) {
-      @passed_over.push(branch)
-      continue
-    }
-
-    children = if @recalls_left > 0 and branch.known_conflict(scout) is some(conflict) {
-      @recalls_left -= 1
-      branch.split(edit scout, conflict)
-    } else if @tries_left > 0 {
-      @tries_left -= 1
-      @explore(edit scout, branch)
+    (least, shared) = (branch.tolerated.size, @best.shared.size)
+    if shared > enough and least < shared and @is_wanted(least) {
+      agenda.add(@divide(edit scout, branch) else return false)
     } else {
-      return false
+      @no_safer.push(branch)
     }
-
-    agenda.add(children)
   }
 
   true
 }
 
-// Returns smaller branches that hold all of this one's pairs that are better than the best so far.
+// A branch with no good backup is left unpaired, since finding its least bad one is slow, and
+// needless if the search gets to a good one. But the best pair so far matters when it's all that
+// there will be, or when it can save effort for the branches that bar links.
+fn Search.needs_best_so_far(self, agenda: Agenda) -> Bool {
+  @budget.tries == 0 or agenda.has_barred
+}
+
+// ## Ties
+
+// Of the pairs that are as safe as the best, seeks the working path with the fewest links, and then
+// its cheapest backup.
+fn Search.break_ties(edit self, edit scout: Scout) {
+  // Of the pairs that share only what's unavoidable, the best is the first to be found.
+  shared = @best.shared.size
+  if shared <= @all_pairs.tolerated.size or not @is_wanted(shared) { return }
+
+  var ties = replace(edit @no_safer, [])
+  if not @all_pairs.has_one_working {
+    @improve(edit scout, ties, may_have_shorter_working)
+    working = scout.request.candidate(@best.working)
+    ties = [Branch { ..@all_pairs, working, has_one_working: true }]
+  }
+
+  @improve(edit scout, ties, may_be_as_safe)
+}
+
+fn may_have_shorter_working(branch: Branch, best: Route) -> Bool {
+  (branch.tolerated.size, branch.working.path.links.size)
+    < (best.shared.size, best.working.links.size)
+}
+
+fn may_be_as_safe(branch: Branch, best: Route) -> Bool { branch.tolerated.size <= best.shared.size }
+
+// Tries the branches that may beat the best pair, for as long as the effort lasts.
+fn Search.improve(
+  edit self,
+  edit scout: Scout,
+  take start: List<Branch>,
+  may_beat: fn(Branch, Route) -> Bool,
+) {
+  var agenda = Agenda(start)
+  while agenda.next() is some(branch) {
+    if may_beat(branch, @best) { agenda.add(@divide(edit scout, branch) else return) }
+  }
+}
+
+// ## One branch
+
+// What's left of a search's effort. A branch whose conflict is already known costs a recall and not
+// a try, since it's much quicker, but there may be too many of those as well.
+type Budget { tries: Int, recalls: i128 }
+
+const recalls_per_try = 25
+
+fn Budget.new(effort: Effort) -> Budget {
+  Budget { tries: effort, recalls: i128(effort) * recalls_per_try }
+}
+
+// Returns smaller branches that hold all of this one's pairs that are better than the best so far,
+// or none if the budget can't pay for that.
+fn Search.divide(edit self, edit scout: Scout, branch: Branch) -> List<Branch>? {
+  if @budget.recalls > 0 and branch.known_conflict(scout) is some(conflict) {
+    @budget.recalls -= 1
+    return branch.split(edit scout, conflict)
+  }
+
+  if @budget.tries == 0 { return none }
+  @budget.tries -= 1
+  @explore(edit scout, branch)
+}
+
+// One try, which either gives the branch's working path a good backup or finds what's in the way.
 fn Search.explore(edit self, edit scout: Scout, branch: Branch) -> List<Branch> {
   suspects = branch.suspects()
-
-  // Finding the least bad backup is slow, and needless if the search gets to a good one.
   if not scout.has_backup(branch.needs(branch.met + suspects, :hopeful)) {
     @unpaired.push(branch)
     conflict = branch.find_conflict(edit scout, :hopeful)
@@ -190,7 +204,6 @@ fn Search.explore(edit self, edit scout: Scout, branch: Branch) -> List<Branch> 
 // Returns the backup that it hoped for, if that didn't fit.
 fn Search.pair(edit self, edit scout: Scout, branch: Branch) -> Path? {
   (working, suspects) = (branch.working.path, branch.suspects())
-
   hopeful = scout.route_on(working, branch.needs(suspects, :hopeful))
   if scout.request.fits(hopeful) {
     @consider(scout.request, hopeful)
@@ -217,8 +230,4 @@ fn Search.consider(edit self, request: Request, route: Route) {
   }
 
   if is_better { @best = route }
-}
-
-fn Search.pair_up(edit self, edit scout: Scout) {
-  for branch in replace(edit @unpaired, []) { _ = @pair(edit scout, branch) }
 }
