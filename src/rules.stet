@@ -1,5 +1,6 @@
-// The rules that every plan has to meet, in the plainest terms. None of this is built into the
-// program: audit.stet has the checks that run, and they're proved against these definitions.
+// The rules that every plan and every move has to meet, in the plainest terms. None of this is
+// built into the program. The checks that run on a plan, in audit.stet, are proved against these
+// definitions, and so are the planner's moves.
 import ./network { Circuit, HazardId, LinkId, Network, Path, SiteId }
 import ./plan { Plan, Reservation, Route }
 

@@ -53,8 +53,8 @@ pub fn Scout.working_path(edit self, avoided: [HazardId]) -> Frozen<Candidate>? 
 
   shunned = set_of(avoided)
   path = if avoided.is_empty() {
-    // This is slower, but it settles exact ties as it always has, so most circuits keep their
-    // paths.
+    // `shortest` is quicker, but it breaks exact ties another way. Most circuits end up on this
+    // first path, so using it here would change the plan for a file that nobody has edited.
     @request.trip.cheapest(exit => if @can_work_on(exit, shunned) {
       Price { units: 1 }
     } else {

@@ -1,4 +1,5 @@
-// Makes the planner's searches for routes, so that none of them gives up unnoticed.
+// Makes every search that may place or move a circuit, so that none of those gives up unnoticed.
+// diagnosis.stet makes its own searches, once the plan is finished.
 import ./ledger { Ledger, Shortage }
 import ./network { CircuitId, Network, Path }
 import ./pairs { Effort }

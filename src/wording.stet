@@ -1,5 +1,5 @@
-// What the words of a file mean, in the plainest terms. None of this is built into the program:
-// parse.stet is proved against these definitions.
+// What the words of a file and of `--capacity` mean, in the plainest terms. None of this is built
+// into the program: parse.stet and trials.stet are proved against these definitions.
 import unicode
 import ./names
 import ./network {

@@ -2,7 +2,9 @@
 """Plans 1,000 circuits on 484 sites with the built program, where each link is leased from one of 8
 carriers, and there's ample capacity.
 
-It has to finish well within the four minutes that it once took, and share no more than it did then.
+Hazards that widespread make most branches of a search meet the same conflicts. The time limit fails
+a search that works them out again for each branch, and the counts fail one that saves time by
+settling for less safe pairs.
 """
 import os
 import random
