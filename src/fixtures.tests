@@ -39,6 +39,26 @@ pub fn path_of(network: Network, text: Str) -> Path {
   path
 }
 
+// Enough that no search on a drawn network gives up.
+pub const ample = 10_000
+
+// The quickest link shares a hazard with each of the other two, so one try can't protect a circuit.
+pub fn trap_layout(quick_capacity: Int = 1, under_delay: Str = "2ms") -> Text {
+  """
+    hazard bridge
+    hazard tunnel
+    site a
+    site b
+    link quick a b capacity {quick_capacity} delay 1ms through bridge tunnel
+    link over a b capacity 1 delay 2ms through bridge
+    link under a b capacity 1 delay {under_delay} through tunnel
+    """
+}
+
+pub fn trap_file(under_delay: Str = "2ms") -> Text {
+  "{trap_layout(under_delay: under_delay)}\ncircuit bank a b demand 1 max-delay 2ms"
+}
+
 // A small and crowded network, where hazards, delay limits and capacity each often get in the way.
 pub fn random_file(seed: Int) -> Text { draw_file(seed, max_capacity: 9, max_circuits: 6) }
 

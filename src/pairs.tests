@@ -1,5 +1,5 @@
 import ./fixtures {
-  busy_network, hazard_id, network_of, path_of, random_network, tangled_network,
+  ample, busy_network, hazard_id, network_of, path_of, random_network, tangled_network, trap_file,
   with_any_paths_kept,
 }
 import ./ledger { Ledger }
@@ -7,38 +7,26 @@ import ./model { Pair }
 import ./network { Circuit, Kept, Network, Units }
 import ./pathfinder { Atlas }
 
-fn find(network: Network, ledger: Ledger, circuit: Circuit, effort: Effort = 10_000) -> Finding? {
+fn find(network: Network, ledger: Ledger, circuit: Circuit, effort: Effort = ample) -> Finding? {
   atlas = Atlas.new(network)
   trip = atlas.trip(circuit.from, circuit.to, circuit.max_delay.units)
   var scout = Scout(Request { network, ledger, trip, demand: circuit.demand })
   find_route(edit scout, effort, fixed_working: circuit.kept?.working)
 }
 
-fn find_first(network: Network, effort: Effort = 10_000) -> Finding {
+fn find_first(network: Network, effort: Effort = ample) -> Finding {
   find(network, Ledger.new(network), network.circuits[0], effort) else panic("there's a path")
 }
 
-// The quickest link shares a hazard with each of the other two.
-const trap = """
-  hazard bridge
-  hazard tunnel
-  site a
-  site b
-  link quick a b capacity 1 delay 1ms through bridge tunnel
-  link over a b capacity 1 delay 2ms through bridge
-  link under a b capacity 1 delay 2ms through tunnel
-  circuit bank a b demand 1 max-delay 2ms
-  """
-
 test "gives up the best working path if it leaves no backup" {
-  network = network_of(trap)
+  network = network_of(trap_file())
   finding = find_first(network)
   expect finding.route.is_protected() and not finding.gave_up
   expect finding.route.working != path_of(network, "a quick b")
 }
 
 test "says when its effort ran out, and keeps the best pair that it saw" {
-  network = network_of(trap)
+  network = network_of(trap_file())
   finding = find_first(network, effort: 1)
   expect finding.gave_up and finding.route.shared.size == 1
 }
@@ -111,7 +99,7 @@ test "what one try has shown about widespread hazards costs no second try" {
 }
 
 test "a kept working path stays, even if it leaves no backup that shares nothing" {
-  network = network_of("{trap}\nworking bank quick")
+  network = network_of("{trap_file()}\nworking bank quick")
   finding = find_first(network)
   expect finding.route.working == path_of(network, "a quick b")
   expect finding.route.shared.size == 1 and not finding.gave_up
@@ -229,7 +217,7 @@ test "while a search's shortages last, no circuit's leaving makes its route safe
     for circuit in network.circuits {
       trip = atlas.trip(circuit.from, circuit.to, circuit.max_delay.units)
       var scout = Scout(Request { network, ledger, trip, demand: circuit.demand })
-      route = find_route(edit scout, 10_000)?.route
+      route = find_route(edit scout, ample)?.route
       for (other, demand) in booked {
         var without = copy ledger
         without.release(network, other, demand)

@@ -1,12 +1,10 @@
 import ./fixtures {
-  bundle_network, busy_network, link_id, network_of, path_of, random_network, tangled_network,
-  with_paths_kept,
+  ample, bundle_network, busy_network, link_id, network_of, path_of, random_network,
+  tangled_network, trap_file, with_paths_kept,
 }
 import ./model { Pair }
 import ./network { Kept, Link }
 import ./report
-
-const ample: Effort = 10_000
 
 // How many hazards each circuit's paths share, or none for a circuit that has no paths.
 fn shared_counts(plan: Plan) -> List<Int?> { plan.routes.map(route => route?.shared.size) }
@@ -86,32 +84,14 @@ test "no circuit goes without a route, or a safer one, that fits beside the othe
 }
 
 test "a search that gave up is never passed off as a fact about the network" {
-  network = network_of("""
-    hazard bridge
-    hazard tunnel
-    site a
-    site b
-    link quick a b capacity 1 delay 1ms through bridge tunnel
-    link over a b capacity 1 delay 2ms through bridge
-    link under a b capacity 1 delay 2ms through tunnel
-    circuit bank a b demand 1 max-delay 2ms
-    """)
+  network = network_of(trap_file())
   expect make_plan(network, effort: 1).obstacles.values() == [:effort]
   expect make_plan(network, ample).obstacles.is_empty()
 }
 
 // The search that ignores the delay limit is the one that gives up here.
 test "the layout isn't blamed when a search for slower paths gave up" {
-  network = network_of("""
-    hazard bridge
-    hazard tunnel
-    site a
-    site b
-    link quick a b capacity 1 delay 1ms through bridge tunnel
-    link over a b capacity 1 delay 2ms through bridge
-    link under a b capacity 1 delay 3ms through tunnel
-    circuit bank a b demand 1 max-delay 2ms
-    """)
+  network = network_of(trap_file(under_delay: "3ms"))
   expect make_plan(network, effort: 1).obstacles.values() == [:effort]
   expect make_plan(network, ample).obstacles.values() == [:delay]
 }

@@ -1,7 +1,8 @@
 // These tests read a report back from its text, as an engineer would.
 import random
 import ./fixtures {
-  busy_file, busy_network, link_id, network_of, random_network, site_id, with_paths_kept,
+  busy_file, busy_network, link_id, network_of, random_network, site_id, trap_layout,
+  with_paths_kept,
 }
 import ./model
 import ./network { Hazard }
@@ -162,21 +163,14 @@ test "the last table has each shared hazard once, with the most exposing first" 
   expect (section == "No routed circuit's paths share a hazard.\n") == expected.is_empty()
 }
 
-const crossing = """
-  hazard bridge
-  hazard tunnel
-  site a
-  site b
-  site spur
-  site island
-  link quick a b capacity 9 delay 1ms through bridge tunnel
-  link over a b capacity 1 delay 2ms through bridge
-  link under a b capacity 1 delay 2ms through tunnel
-  link lane b spur capacity 1 delay 1ms
-  """
-
 fn reason_for(needs: Str, effort: Int) -> Text {
-  network = network_of("{crossing}\ncircuit bank {needs}")
+  network = network_of("""
+    {trap_layout(quick_capacity: 9)}
+    site spur
+    site island
+    link lane b spur capacity 1 delay 1ms
+    circuit bank {needs}
+    """)
   report = render(network, planner.make_plan(network, effort), tried: [])
   read_entry(report.split_text("\n\n").list()[1]).details["because"]
 }
