@@ -2,20 +2,26 @@ import ./fixtures {
   ample, busy_network, hazard_id, network_of, path_of, random_network, tangled_network, trap_file,
   with_any_paths_kept,
 }
-import ./ledger { Ledger }
+import ./ledger { Ledger, Shortage }
 import ./model { Pair }
-import ./network { Circuit, Kept, Network, Units }
+import ./network { Circuit, Kept, Network }
 import ./pathfinder { Atlas }
 
-fn find(network: Network, ledger: Ledger, circuit: Circuit, effort: Effort = ample) -> Finding? {
+fn search(
+  network: Network,
+  ledger: Ledger,
+  circuit: Circuit,
+  effort: Effort,
+) -> (Finding?, Set<Shortage>) {
   atlas = Atlas.new(network)
   trip = atlas.trip(circuit.from, circuit.to, circuit.max_delay.units)
   var scout = Scout(Request { network, ledger, trip, demand: circuit.demand })
-  find_route(edit scout, effort, fixed_working: circuit.kept?.working)
+  finding = find_route(edit scout, effort, fixed_working: circuit.kept?.working)
+  (finding, scout.shortages)
 }
 
 fn find_first(network: Network, effort: Effort = ample) -> Finding {
-  find(network, Ledger.new(network), network.circuits[0], effort) else panic("there's a path")
+  search(network, Ledger.new(network), network.circuits[0], effort).0 else panic("there's a path")
 }
 
 test "gives up the best working path if it leaves no backup" {
@@ -48,33 +54,6 @@ test "a site with one link still gets a backup for the rest of the way" {
   }
 }
 
-fn expect_safest_pairs(network: Network) {
-  var ledger = Ledger.new(network), booked = List<Pair>()
-  for circuit in network.circuits {
-    fewest = model.fewest_shared(network, circuit, booked)
-    Finding { route, gave_up } = find(network, ledger, circuit) else {
-      expect fewest is none
-      continue
-    }
-
-    expect not gave_up and route.shared.size == fewest
-    expect route.shared.size == model.shared_count(network, route.working, route.backup)
-    ledger.book(network, route, circuit.demand)
-    booked.push(Pair { demand: circuit.demand, working: route.working, backup: route.backup })
-    expect model.fits(network, booked)
-    expect ledger.reservations().map(held => held.working + held.spare)
-      == model.peak_loads(network, booked)
-  }
-}
-
-test "no pair of paths that fits beside the circuits before it shares less" (seed: u32) {
-  for offset in 0..50 { expect_safest_pairs(random_network(Int(seed) + offset)) }
-}
-
-test "nor does one where the hazards are widespread" (seed: u32) {
-  for offset in 0..20 { expect_safest_pairs(tangled_network(Int(seed) + offset)) }
-}
-
 // There's a link for each way of missing two of the eight carriers, so any two share at least four.
 fn leased_lines() -> Network {
   var text = "site a\nsite b\n"
@@ -105,87 +84,105 @@ test "a kept working path stays, even if it leaves no backup that shares nothing
   expect finding.route.shared.size == 1 and not finding.gave_up
 }
 
-test "whichever working path is kept, no backup that fits shares less" (seed: u32) {
-  for offset in 0..10 {
-    network = busy_network(Int(seed) + offset)
-    var ledger = Ledger.new(network), booked = List<Pair>()
-    for order in network.circuits {
-      for working in model.all_paths(network, order) {
-        circuit = Circuit { ..order, kept: Kept { working } }
-        fewest = model.fewest_shared(network, circuit, booked) else continue
-        Finding { route, gave_up } = find(network, ledger, circuit) else panic("the path fits")
-        expect not gave_up and route.working == working and route.shared.size == fewest
-        expect model.fits(
-          network,
-          booked + [Pair { demand: order.demand, working, backup: route.backup }],
-        )
-      }
+// ## Against a search of all paths
 
-      route = find(network, ledger, order)?.route else continue
-      ledger.book(network, route, order.demand)
-      booked.push(Pair { demand: order.demand, working: route.working, backup: route.backup })
-    }
-  }
+// A circuit, what's booked before it, and what its search found.
+data Turn {
+  network: read Network,
+  ledger: read Ledger,
+  booked: [Pair],  // the same as the ledger has, for the model
+  circuit: read Circuit,
+  route: Route?,
+  gave_up: Bool,
+  shortages: Set<Shortage>,
 }
 
-test "on an empty network, no pair of paths shares less" (seed: u32) {
-  network = random_network(seed)
+fn Turn.new(network: Network, ledger: Ledger, booked: [Pair], circuit: Circuit) -> Turn {
+  (finding, shortages) = search(network, ledger, circuit, ample)
+  gave_up = finding?.gave_up else false
+  Turn { network, ledger, booked, circuit, route: finding?.route, gave_up, shortages }
+}
+
+// What's booked, and this circuit on these paths.
+fn Turn.booked_with(self, working: Path, backup: Path) -> List<Pair> {
+  @booked + [Pair { demand: @circuit.demand, working, backup }]
+}
+
+// Checks each circuit's turn and then books its route. It skips a kept working path with no room.
+fn for_each_turn(network: Network, check: fn(Turn)) {
+  var ledger = Ledger.new(network), booked = List<Pair>()
   for circuit in network.circuits {
-    expect find(network, Ledger.new(network), circuit).map(finding => finding.route.shared.size)
-      == model.fewest_shared(network, circuit, [])
-  }
-}
-
-fn is_shorter(network: Network, one: Path, other: Path) -> Bool {
-  (one.links.size, model.delay_of(network, one))
-    < (other.links.size, model.delay_of(network, other))
-}
-
-fn would_protect(network: Network, circuit: Circuit, working: Path, backup: Path) -> Bool {
-  model.shared_count(network, working, backup) == 0
-    and model.fits(network, [Pair { demand: circuit.demand, working, backup }])
-}
-
-// The working path has the fewest links. The backup then does too, which here means the least
-// spare, and is the quickest of those.
-test "on an empty network, a protected circuit's paths are as short as they can be" (seed: u32) {
-  for offset in 0..200 {
-    network = random_network(Int(seed) + offset)
-    for circuit in network.circuits {
-      route = find(network, Ledger.new(network), circuit)?.route else continue
-      if not route.is_protected() { continue }
-      paths = model.all_paths(network, circuit)
-      for path in paths {
-        if path.links.size < route.working.links.size {
-          expect not paths.any(backup => would_protect(network, circuit, path, backup))
-        }
-
-        if is_shorter(network, path, route.backup) {
-          expect not would_protect(network, circuit, route.working, path)
-        }
-      }
+    if circuit.kept is some(kept)
+        and kept.working.links.any(link => ledger.free(link) < circuit.demand) {
+      continue
     }
+
+    turn = Turn(network, ledger, booked, circuit)
+    check(turn)
+    route = copy turn.route else continue
+    ledger.book(network, route, circuit.demand)
+    booked.push(Pair { demand: circuit.demand, working: route.working, backup: route.backup })
+    expect ledger.reservations().map(held => held.working + held.spare)
+      == model.peak_loads(network, booked)
   }
 }
 
-fn units_reserved(network: Network, pairs: [Pair]) -> Int { model.peak_loads(network, pairs).sum() }
+fn expect_safest(turn: Turn) {
+  expect not turn.gave_up
+  expect turn.route?.shared.size == model.fewest_shared(turn.network, turn.circuit, turn.booked)
+  Route { working, backup, shared } = turn.route else return
+  expect shared.size == model.shared_count(turn.network, working, backup)
+  expect model.fits(turn.network, turn.booked_with(working, backup))
+}
 
 // No pair that fits and is as safe has a working path with fewer links. None with the same working
 // path needs less spare, or as much and has a quicker backup.
-fn expect_no_detour(network: Network, circuit: Circuit, route: Route, booked: [Pair]) {
-  chosen = Pair { demand: circuit.demand, working: route.working, backup: route.backup }
-  price = (units_reserved(network, booked + [chosen]), model.delay_of(network, route.backup))
+fn expect_no_detour(turn: Turn) {
+  Turn { network, circuit, .. } = turn
+  route = turn.route else return
+  price = price_of(turn, route.working, route.backup)
   paths = model.all_paths(network, circuit)
   for working in paths {
     has_fewer_links = circuit.kept is none and working.links.size < route.working.links.size
     if not has_fewer_links and working != route.working { continue }
     for backup in paths {
       if model.shared_count(network, working, backup) > route.shared.size { continue }
-      pairs = booked + [Pair { demand: circuit.demand, working, backup }]
-      if not model.fits(network, pairs) { continue }
+      if not model.fits(network, turn.booked_with(working, backup)) { continue }
       expect not has_fewer_links
-      expect price <= (units_reserved(network, pairs), model.delay_of(network, backup))
+      expect price <= price_of(turn, working, backup)
     }
+  }
+}
+
+fn price_of(turn: Turn, working: Path, backup: Path) -> (Int, Int) {
+  units = model.peak_loads(turn.network, turn.booked_with(working, backup)).sum()
+  (units, model.delay_of(turn.network, backup))
+}
+
+test "no pair of paths that fits beside the circuits before it shares less" (seed: u32) {
+  for offset in 0..50 {
+    for_each_turn(random_network(Int(seed) + offset), expect_safest)
+  }
+}
+
+test "nor does one where the hazards are widespread" (seed: u32) {
+  for offset in 0..20 {
+    for_each_turn(tangled_network(Int(seed) + offset), expect_safest)
+  }
+}
+
+test "whichever working path is kept, no backup that fits shares less" (seed: u32) {
+  for offset in 0..10 {
+    network = busy_network(Int(seed) + offset)
+    for_each_turn(network, turn => {
+      for working in model.all_paths(network, turn.circuit) {
+        if not model.fits(network, turn.booked_with(working, backup: working)) { continue }
+        circuit = Circuit { ..turn.circuit, kept: Kept { working } }
+        on_kept = Turn(network, turn.ledger, turn.booked, circuit)
+        expect on_kept.route?.working == working
+        expect_safest(on_kept)
+      }
+    })
   }
 }
 
@@ -193,18 +190,18 @@ test "of the safest pairs that fit, it takes the fewest links, then the least sp
   for offset in 0..20 {
     draw = Int(seed) + offset
     drawn = if offset % 2 == 0 { busy_network(draw) } else { tangled_network(draw) }
-    network = with_any_paths_kept(drawn, draw)
-    var ledger = Ledger.new(network), booked = List<Pair>()
-    for circuit in network.circuits {
-      if circuit.kept is some(kept)
-          and kept.working.links.any(link => ledger.free(link) < circuit.demand) {
-        continue
-      }
+    for_each_turn(with_any_paths_kept(drawn, draw), expect_no_detour)
+  }
+}
 
-      route = find(network, ledger, circuit)?.route else continue
-      expect_no_detour(network, circuit, route, booked)
-      ledger.book(network, route, circuit.demand)
-      booked.push(Pair { demand: circuit.demand, working: route.working, backup: route.backup })
+test "a circuit that's alone gets the safest pair, with no detour" (seed: u32) {
+  for offset in 0..200 {
+    network = random_network(Int(seed) + offset)
+    ledger = Ledger.new(network)
+    for circuit in network.circuits {
+      turn = Turn(network, ledger, [], circuit)
+      expect_safest(turn)
+      expect_no_detour(turn)
     }
   }
 }
@@ -212,24 +209,15 @@ test "of the safest pairs that fit, it takes the fewest links, then the least sp
 test "while a search's shortages last, no circuit's leaving makes its route safer" (seed: u32) {
   for offset in 0..10 {
     network = busy_network(Int(seed) + offset)
-    atlas = Atlas.new(network)
-    var ledger = Ledger.new(network), booked = List<(Route, Units)>()
-    for circuit in network.circuits {
-      trip = atlas.trip(circuit.from, circuit.to, circuit.max_delay.units)
-      var scout = Scout(Request { network, ledger, trip, demand: circuit.demand })
-      route = find_route(edit scout, ample)?.route
-      for (other, demand) in booked {
-        var without = copy ledger
-        without.release(network, other, demand)
-        if without.still_has_all(scout.shortages, circuit.demand) {
-          expect find(network, without, circuit)?.route.shared.size == route?.shared.size
+    for_each_turn(network, turn => {
+      for Pair { demand, working, backup } in turn.booked {
+        var without = copy turn.ledger
+        without.release(network, hazards.route_along(network, working, backup), demand)
+        if without.still_has_all(turn.shortages, turn.circuit.demand) {
+          expect search(network, without, turn.circuit, ample).0?.route.shared.size
+            == turn.route?.shared.size
         }
       }
-
-      if route is some(found) {
-        ledger.book(network, found, circuit.demand)
-        booked.push((found, circuit.demand))
-      }
-    }
+    })
   }
 }
