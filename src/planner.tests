@@ -63,23 +63,42 @@ fn pairs_except(network: Network, plan: Plan, left_out: Int?) -> List<Pair> {
   found
 }
 
-test "at any effort, each link holds just what striking every hazard shows" (seed: u32) {
-  network = random_network(seed)
-  plan = make_plan(network, effort: each(1, ample))
+fn expect_exact_reservations(network: Network, plan: Plan) {
   routed = pairs_except(network, plan, none)
   expect model.fits(network, routed)
   expect plan.reservations.map(held => held.working + held.spare)
     == model.peak_loads(network, routed)
 }
 
+test "at any effort, each link holds just what striking every hazard shows" (seed: u32) {
+  network = random_network(seed)
+  expect_exact_reservations(network, make_plan(network, effort: each(1, ample)))
+}
+
+// Each circuit has the safest pair that fits beside the others and has its kept paths, unless the
+// effort is low and its reason says that the search gave up.
+fn expect_safest_that_fit(network: Network, plan: Plan, effort: Effort) {
+  for i, count in shared_counts(plan) {
+    if effort != ample and plan.obstacles.get(CircuitId(i)) is some(:effort | :capacity_or_effort) {
+      continue
+    }
+
+    expect count
+      == model.fewest_shared(network, network.circuits[i], pairs_except(network, plan, i))
+  }
+}
+
 test "no circuit goes without a route, or a safer one, that fits beside the others" (seed: u32) {
   for offset in 0..10 {
     network = random_network(Int(seed) + offset)
-    plan = make_plan(network, ample)
-    for i, count in shared_counts(plan) {
-      others = pairs_except(network, plan, i)
-      expect count == model.fewest_shared(network, network.circuits[i], others)
-    }
+    expect_safest_that_fit(network, make_plan(network, ample), ample)
+  }
+}
+
+test "around kept paths, each circuit gets the safest that fits and that it may use" (seed: u32) {
+  for offset in 0..10 {
+    network = busy_with_kept(Int(seed) + offset)
+    expect_safest_that_fit(network, make_plan(network, ample), ample)
   }
 }
 
@@ -122,30 +141,58 @@ fn could_share_less(network: Network, circuit: Circuit, count: Int?) -> Bool {
   }))
 }
 
-test "the reason given for each unprotected circuit is true" (seed: u32) {
-  network = random_network(seed)
-  effort = each(1, ample)
-  plan = make_plan(network, effort)
-  for i, count in shared_counts(plan) {
-    circuit = network.circuits[i]
-    expected: Obstacle? = if count == 0 {
-      none
-    } else if could_share_less(network, circuit, count) {
-      :capacity
-    } else if could_share_less(network, Circuit { ..circuit, max_delay: 1000 }, count) {
-      :delay
-    } else {
-      :layout
+// The first reason that's true of a circuit, or none if it's protected.
+fn true_reason(network: Network, plan: Plan, at: Size) -> Obstacle? {
+  (circuit, count) = (network.circuits[at], shared_counts(plan)[at])
+  if count == 0 { return none }
+
+  if circuit.kept is some(paths) {
+    others = pairs_except(network, plan, at)
+    with_any_backup = Circuit { ..circuit, kept: Kept { working: paths.working } }
+    with_any_pair = Circuit { ..circuit, kept: none }
+    if circuit.keeps_backup() and model.fewest_shared(network, with_any_backup, others) != count {
+      return :kept_backup
     }
 
-    given = plan.obstacles.get(CircuitId(i))
-    expect given == expected
-      or (effort == 1 and count != 0 and given == :effort)
-      or (effort == 1 and expected == :capacity and given == :capacity_or_effort)
-    if given == :capacity {
-      fewest = model.fewest_shared(network, circuit, pairs_except(network, plan, i))
-      expect fewest != 0 and count == fewest
+    if model.fewest_shared(network, with_any_pair, others) != count { return :kept_working }
+  }
+
+  if could_share_less(network, circuit, count) {
+    if circuit.kept is none or would_upgrade_help(network, circuit, count) {
+      :capacity
+    } else {
+      :kept_working_and_capacity
     }
+  } else if could_share_less(network, Circuit { ..circuit, max_delay: 1000 }, count) {
+    :delay
+  } else {
+    :layout
+  }
+}
+
+fn expect_true_reasons(network: Network, effort: Effort) {
+  plan = make_plan(network, effort)
+  for i, count in shared_counts(plan) {
+    given = plan.obstacles.get(CircuitId(i))
+    if effort != ample and count != 0 and given is some(:effort | :capacity_or_effort) {
+      expect given == :effort or could_share_less(network, network.circuits[i], count)
+    } else {
+      expect given == true_reason(network, plan, i)
+    }
+  }
+
+  // Nor does a reason explain away a safer route that the circuit could have had.
+  expect_safest_that_fit(network, plan, effort)
+}
+
+test "each reason is the first that's true, or says that a search gave up" (seed: u32) {
+  expect_true_reasons(random_network(seed), effort: each(1, ample))
+}
+
+test "so is each reason where paths are kept" (seed: u32) {
+  effort = each(1, 2, ample)
+  for offset in 0..5 {
+    expect_true_reasons(busy_with_kept(Int(seed) + offset), effort)
   }
 }
 
@@ -280,15 +327,30 @@ fn cut_short(network: Network, count: Size) -> Network {
   Network { ..network, circuits: copy network.circuits[..count] }
 }
 
-test "adding a circuit to the end never worsens the status of one above it" (seed: u32) {
-  network = busy_network(seed)
-  effort = each(1, ample)
-  var ranks_before = List<Int>()
-  for count in 1..=network.circuits.size {
-    ranks = make_plan(cut_short(network, count), effort).routes.map(route => rank(Status.of(route)))
-    for i, before in ranks_before { expect ranks[i] >= before }
-    ranks_before = ranks
+// Adds the circuits to the end of the network one at a time, and plans it each time.
+fn expect_no_status_lost(take network: Network, added: [Circuit], effort: Effort) {
+  var before = make_plan(network, effort)
+  for circuit in added {
+    network.circuits.push(circuit)
+    after = make_plan(network, effort)
+    for i, route in before.routes {
+      expect rank(Status.of(after.routes[i])) >= rank(Status.of(route))
+    }
+
+    before = after
   }
+}
+
+test "adding a circuit to the end never worsens the status of one above it" (seed: u32) {
+  whole = busy_network(seed)
+  expect_no_status_lost(cut_short(whole, 0), added: whole.circuits, effort: each(1, ample))
+}
+
+test "nor does adding one with no kept path, below some that have them" (seed: u32) {
+  whole = busy_network(seed)
+  half = whole.circuits.size / 2
+  in_service = with_paths_kept(cut_short(whole, half), seed)
+  expect_no_status_lost(in_service, added: whole.circuits[half..], effort: each(1, ample))
 }
 
 // A planner could pass the test above by never giving a circuit a second chance.
@@ -297,13 +359,7 @@ test "wherever the file ends, what fits is given, or the search says it gave up"
   effort = each(1, ample)
   for count in 1..=whole.circuits.size {
     network = cut_short(whole, count)
-    plan = make_plan(network, effort)
-    for id, obstacle in plan.obstacles {
-      if effort == 1 and obstacle is :effort | :capacity_or_effort { continue }
-      fewest =
-        model.fewest_shared(network, network.circuits[id], pairs_except(network, plan, Int(id)))
-      expect fewest != 0 and plan.routes[Int(id)]?.shared.size == fewest
-    }
+    expect_safest_that_fit(network, make_plan(network, effort), effort)
   }
 }
 
@@ -503,37 +559,7 @@ test "at any effort, kept paths stay, and each link holds what the hazards call 
     expect paths.backup is none or plan.routes[i]?.backup == paths.backup
   }
 
-  routed = pairs_except(network, plan, none)
-  expect model.fits(network, routed)
-  expect plan.reservations.map(held => held.working + held.spare)
-    == model.peak_loads(network, routed)
-}
-
-test "around kept paths, each circuit gets the safest that fits and that it may use" (seed: u32) {
-  for offset in 0..10 {
-    network = busy_with_kept(Int(seed) + offset)
-    plan = make_plan(network, ample)
-    for i, count in shared_counts(plan) {
-      others = pairs_except(network, plan, i)
-      expect count == model.fewest_shared(network, network.circuits[i], others)
-    }
-  }
-}
-
-test "adding a circuit with no kept path never worsens the status of one above it" (seed: u32) {
-  whole = busy_network(seed)
-  effort = each(1, ample)
-  var network = with_paths_kept(cut_short(whole, whole.circuits.size / 2), seed)
-  var before = make_plan(network, effort)
-  for circuit in whole.circuits[network.circuits.size..] {
-    network.circuits.push(circuit)
-    after = make_plan(network, effort)
-    for i, route in before.routes {
-      expect rank(Status.of(after.routes[i])) >= rank(Status.of(route))
-    }
-
-    before = after
-  }
+  expect_exact_reservations(network, plan)
 }
 
 // The plan's paths for the circuits above this one, and the kept paths of those below it.
@@ -616,49 +642,11 @@ test "a kept working path comes first, but its backup waits for its circuit's tu
   expect shared_counts(plan) == [1, 1]
 }
 
-// The first reason that's true of an exposed circuit with a kept path.
-fn kept_reason(network: Network, circuit: Circuit, route: Route, others: [Pair]) -> Obstacle {
-  count = route.shared.size
-  with_any_backup = Circuit { ..circuit, kept: Kept { working: route.working } }
-  with_any_pair = Circuit { ..circuit, kept: none }
-  if circuit.keeps_backup() and model.fewest_shared(network, with_any_backup, others) != count {
-    :kept_backup
-  } else if model.fewest_shared(network, with_any_pair, others) != count {
-    :kept_working
-  } else if could_share_less(network, circuit, count) {
-    if would_upgrade_help(network, circuit, route) { :capacity } else { :kept_working_and_capacity }
-  } else if could_share_less(network, Circuit { ..circuit, max_delay: 1000 }, count) {
-    :delay
-  } else {
-    :layout
-  }
-}
-
-test "a kept circuit's reason is the first that's true, or says that a search gave up" (seed: u32) {
-  effort = each(1, 2, ample)
-  for offset in 0..5 {
-    network = busy_with_kept(Int(seed) + offset)
-    plan = make_plan(network, effort)
-    for id, given in plan.obstacles {
-      circuit = network.circuits[id]
-      if circuit.kept is none { continue }
-      route = plan.routes[Int(id)] else panic("a kept circuit has a route")
-      others = pairs_except(network, plan, Int(id))
-      if effort != ample and given is :effort | :capacity_or_effort {
-        expect given == :effort or could_share_less(network, circuit, route.shared.size)
-      } else {
-        expect given == kept_reason(network, circuit, route, others)
-        expect route.shared.size == model.fewest_shared(network, circuit, others)
-      }
-    }
-  }
-}
-
 // Whether larger links would give a kept working path a safer backup.
-fn would_upgrade_help(network: Network, circuit: Circuit, route: Route) -> Bool {
+fn would_upgrade_help(network: Network, circuit: Circuit, count: Int?) -> Bool {
   upgraded = Network { ..network, links: network.links.map(link => Link { ..link, capacity: 99 }) }
-  with_any_backup = Circuit { ..circuit, kept: Kept { working: route.working } }
-  model.fewest_shared(upgraded, with_any_backup, []) != route.shared.size
+  working = circuit.kept?.working else panic("the circuit keeps a working path")
+  model.fewest_shared(upgraded, Circuit { ..circuit, kept: Kept { working } }, []) != count
 }
 
 test "a reason names just capacity only if an upgrade helps the kept working path" (seed: u32) {
@@ -668,8 +656,8 @@ test "a reason names just capacity only if an upgrade helps the kept working pat
     plan = make_plan(network, effort)
     for id, given in plan.obstacles {
       circuit = network.circuits[id]
-      if given == :capacity and circuit.kept is not none and plan.routes[Int(id)] is some(route) {
-        expect would_upgrade_help(network, circuit, route)
+      if given == :capacity and circuit.kept is not none {
+        expect would_upgrade_help(network, circuit, shared_counts(plan)[Int(id)])
       }
     }
   }
