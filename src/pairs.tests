@@ -195,7 +195,7 @@ test "of the safest pairs that fit, it takes the fewest links, then the least sp
 }
 
 test "a circuit that's alone gets the safest pair, with no detour" (seed: u32) {
-  for offset in 0..200 {
+  for offset in 0..300 {
     network = random_network(Int(seed) + offset)
     ledger = Ledger.new(network)
     for circuit in network.circuits {
@@ -207,7 +207,7 @@ test "a circuit that's alone gets the safest pair, with no detour" (seed: u32) {
 }
 
 test "while a search's shortages last, no circuit's leaving makes its route safer" (seed: u32) {
-  for offset in 0..10 {
+  for offset in 0..30 {
     network = busy_network(Int(seed) + offset)
     for_each_turn(network, turn => {
       for Pair { demand, working, backup } in turn.booked {
