@@ -117,6 +117,8 @@ pub fn with_paths_kept(network: Network, seed: Int) -> Network {
   fitting
 }
 
+pub fn busy_with_kept(seed: Int) -> Network { with_paths_kept(busy_network(seed), seed) }
+
 fn draw_file(seed: Int, max_capacity: Int, max_circuits: Int, spread: F64 = 0.2) -> Text {
   var rng = random.new(seed), text = ""
   site_count = rng.between(2, 6)
