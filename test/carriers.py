@@ -6,10 +6,9 @@ Hazards that widespread make most branches of a search meet the same conflicts. 
 a search that works them out again for each branch, and the counts fail one that saves time by
 settling for less safe pairs.
 """
-import os
 import random
-import re
-import subprocess
+
+from harness import count, output_for, read_report, shared_hazards
 
 SIDE, CARRIERS, CIRCUITS = 22, 8, 1000
 rng = random.Random(1)
@@ -31,9 +30,9 @@ for i in range(CIRCUITS):
     demand, max_delay = rng.choice([1, 1, 4, 10]), SIDE * rng.choice([5, 8, 20]) / 10
     lines.append(f"circuit c{i} {a} {b} demand {demand} max-delay {max_delay}ms")
 
-run = subprocess.run([os.environ["PROGRAM"], "-"], input="\n".join(lines), capture_output=True, text=True, timeout=100)
-assert (run.returncode, run.stderr) == (1, ""), (run.returncode, run.stderr)
-protected, _, unrouted = map(int, re.findall(r"\d+", run.stdout.splitlines()[0]))
-shared = sum(len(names.split(", ")) for names in re.findall(r"^  shares   (.*)$", run.stdout, re.MULTILINE))
+report = read_report(output_for("\n".join(lines), timeout=100))
+protected = count(report, "protected")
+shared = sum(len(shared_hazards(entry)) for entry in report.entries)
 print(protected, "protected, with", shared, "hazards shared")
-assert unrouted == 0 and protected >= 916 and shared <= 87
+assert len(report.entries) == CIRCUITS and count(report, "unrouted") == 0
+assert protected >= 916 and shared <= 87

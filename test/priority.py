@@ -5,11 +5,10 @@ No circuit's printed status may ever get worse, and in the end none may do bette
 paths of those above it. To try more networks: priority.py COUNT, with the program's path in
 $PROGRAM.
 """
-import os
 import random
-import re
-import subprocess
 import sys
+
+from harness import output_for, read_report
 
 SITES, HAZARDS, CIRCUITS = 40, 20, 120
 WORST_FIRST = ["unrouted", "exposed", "protected"]
@@ -32,30 +31,25 @@ def draw_circuit(rng, name):
     return f"circuit {name} s{a} s{b} demand {rng.randint(1, 10)} max-delay {rng.randint(10, 30)}ms"
 
 
-def output_for(lines, *options):
-    run = subprocess.run(
-        [os.environ["PROGRAM"], "-", *options], input="\n".join(lines), capture_output=True, text=True, timeout=60
-    )
-    assert run.returncode in (0, 1) and not run.stderr, (run.returncode, run.stderr)
-    return run.stdout
+def entries_for(lines):
+    return read_report(output_for("\n".join(lines), exit_codes=(0, 1))).entries
 
 
 def statuses_for(lines):
-    return dict(re.findall(r"^circuit (\S+): (\w+)$", output_for(lines), re.MULTILINE))
+    return {entry.name: entry.status for entry in entries_for(lines)}
 
 
 def check_none_passed_over(lines):
     """Ends the file at each unprotected circuit, and keeps the paths of those above it."""
     layout, circuits = lines[:-CIRCUITS], lines[-CIRCUITS:]
-    paths = output_for(lines, "--paths").splitlines()[1:]
-    entries = [entry for entry in output_for(lines).split("\n\n") if entry.startswith("circuit ")]
+    paths = output_for("\n".join(lines), "--paths").splitlines()[1:]
     above = []
-    for i, (circuit, entry) in enumerate(zip(circuits, entries)):
-        status = entry.split()[2]
-        if status != "protected" and "gave up" not in entry:
-            assert statuses_for(layout + above + [circuit])[f"c{i}"] in WORST_FIRST[: WORST_FIRST.index(status) + 1], entry
+    for circuit, (name, status, details) in zip(circuits, entries_for(lines)):
+        if status != "protected" and "gave up" not in details["because"]:
+            alone = statuses_for(layout + above + [circuit])[name]
+            assert WORST_FIRST.index(alone) <= WORST_FIRST.index(status), (name, status, alone)
         if status != "unrouted":
-            above += [circuit] + [line for line in paths if line.split()[1] == f"c{i}"]
+            above += [circuit] + [line for line in paths if line.split()[1] == name]
 
 
 for seed in range(int(sys.argv[1]) if sys.argv[1:] else 3):

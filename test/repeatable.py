@@ -3,9 +3,9 @@
 
 Each run is a new process, so this would show a tie that's broken by a hash's seed or an address.
 """
-import os
 import random
-import subprocess
+
+from harness import read_report, run
 
 SIDE, HAZARDS, CIRCUITS = 6, 8, 150
 rng = random.Random(1)
@@ -22,21 +22,16 @@ for i in range(CIRCUITS):
     a, b = rng.sample(sites, 2)
     lines.append(f"circuit c{i} {a} {b} demand 1 max-delay 12ms")
 
-network = "\n".join(lines).encode()
-with open("network", "wb") as file:
+network = "\n".join(lines)
+with open("network", "w") as file:
     file.write(network)
 
-
-def outcome(source, effort, **surroundings):
-    command = [os.environ["PROGRAM"], source, "--effort", str(effort)]
-    run = subprocess.run(command, capture_output=True, timeout=60, **surroundings)
-    return run.returncode, run.stdout, run.stderr
-
-
-for effort in 1, 200:
-    first = outcome("network", effort)
-    assert first[0] == 1 and all(word in first[1] for word in (b": protected", b": exposed", b": unrouted"))
+for effort in "1", "200":
+    first = run("", "--effort", effort, file="network")
+    assert first.exit_code == 1
+    assert {entry.status for entry in read_report(first.stdout).entries} == {"protected", "exposed", "unrouted"}
     for _ in range(3):
-        assert outcome("network", effort) == first
-    assert outcome("-", effort, input=network) == first
-    assert outcome("network", effort, env={"LC_ALL": "de_DE.UTF-8", "TZ": "Asia/Tokyo", "COLUMNS": "20"}) == first
+        assert run("", "--effort", effort, file="network") == first
+    assert run(network, "--effort", effort) == first
+    abroad = {"LC_ALL": "de_DE.UTF-8", "TZ": "Asia/Tokyo", "COLUMNS": "20"}
+    assert run("", "--effort", effort, file="network", env=abroad) == first
