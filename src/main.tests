@@ -20,6 +20,7 @@ pub const harbor = """
   circuit shop town port demand 3 max-delay 5ms
   """
 
+const readme: [u8] = embed "../README.md"
 const river_town: [u8] = embed "../examples/river-town.txt"
 const river_town_report: [u8] = embed "../examples/river-town.report"
 
@@ -60,6 +61,14 @@ test "exits with 0 when every circuit is protected" with scenarios {
     expect run_command("-", input: two_links) == run_command("two-links")
     expect run_command("--help").stdout.contains("usage")
     expect run_command("--help").stdout.contains("(200 by default)")
+  })
+}
+
+test "the network that README.md begins with prints the report that's shown there" with scenarios {
+  text = readme.utf8_lossy()
+  parts = text.split_text("```\n").list()
+  with_tool(() => {
+    expect run_command("-", input: parts[1]) == CommandResult { exit_code: 1, stdout: parts[3] }
   })
 }
 
