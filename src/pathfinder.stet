@@ -83,7 +83,15 @@ pub fn Trip.widest_first(self, ids: [HazardId]) -> List<HazardId> {
   ids.sorted_by(hazard => -@atlas.spread[hazard])
 }
 
-// ## The three searches
+// The last link of a path, and where the step before it is in the trail. The first is at 0.
+type Step { site: SiteId, came_by: (LinkId, Size)?, delay: Int }
+
+// The start of a path. `slack` is the time that it has to spare, if it goes on the quickest way.
+type Label<Cost> { cost: Cost, slack: Int, step: Size }
+
+fn is_cheaper<Cost: Ordered + Plain>(a: Label<Cost>, b: Label<Cost>) -> Bool {
+  if a.cost == b.cost { a.slack > b.slack } else { a.cost < b.cost }
+}
 
 // Returns the cheapest path that's in time, and the quickest if several cost the same. An exit
 // whose price is none is closed.
@@ -104,105 +112,70 @@ pub fn Trip.shortest(self, is_open: fn(Exit) -> Bool) -> Path? {
   })
 }
 
-// No exit may lower the cost.
+// Labels leave the queue cheapest first, so a site is worth another visit only by a quicker way.
+// That also keeps loops out of a path. No exit may lower the cost.
 fn Trip.search<Cost: Ordered + Plain>(
   self,
   free: Cost,
   add: fn(Cost, SiteId, Exit) -> Cost?,
 ) -> Path? {
-  var frontier = Frontier.new(self, free)
-  while frontier.visit_next() is some(label) {
-    step = frontier.trail[label.step]
-    if step.site == @to { return trace_back(step, frontier.trail) }
-
-    for exit in @atlas.exits[step.site] {
-      arrival = frontier.arrival(step, exit.to, exit.time(@is_timed)) else continue
-      cost = add(label.cost, step.site, exit) else continue
-      frontier.extend(self, label, exit, cost, arrival)
-    }
-  }
-
-  none
-}
-
-// Returns the quickest path by the exits that are open, if it's in time.
-pub fn Trip.quickest(self, is_open: fn(Exit) -> Bool) -> Path? {
-  var frontier = Frontier.new(self, free: 0)
-  while frontier.visit_next() is some(label) {
-    step = frontier.trail[label.step]
-    if step.site == @to { return trace_back(step, frontier.trail) }
-
-    for exit in @atlas.exits[step.site] {
-      arrival = frontier.arrival(step, exit.to, exit.time(@is_timed)) else continue
-      if not is_open(exit) { continue }
-      frontier.deadlines[exit.to] = arrival  // All paths are free, so no slower way is any use.
-      frontier.extend(self, label, exit, cost: 0, arrival)
-    }
-  }
-
-  none
-}
-
-// ## A search in progress
-
-// The last link of a path, and where the step before it is in the trail. The first is at 0.
-type Step { site: SiteId, came_by: (LinkId, Size)?, delay: Int }
-
-// The start of a path. `slack` is the time that it has to spare, if it goes on the quickest way.
-type Label<Cost> { cost: Cost, slack: Int, step: Size }
-
-fn is_cheaper<Cost: Ordered + Plain>(a: Label<Cost>, b: Label<Cost>) -> Bool {
-  if a.cost == b.cost { a.slack > b.slack } else { a.cost < b.cost }
-}
-
-type Frontier<Cost> {
-  queue: Heap<Label<Cost>>,
-  trail: List<Step>,
-  deadlines: SideTable<SiteId, Int>,  // how soon a path has to be at each site to be of any use
-}
-
-fn Frontier.new<Cost: Ordered + Plain>(trip: Trip, free: Cost) -> Frontier<Cost> {
-  var queue = Heap<Label<Cost>>()
+  var deadlines = copy @deadlines, queue = Heap<Label<Cost>>()
+  var trail: List<Step> = [Step { site: @from, came_by: none, delay: 0 }]
   queue.push(Label { cost: free, slack: 0, step: 0 }, is_cheaper)
-  Frontier {
-    queue,
-    trail: [Step { site: trip.from, came_by: none, delay: 0 }],
-    deadlines: trip.deadlines,
-  }
-}
 
-// Labels leave the queue cheapest first, so a site is worth another visit only by a quicker way.
-// That also keeps loops out of a path.
-fn Frontier.visit_next<Cost: Ordered + Plain>(edit self) -> Label<Cost>? {
-  while @queue.pop(is_cheaper) is some(label) {
-    Step { site, delay, .. } = @trail[label.step]
-    if delay > @deadlines[site] { continue }
-    @deadlines[site] = delay - 1
-    return label
+  while queue.pop(is_cheaper) is some(label) {
+    Step { site, delay, .. } = trail[label.step]
+    if delay > deadlines[site] { continue }
+    if site == @to { return trace_back(trail[label.step], trail) }
+    deadlines[site] = delay - 1
+
+    for exit in @atlas.exits[site] {
+      time = exit.time(@is_timed)
+      if time > deadlines[exit.to] - delay { continue }
+      cost = add(label.cost, site, exit) else continue
+      queue.push(
+        Label { cost, slack: @deadlines[exit.to] - delay - time, step: trail.size },
+        is_cheaper,
+      )
+      trail.push(Step { site: exit.to, came_by: (exit.link, label.step), delay: delay + time })
+    }
   }
 
   none
 }
 
-// The delay at the next site, or none if that's too late.
-fn Frontier.arrival(self, step: Step, next: SiteId, time: Int) -> Int? {
-  if time > @deadlines[next] - step.delay { none } else { step.delay + time }
+// Returns the quickest path by the exits that are open, if it's in time. With no cost to weigh, a
+// site is only worth queueing by a quicker way than any so far.
+pub fn Trip.quickest(self, is_open: fn(Exit) -> Bool) -> Path? {
+  var deadlines = copy @deadlines, queue = Heap<Start>()
+  var trail: List<Step> = [Step { site: @from, came_by: none, delay: 0 }]
+  queue.push(Start { slack: 0, step: 0 }, has_more_slack)
+
+  while queue.pop(has_more_slack) is some(start) {
+    Step { site, delay, .. } = trail[start.step]
+    if delay > deadlines[site] { continue }
+    if site == @to { return trace_back(trail[start.step], trail) }
+    deadlines[site] = delay - 1
+
+    for exit in @atlas.exits[site] {
+      time = exit.time(@is_timed)
+      if time > deadlines[exit.to] - delay or not is_open(exit) { continue }
+      deadlines[exit.to] = delay + time
+      queue.push(
+        Start { slack: @deadlines[exit.to] - delay - time, step: trail.size },
+        has_more_slack,
+      )
+      trail.push(Step { site: exit.to, came_by: (exit.link, start.step), delay: delay + time })
+    }
+  }
+
+  none
 }
 
-fn Frontier.extend<Cost: Ordered + Plain>(
-  edit self,
-  trip: Trip,
-  label: Label<Cost>,
-  exit: Exit,
-  cost: Cost,
-  arrival: Int,
-) {
-  @queue.push(
-    Label { cost, slack: trip.deadlines[exit.to] - arrival, step: @trail.size },
-    is_cheaper,
-  )
-  @trail.push(Step { site: exit.to, came_by: (exit.link, label.step), delay: arrival })
-}
+// A label with no cost.
+type Start { slack: Int, step: Size }
+
+fn has_more_slack(a: Start, b: Start) -> Bool { a.slack > b.slack }
 
 fn trace_back(last: Step, trail: [Step]) -> Path {
   var sites: List<SiteId> = [last.site], links = List<LinkId>(), step = last
