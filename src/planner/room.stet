@@ -28,6 +28,7 @@ fn Planner.make_room(edit self, id: CircuitId) -> Bool {
     return true
   }
 
+  // Had it got its ideal route, a give-up would have cost it nothing.
   @searcher.end_attempt(attempt)
   @assign(id, none)
   for (other, _) in displaced { @assign(other, none) }
